@@ -1,0 +1,198 @@
+// A house, seen from the side as a grid of rooms, and the rule for what holds what up.
+//
+// An upright stands on the ground, or on the ceiling of the room below. A ceiling is seated on the
+// upright in its own room, or hangs from one elsewhere by an unbroken run of ceilings.
+import ./piece { Piece }
+
+pub const level_count = 4
+pub const bay_count = 13
+
+pub type Level = Int where 0 <= it < level_count
+pub type Bay = Int where 0 <= it < bay_count
+
+// A room's position. Level 0 is on the ground, and bay 0 is on the left.
+pub data Spot { level: Level, bay: Bay }
+
+pub type Part = upright | ceiling
+
+// A piece's position.
+pub data Place { spot: Spot, part: Part }
+
+pub data Room {
+  upright: Piece? = none,
+  // This is also the floor of the room above.
+  ceiling: Piece? = none,
+  // The weight of what has fallen on this room's floor.
+  rubble: Size = 0,
+}
+
+pub type Storey = [Room; bay_count]
+pub type Storeys = [Storey; level_count]
+
+pub type House { pub readonly storeys: Storeys }
+  // Nothing floats. `reaches_the_ground` follows these single links all the way down.
+  claim every level in 0..level_count { is_held_up(@storeys, level) }
+
+// A post is an upright that can hold a ceiling up.
+pub fn Room.has_post(self) -> Bool { @upright is some(piece) and not piece.is_hollow }
+
+pub spec fn hangs_from(storey: Storey, bay: Int, post: Int) -> Bool {
+  0 <= bay < bay_count
+    and 0 <= post < bay_count
+    and storey[post].upright is some(piece)
+    and not piece.is_hollow
+    and every between in min(bay, post)..=max(bay, post) { storey[between].ceiling is not none }
+}
+
+pub spec fn has_hung_ceilings(storey: Storey) -> Bool {
+  every bay in 0..bay_count {
+    if storey[bay].ceiling is not none {
+      any post in 0..bay_count { hangs_from(storey, bay, post) }
+    }
+  }
+}
+
+pub spec fn rests_on(storey: Storey, below: Storey) -> Bool {
+  every bay in 0..bay_count {
+    if storey[bay].upright is not none or storey[bay].rubble > 0 { below[bay].ceiling is not none }
+  }
+}
+
+pub spec fn is_held_up(storeys: Storeys, level: Level) -> Bool {
+  has_hung_ceilings(storeys[level]) and (level == 0 or rests_on(storeys[level], storeys[level - 1]))
+}
+
+// Whether a chain of standing pieces leads down to the ground from the floor of this room.
+spec fn is_grounded(storeys: Storeys, level: Int, bay: Int) -> Bool {
+  decreases level
+
+  if level <= 0 or level > level_count { return level == 0 }
+  any post in 0..bay_count {
+    hangs_from(storeys[level - 1], bay, post) and is_grounded(storeys, level - 1, post)
+  }
+}
+
+// Every standing piece has a chain of support to the ground.
+pub proof fn reaches_the_ground(house: House, level: Level) {
+  decreases level
+  claim every bay, room in house.storeys[level] {
+    if room.upright is not none { is_grounded(house.storeys, level, bay) }
+  }
+
+  claim every bay, room in house.storeys[level] {
+    if room.ceiling is not none { is_grounded(house.storeys, level + 1, bay) }
+  }
+
+  if level > 0 { reaches_the_ground(house, level - 1) }
+}
+
+// The nearest post that this bay's ceiling can hang from, in this bay or to its left.
+pub fn post_to_left(storey: Storey, bay: Bay) -> Bay? {
+  claim if result is some(post) { post <= bay and hangs_from(storey, bay, post) }
+  claim if result is none {
+    every post in 0..=bay { not hangs_from(storey, bay, post) }
+  }
+
+  for post in reverse 0..bay + 1 {
+    if storey[post].ceiling is none { return none }
+    if storey[post].has_post() { return post }
+  }
+
+  none
+}
+
+pub fn post_to_right(storey: Storey, bay: Bay) -> Bay? {
+  claim if result is some(post) { post >= bay and hangs_from(storey, bay, post) }
+  claim if result is none {
+    every post in bay..bay_count { not hangs_from(storey, bay, post) }
+  }
+
+  for post in bay..bay_count {
+    if storey[post].ceiling is none { return none }
+    if storey[post].has_post() { return post }
+  }
+
+  none
+}
+
+fn can_hang(storey: Storey, bay: Bay) -> Bool {
+  claim result == any post in 0..bay_count { hangs_from(storey, bay, post) }
+
+  post_to_left(storey, bay) is not none or post_to_right(storey, bay) is not none
+}
+
+fn has_floor(storeys: Storeys, spot: Spot) -> Bool {
+  spot.level == 0 or storeys[spot.level - 1][spot.bay].ceiling is not none
+}
+
+fn is_storey_sound(storeys: Storeys, level: Level) -> Bool {
+  claim result == is_held_up(storeys, level)
+
+  for bay in 0..bay_count {
+    room = storeys[level][bay]
+    needs_floor = room.upright is not none or room.rubble > 0
+    if needs_floor and not has_floor(storeys, Spot { level, bay }) { return false }
+    if room.ceiling is not none and not can_hang(storeys[level], bay) { return false }
+  }
+
+  true
+}
+
+// Returns none if anything would be left in the air.
+pub fn House.of(storeys: Storeys) -> House? {
+  claim (result is not none) == every level in 0..level_count { is_held_up(storeys, level) }
+  claim if result is some(house) { house.storeys == storeys }
+
+  for level in 0..level_count {
+    if not is_storey_sound(storeys, level) { return none }
+  }
+
+  House { storeys }
+}
+
+pub fn House.room(self, spot: Spot) -> Room { @storeys[spot.level][spot.bay] }
+
+pub fn House.has_floor(self, spot: Spot) -> Bool { has_floor(@storeys, spot) }
+
+pub fn House.piece(self, place: Place) -> Piece? {
+  match place.part {
+    :upright => @room(place.spot).upright
+    :ceiling => @room(place.spot).ceiling
+  }
+}
+
+// The same house with another piece, or none, in one place. Returns none if that would leave
+// anything in the air.
+pub fn House.with_piece(self, place: Place, piece: Piece?) -> House? {
+  var storeys = @storeys
+  edit room = storeys[place.spot.level][place.spot.bay]
+  match place.part {
+    :upright => room.upright = piece
+    :ceiling => room.ceiling = piece
+  }
+
+  House.of(storeys)
+}
+
+// Every standing piece, from the ground up.
+pub fn House.pieces(self) -> List<(Place, Piece)> {
+  var pieces = List<(Place, Piece)>()
+  for level in 0..level_count {
+    for bay in 0..bay_count {
+      for part in Part.all {
+        place = Place { spot: Spot { level, bay }, part }
+        if @piece(place) is some(piece) { pieces.push((place, piece)) }
+      }
+    }
+  }
+
+  pieces
+}
+
+pub fn upright_at(level: Level, bay: Bay) -> Place {
+  Place { spot: Spot { level, bay }, part: :upright }
+}
+
+pub fn ceiling_at(level: Level, bay: Bay) -> Place {
+  Place { spot: Spot { level, bay }, part: :ceiling }
+}

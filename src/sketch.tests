@@ -1,5 +1,6 @@
 // Lets a test draw a house as rows of text, with a row of ceilings above each row of uprights.
-import ./house { House, Place, Room, Storeys, bay_count, level_count }
+import random
+import ./house { House, Place, Room, Storeys, bay_count, ceiling_at, level_count, upright_at }
 import ./piece { Kind, Piece }
 
 table kind_of(letter: u8) -> Kind? {
@@ -41,4 +42,37 @@ pub fn house_of(rows: [Str]) -> House {
 pub fn weakened(building: House, place: Place, strength: Size) -> House {
   found = building.piece(place) else panic("the sketch has no piece there")
   building.with_piece(place, Piece { ..found, strength }) else panic("strength isn't support")
+}
+
+// A house of any shape, with holes, overhangs, rubble and weak pieces.
+pub fn ruin(seed: Int) -> House {
+  var rng = random.new(seed), building = house_of([])
+  for level in 0..level_count {
+    for _ in 0..16 {
+      bay = rng.below(bay_count)
+      kind = rng.choice(Kind.all) else panic("there are kinds")
+      place = if kind is :beam | :roof { ceiling_at(level, bay) } else { upright_at(level, bay) }
+      piece = Piece {
+        kind: if place.part is :upright and rng.below(3) == 0 { :stairs } else { kind },
+        strength: rng.between(5, 150),
+        price: rng.below(500),
+        is_hollow: rng.below(4) == 0,
+      }
+
+      if place.part is :upright and rng.below(2) == 0 { continue }
+      if building.with_piece(place, piece) is some(larger) { building = larger }
+      for beside in max(bay - 1, 0)..min(bay + 2, bay_count) {
+        beam = Piece { kind: :beam, strength: rng.between(5, 80), price: rng.below(50) }
+        if building.with_piece(ceiling_at(level, beside), beam) is some(larger) {
+          building = larger
+        }
+      }
+    }
+
+    var storeys = copy building.storeys
+    storeys[level][rng.below(bay_count)].rubble = rng.below(20)
+    if House.of(storeys) is some(littered) { building = littered }
+  }
+
+  building
 }

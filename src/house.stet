@@ -2,7 +2,9 @@
 //
 // An upright stands on the ground, or on the ceiling of the room below. A ceiling is seated on the
 // upright in its own room, or hangs from one elsewhere by an unbroken run of ceilings.
-import ./piece { Piece }
+import ./piece { Piece, weight_of }
+
+part collapse
 
 pub const level_count = 4
 pub const bay_count = 13
@@ -28,6 +30,9 @@ pub data Room {
 
 pub type Storey = [Room; bay_count]
 pub type Storeys = [Storey; level_count]
+
+// One number for each bay of a storey.
+pub type Row = [Int; bay_count]
 
 pub type House { pub readonly storeys: Storeys }
   // Nothing floats. `reaches_the_ground` follows these single links all the way down.
@@ -61,6 +66,14 @@ pub spec fn rests_on(storey: Storey, below: Storey) -> Bool {
 pub spec fn is_held_up(storeys: Storeys, level: Level) -> Bool {
   has_hung_ceilings(storeys[level]) and (level == 0 or rests_on(storeys[level], storeys[level - 1]))
 }
+
+pub spec fn room_weight(room: Room) -> Int {
+  upright = if room.upright is some(piece) { piece.kind.weight } else { 0 }
+  ceiling = if room.ceiling is some(piece) { piece.kind.weight } else { 0 }
+  upright + ceiling + room.rubble
+}
+
+pub spec fn storey_weight(storey: Storey) -> Int { storey.sum(room => room_weight(room)) }
 
 // Whether a chain of standing pieces leads down to the ground from the floor of this room.
 spec fn is_grounded(storeys: Storeys, level: Int, bay: Int) -> Bool {

@@ -1,4 +1,4 @@
-import ./sketch { house_of, storeys_of }
+import ./sketch { house_of, ruin, storeys_of }
 
 fn stands(rows: [Str]) -> Bool { House.of(storeys_of(rows)) is not none }
 
@@ -35,4 +35,54 @@ test "a piece can't be removed while it's the only support of another" {
   expect one_wall.with_piece(upright_at(0, 4), none) is none
   expect one_wall.with_piece(ceiling_at(0, 1), none) is none
   expect one_wall.with_piece(ceiling_at(0, 0), none) is not none
+}
+
+test "an upright that breaks leaves its load to the others" {
+  after = house_of(["===", "W W"]).after_breaking([upright_at(0, 0)])
+  var expected = storeys_of(["===", "  W"])
+  expected[0][0].rubble = 5
+  expect after.storeys == expected
+}
+
+test "a ceiling that breaks brings down what stood on it and what hung from it" {
+  after = house_of(["  ^^", "  G ", "====", "W"]).after_breaking([ceiling_at(0, 2)])
+  var expected = storeys_of(["==", "W"])
+  expected[0][2].rubble = 8 + 3 + 4
+  expected[0][3].rubble = 8 + 4
+  expect after.storeys == expected
+}
+
+test "rubble lies on the first floor beneath, and falls again with that floor" {
+  once = house_of(["^^", "G ", "==", "W "]).after_breaking([ceiling_at(1, 1)])
+  expect once.storeys[1][1].rubble == 8 and once.storeys[0][1].rubble == 0
+  twice = once.after_breaking([ceiling_at(0, 1)])
+  expect twice.storeys[1][1].rubble == 0 and twice.storeys[0][1].rubble == 12
+}
+
+// A slow model, which spreads support out from the ground until it reaches nothing new.
+fn model_survivors(building: House, broken: [Place]) -> Set<Place> {
+  var held = Set<Place>()
+  loop {
+    count = held.size
+    for (place, _) in building.pieces() {
+      Spot { level, bay } = place.spot
+      is_held = if place.part is :upright {
+        level == 0 or held.has(ceiling_at(level - 1, bay))
+      } else {
+        (held.has(upright_at(level, bay)) and building.room(place.spot).upright?.is_hollow == false)
+          or (bay > 0 and held.has(ceiling_at(level, bay - 1)))
+          or (bay + 1 < bay_count and held.has(ceiling_at(level, bay + 1)))
+      }
+
+      if is_held and not broken.has(place) { held.add(place) }
+    }
+
+    if held.size == count { return held }
+  }
+}
+
+test "a collapse in any ruin spares just what's still supported" (seed: Int, broken: [Place]) {
+  building = ruin(seed)
+  survivors = building.after_breaking(broken).pieces().map(((place, _)) => place)
+  expect Set.of(survivors) == model_survivors(building, broken)
 }

@@ -3,14 +3,13 @@
 // A seated ceiling passes all that's on it to the post beneath. A hanging one passes it along the
 // run to the nearest post, and loads each ceiling on the way. Two posts that are equally near get
 // half each, and the left one gets the odd unit.
-import ./house { Bay, House, Level, Place, Room, Spot, Storey, bay_count, level_count }
-import ./piece { Piece }
+import ./house {
+  Bay, House, Place, Row, Spot, Storey, bay_count, level_count, room_weight, storey_weight,
+}
+import ./piece { weight_of }
 
 // Someone who is standing in a room, with all that she carries.
 pub data Visitor { spot: Spot, weight: Size }
-
-// One number for each bay of a storey.
-pub type Row = [Int; bay_count]
 
 pub data StoreyLoads {
   // What each hanging ceiling has to span. It's 0 for a seated one, which its post relieves.
@@ -25,14 +24,6 @@ pub data Loads { storeys: [StoreyLoads; level_count] }
 
 const unloaded: Row = [0; bay_count]
 
-pub spec fn room_weight(room: Room) -> Int {
-  upright = if room.upright is some(piece) { piece.kind.weight } else { 0 }
-  ceiling = if room.ceiling is some(piece) { piece.kind.weight } else { 0 }
-  upright + ceiling + room.rubble
-}
-
-pub spec fn storey_weight(storey: Storey) -> Int { storey.sum(room => room_weight(room)) }
-
 // The weight of everything on this level and those above it.
 pub spec fn weight_from(building: House, visitor: Visitor, level: Int) -> Int {
   require 0 <= level <= level_count
@@ -40,8 +31,6 @@ pub spec fn weight_from(building: House, visitor: Visitor, level: Int) -> Int {
   visiting = if visitor.spot.level >= level { visitor.weight } else { 0 }
   building.storeys[level..].sum(storey => storey_weight(storey)) + visiting
 }
-
-fn weight_of(piece: Piece?) -> Size { piece?.kind.weight else 0 }
 
 // Hands `amount` from the ceiling in `bay` to a post.
 fn pass_along(edit loads: StoreyLoads, bay: Bay, post: Bay, amount: Int) {

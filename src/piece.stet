@@ -20,3 +20,5 @@ pub data Piece {
   // A hollow upright looks like any other, but holds nothing up.
   is_hollow: Bool = false,
 }
+
+pub fn weight_of(piece: Piece?) -> Size { piece?.kind.weight else 0 }

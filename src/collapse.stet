@@ -1,0 +1,138 @@
+// What comes down when pieces break. It all falls straight, and lies as rubble on the first floor
+// that's left standing beneath it.
+part of house
+
+pub spec fn House.weight(self) -> Int { @storeys.sum(storey => storey_weight(storey)) }
+
+// Whether `after` has no piece that `before` didn't have.
+spec fn is_remnant(after: Room, before: Room) -> Bool {
+  (after.upright is none or after.upright == before.upright)
+    and (after.ceiling is none or after.ceiling == before.ceiling)
+}
+
+spec fn has_same_pieces(after: Storey, before: Storey) -> Bool {
+  every bay, room in before {
+    after[bay].upright == room.upright and after[bay].ceiling == room.ceiling
+  }
+}
+
+// Whether `after` is what's left of `before`, with none of the broken pieces on this level.
+spec fn is_cleared(after: Storey, before: Storey, level: Level, broken: [Place]) -> Bool {
+  every bay in 0..bay_count {
+    is_remnant(after[bay], before[bay])
+      and (after[bay].upright is none or not broken.has(upright_at(level, bay)))
+      and (after[bay].ceiling is none or not broken.has(ceiling_at(level, bay)))
+  }
+}
+
+// The same house once these pieces have broken, and all that they alone held up has fallen.
+pub fn House.after_breaking(self, broken: [Place]) -> House {
+  claim result.weight() == @weight()
+  claim if broken.is_empty() { result.storeys == @storeys }
+  claim every place in broken { result.piece(place) is none }
+  claim every place: Place {
+    result.piece(place) is none or result.piece(place) == @piece(place)
+  }
+
+  if broken.is_empty() { return self }
+  House { storeys: with_rubble(left_standing(@storeys, broken), @storeys) }
+}
+
+fn left_standing(before: Storeys, broken: [Place]) -> Storeys {
+  claim every level in 0..level_count { is_held_up(result, level) }
+  claim every level in 0..level_count { is_cleared(result[level], before[level], level, broken) }
+
+  var standing = before
+  for level in 0..level_count {
+    invariant every done in 0..level { is_held_up(standing, done) }
+    invariant every done in 0..level { is_cleared(standing[done], before[done], done, broken) }
+    invariant every rest in level..level_count { standing[rest] == before[rest] }
+
+    standing[level] = without_unhung_ceilings(without_broken(standing, level, broken))
+  }
+
+  standing
+}
+
+// One storey without its broken pieces, or the uprights and the rubble that have lost their floor.
+fn without_broken(storeys: Storeys, level: Level, broken: [Place]) -> Storey {
+  claim is_cleared(result, storeys[level], level, broken)
+  claim level == 0 or rests_on(result, storeys[level - 1])
+
+  var storey = storeys[level]
+  for bay in 0..bay_count {
+    if broken.has(upright_at(level, bay)) { storey[bay].upright = none }
+    if broken.has(ceiling_at(level, bay)) { storey[bay].ceiling = none }
+    if not has_floor(storeys, Spot { level, bay }) {
+      storey[bay] = Room { ceiling: storey[bay].ceiling }
+    }
+  }
+
+  storey
+}
+
+fn without_unhung_ceilings(storey: Storey) -> Storey {
+  claim has_hung_ceilings(result)
+  claim every bay, room in storey {
+    result[bay] == room or result[bay] == Room { ..room, ceiling: none }
+  }
+
+  var hung = storey
+  for bay in 0..bay_count {
+    if not can_hang(storey, bay) { hung[bay].ceiling = none }
+  }
+
+  hung
+}
+
+// Turns all that `standing` has lost since `before` into rubble.
+fn with_rubble(standing: Storeys, before: Storeys) -> Storeys {
+  proved require every level in 0..level_count { is_held_up(standing, level) }
+  claim every level in 0..level_count { has_same_pieces(result[level], standing[level]) }
+  claim every level in 0..level_count { is_held_up(result, level) }
+  claim result.sum(storey => storey_weight(storey)) == before.sum(storey => storey_weight(storey))
+
+  var storeys = standing, falling: Row = [0; bay_count]
+  for level in reverse 0..level_count {
+    invariant storeys[level..].sum(storey => storey_weight(storey)) + falling.sum()
+      == before[level..].sum(storey => storey_weight(storey))
+    invariant level > 0 or falling.sum() == 0
+    invariant every any_level in 0..level_count {
+      has_same_pieces(storeys[any_level], standing[any_level])
+    }
+
+    invariant every upper in 1..level_count { rests_on(storeys[upper], standing[upper - 1]) }
+
+    storeys[level] = catch_rubble(standing, before[level], level, edit falling)
+  }
+
+  storeys
+}
+
+fn Room.weight(self) -> Int { weight_of(@upright) + weight_of(@ceiling) + @rubble }
+
+// One storey once its floors have caught what's `falling`, which goes on down where there's none.
+fn catch_rubble(standing: Storeys, before: Storey, level: Level, edit falling: Row) -> Storey {
+  proved require is_held_up(standing, level)
+  claim has_same_pieces(result, standing[level])
+  claim if level == 0 {
+    every weight in falling { weight == 0 }
+  } else {
+    rests_on(result, standing[level - 1])
+  }
+
+  claim storey_weight(result) + falling.sum() == storey_weight(before) + (old falling).sum()
+
+  var storey = standing[level]
+  for bay in 0..bay_count {
+    invariant storey[..bay].sum(room => room_weight(room)) + falling.sum()
+      == before[..bay].sum(room => room_weight(room)) + (old falling).sum()
+
+    falling[bay] += before[bay].weight() - storey[bay].weight()
+    if has_floor(standing, Spot { level, bay }) {
+      storey[bay].rubble += replace(edit falling[bay], 0)
+    }
+  }
+
+  storey
+}

@@ -1,0 +1,137 @@
+// One day's salvage. Each action is one turn, however many minutes it takes.
+import ./house { Bay, House, Level, Part, Place, Spot }
+import ./piece { Piece }
+
+pub const day_minutes = 600
+
+// The cart stands in the yard, just outside the door.
+pub const yard = Spot { level: 0, bay: 0 }
+pub const max_haul = 10
+
+pub type Action = left | right | up | down | pry | wait | leave
+
+pub type Ending = drove_off | caught_indoors
+
+// Why an action can't be taken. A refused action takes no time, and isn't a turn.
+pub table Refusal | message: Str {
+  day_over        | "The day is over."
+  no_floor        | "There's no floor that way."
+  edge            | "You can't go that way."
+  roof            | "Those slates are too steep to walk on."
+  no_stairs       | "There's no staircase to take here."
+  nothing_to_pry  | "There's nothing here to pry loose."
+  too_heavy       | "You can't carry that as well. Take your haul to the cart."
+  pinned          | "It's pinned: something has nothing else to rest on."
+}
+
+pub type Game {
+  pub readonly house: House,
+  pub readonly spot: Spot = yard,
+  // What she's carrying, and what she has brought out.
+  pub readonly haul: List<Piece> = [],
+  pub readonly cart: List<Piece> = [],
+  pub readonly minutes: Size = 0,
+  pub readonly ending: Ending? = none,
+}
+  claim @house.has_floor(@spot)
+
+pub fn Game.new(building: House) -> Game { Game { house: building } }
+
+pub fn Game.haul_weight(self) -> Int { @haul.sum(piece => piece.kind.weight) }
+
+pub fn Game.takings(self) -> Int { @cart.sum(piece => piece.price) }
+
+// A day that ends badly costs half of the takings.
+pub fn Game.forfeit(self) -> Int {
+  if @ending is none or @ending == :drove_off { 0 } else { @takings() / 2 }
+}
+
+pub fn Game.profit(self) -> Int { @takings() - @forfeit() }
+
+// The piece that she would pry: the upright beside her, or else the ceiling.
+pub fn Game.target(self) -> Place {
+  part: Part = if @house.room(@spot).upright is none { :ceiling } else { :upright }
+  Place { spot: @spot, part }
+}
+
+// Where one step leads from `from`.
+pub fn step(building: House, from: Spot, action: Action) -> Spot {
+  claim if succeeds { building.has_floor(result) }
+
+  (up, right) = match action {
+    :left => (0, -1)
+    :right => (0, 1)
+    :up => (1, 0)
+    :down => (-1, 0)
+    else => panic("only a step leads anywhere")
+  }
+
+  level = Level.of(from.level + up) else fail Refusal.no_stairs
+  bay = Bay.of(from.bay + right) else fail Refusal.edge
+  to = Spot { level, bay }
+  if up != 0 and building.storeys[min(level, from.level)][bay].upright?.kind != :stairs {
+    fail Refusal.no_stairs
+  }
+
+  if not building.has_floor(to) { fail Refusal.no_floor }
+  if level > 0 and building.storeys[level - 1][bay].ceiling?.kind == :roof { fail Refusal.roof }
+  to
+}
+
+// Stairs take longer than a floor, and a haul or a heap of rubble slows her down.
+pub fn step_minutes(building: House, from: Spot, to: Spot, is_hauling: Bool) -> Size {
+  walking = if from.level == to.level { 1 } else { 3 }
+  walking * (if is_hauling { 2 } else { 1 }) + building.room(to).rubble / 4
+}
+
+const pry_minutes = 15
+const wait_minutes = 1
+
+fn Game.walk(edit self, action: Action) {
+  to = step(@house, @spot, action)
+  @minutes += step_minutes(@house, @spot, to, not @haul.is_empty())
+  @spot = to
+  if to == yard { @cart.append(replace(edit @haul, [])) }
+}
+
+fn Game.pry(edit self) {
+  place = @target()
+  piece = @house.piece(place) else fail Refusal.nothing_to_pry
+  if @haul_weight() + piece.kind.weight > max_haul { fail Refusal.too_heavy }
+  @house = @house.with_piece(place, none) else fail Refusal.pinned
+  @haul.push(piece)
+  @minutes += pry_minutes
+}
+
+fn Game.end_day(edit self) {
+  @ending = if @spot == yard { :drove_off } else { :caught_indoors }
+}
+
+// The game after one turn.
+pub fn Game.after(self, action: Action) -> Game {
+  // A piece is hers only once she has pried it, and then it's no longer in the house.
+  claim if succeeds {
+    if action is :pry {
+      @house.piece(@target()) is some(piece)
+        and result.cart + result.haul == @cart + @haul + [piece]
+        and result.house.piece(@target()) is none
+    } else {
+      result.cart + result.haul == @cart + @haul
+    }
+  }
+
+  // It's paid for only when she brings it to the cart.
+  claim if succeeds { result.spot == yard or result.cart == @cart }
+
+  if @ending is not none { fail Refusal.day_over }
+  var next = copy self
+  match action {
+    :left | :right | :up | :down => next.walk(action)
+    :pry => next.pry()
+    :wait => next.minutes += wait_minutes
+    :leave => next.end_day()
+  }
+
+  if next.minutes >= day_minutes { next.end_day() }
+  next
+}

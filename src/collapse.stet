@@ -4,6 +4,21 @@ part of house
 
 pub spec fn House.weight(self) -> Int { @storeys.sum(storey => storey_weight(storey)) }
 
+// Whether a ceiling in this bay would have a post under it, or another ceiling beside it.
+pub spec fn could_hang(storey: Storey, bay: Bay) -> Bool {
+  storey[bay].has_post()
+    or (bay > 0 and storey[bay - 1].ceiling is not none)
+    or (bay + 1 < bay_count and storey[bay + 1].ceiling is not none)
+}
+
+// Whether a piece in this place would have something to rest on.
+pub spec fn House.could_hold(self, place: Place) -> Bool {
+  match place.part {
+    :upright => @has_floor(place.spot)
+    :ceiling => could_hang(@storeys[place.spot.level], place.spot.bay)
+  }
+}
+
 // Whether `after` has no piece that `before` didn't have.
 spec fn is_remnant(after: Room, before: Room) -> Bool {
   (after.upright is none or after.upright == before.upright)
@@ -25,6 +40,18 @@ spec fn is_cleared(after: Storey, before: Storey, level: Level, broken: [Place])
   }
 }
 
+// Whether this level has kept each piece that isn't broken and has something to rest on.
+spec fn is_spared(after: Storeys, before: Storeys, level: Level, broken: [Place]) -> Bool {
+  every bay, room in after[level] {
+    (room.upright == before[level][bay].upright
+        or broken.has(upright_at(level, bay))
+        or not has_floor(after, Spot { level, bay }))
+      and (room.ceiling == before[level][bay].ceiling
+        or broken.has(ceiling_at(level, bay))
+        or not could_hang(after[level], bay))
+  }
+}
+
 // The same house once these pieces have broken, and all that they alone held up has fallen.
 pub fn House.after_breaking(self, broken: [Place]) -> House {
   claim result.weight() == @weight()
@@ -34,16 +61,31 @@ pub fn House.after_breaking(self, broken: [Place]) -> House {
     result.piece(place) is none or result.piece(place) == @piece(place)
   }
 
+  claim every place: Place {
+    if not broken.has(place) and result.could_hold(place) { result.piece(place) == @piece(place) }
+  }
+
   if broken.is_empty() { return self }
   House { storeys: with_rubble(left_standing(@storeys, broken), @storeys) }
+}
+
+// Where something that's dropped from `spot` comes to rest.
+pub fn House.landing(self, spot: Spot) -> Spot {
+  claim @has_floor(result)
+
+  var below = spot
+  while not @has_floor(below) { below.level -= 1 }
+  below
 }
 
 fn left_standing(before: Storeys, broken: [Place]) -> Storeys {
   claim every level in 0..level_count { is_held_up(result, level) }
   claim every level in 0..level_count { is_cleared(result[level], before[level], level, broken) }
+  claim every level in 0..level_count { is_spared(result, before, level, broken) }
 
   var standing = before
   for level in 0..level_count {
+    invariant every done in 0..level { is_spared(standing, before, done, broken) }
     invariant every done in 0..level { is_held_up(standing, done) }
     invariant every done in 0..level { is_cleared(standing[done], before[done], done, broken) }
     invariant every rest in level..level_count { standing[rest] == before[rest] }
@@ -76,6 +118,8 @@ fn without_unhung_ceilings(storey: Storey) -> Storey {
   claim every bay, room in storey {
     result[bay] == room or result[bay] == Room { ..room, ceiling: none }
   }
+
+  claim every bay, room in storey { result[bay] == room or not could_hang(result, bay) }
 
   var hung = storey
   for bay in 0..bay_count {

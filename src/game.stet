@@ -1,5 +1,6 @@
 // One day's salvage. Each action is one turn, however many minutes it takes.
 import ./house { Bay, House, Level, Part, Place, Spot }
+import ./loads { Loads, Visitor }
 import ./piece { Piece }
 
 pub const day_minutes = 600
@@ -7,10 +8,12 @@ pub const day_minutes = 600
 // The cart stands in the yard, just outside the door.
 pub const yard = Spot { level: 0, bay: 0 }
 pub const max_haul = 10
+const own_weight = 2
+pub const heaviest_salvager = own_weight + max_haul
 
 pub type Action = left | right | up | down | pry | wait | leave
 
-pub type Ending = drove_off | caught_indoors
+pub type Ending = drove_off | caught_indoors | hurt
 
 // Why an action can't be taken. A refused action takes no time, and isn't a turn.
 pub table Refusal | message: Str {
@@ -38,6 +41,23 @@ pub type Game {
 pub fn Game.new(building: House) -> Game { Game { house: building } }
 
 pub fn Game.haul_weight(self) -> Int { @haul.sum(piece => piece.kind.weight) }
+
+pub fn Game.loads(self) -> Loads {
+  Loads.of(@house, Visitor { spot: @spot, weight: own_weight + @haul_weight() })
+}
+
+// Whether a piece is overloaded, in the words that the claims use.
+pub spec fn Game.creaks(self, place: Place) -> Bool {
+  @house.piece(place) is some(piece) and @loads().on(place) > piece.strength
+}
+
+// The overloaded pieces, which are the ones that the screen warns of.
+pub fn Game.creaking(self) -> List<Place> {
+  claim every place: Place { result.has(place) == @creaks(place) }
+
+  carried = @loads()
+  house.all_places().filter(place => carried.overloads(@house, place))
+}
 
 pub fn Game.takings(self) -> Int { @cart.sum(piece => piece.price) }
 
@@ -107,8 +127,69 @@ fn Game.end_day(edit self) {
   @ending = if @spot == yard { :drove_off } else { :caught_indoors }
 }
 
-// The game after one turn.
+// The game after her part of a turn, and before the house has answered it.
+pub fn Game.after_move(self, action: Action) -> Game {
+  claim if succeeds { result.ending != :hurt }
+  claim if succeeds {
+    every place: Place {
+      (action is :pry and place == @target()) or result.house.piece(place) == @house.piece(place)
+    }
+  }
+
+  if @ending is not none { fail Refusal.day_over }
+  var next = copy self
+  match action {
+    :left | :right | :up | :down => next.walk(action)
+    :pry => next.pry()
+    :wait => next.minutes += wait_minutes
+    :leave => next.end_day()
+  }
+
+  next
+}
+
+// She's hurt if anything lands in her room, or if her floor goes.
+fn Game.collapse(edit self, broken: [Place]) {
+  claim if broken.is_empty() { self == old self }
+  claim (old self).spot != yard or @spot == yard
+
+  ruined = @house.after_breaking(broken)
+  if not ruined.has_floor(@spot) or ruined.room(@spot).rubble > @house.room(@spot).rubble {
+    @ending = :hurt
+  }
+
+  @spot = ruined.landing(@spot)
+  @house = ruined
+}
+
+// The game after one turn: she moves, and then whatever was creaking and is still overloaded
+// breaks.
 pub fn Game.after(self, action: Action) -> Game {
+  claim never uses Random
+
+  // A piece that wasn't creaking doesn't break. It falls only if it has nothing left to rest on.
+  claim if succeeds {
+    every place: Place {
+      if not @creaks(place) and result.house.could_hold(place) {
+        result.house.piece(place) == @after_move(action).house.piece(place)
+      }
+    }
+  }
+
+  // A creak is no bluff.
+  claim if succeeds {
+    every place: Place {
+      if @creaks(place) and @after_move(action).creaks(place) { result.house.piece(place) is none }
+    }
+  }
+
+  // With no creak to warn her, she isn't hurt, and no piece goes but the one that she pries.
+  claim if succeeds and every place: Place { not @creaks(place) } {
+    result.ending != :hurt and every place: Place {
+      (action is :pry and place == @target()) or result.house.piece(place) == @house.piece(place)
+    }
+  }
+
   // A piece is hers only once she has pried it, and then it's no longer in the house.
   claim if succeeds {
     if action is :pry {
@@ -123,15 +204,10 @@ pub fn Game.after(self, action: Action) -> Game {
   // It's paid for only when she brings it to the cart.
   claim if succeeds { result.spot == yard or result.cart == @cart }
 
-  if @ending is not none { fail Refusal.day_over }
-  var next = copy self
-  match action {
-    :left | :right | :up | :down => next.walk(action)
-    :pry => next.pry()
-    :wait => next.minutes += wait_minutes
-    :leave => next.end_day()
-  }
-
-  if next.minutes >= day_minutes { next.end_day() }
+  var next = @after_move(action)
+  warned = @creaking()
+  prove if warned.size > 0 { @creaks(warned[0]) }
+  next.collapse(next.creaking().filter(place => warned.has(place)))
+  if next.ending is none and next.minutes >= day_minutes { next.end_day() }
   next
 }

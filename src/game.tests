@@ -1,6 +1,6 @@
 import ./house { ceiling_at, upright_at }
 import ./moves { played }
-import ./sketch { house_of }
+import ./sketch { house_of, weakened }
 
 fn cottage() -> Game {
   Game.new(house_of([
@@ -73,4 +73,55 @@ test "the crew comes at dusk, and a step that's begun before then is finished" {
   expect late.minutes == 599 and late.ending is none
   expect played(late, ".").ending == :caught_indoors and played(late, ".").profit() == 0
   expect played(late, "<").ending == :drove_off and played(late, "<").profit() == 100
+}
+
+// Without the window, the wall in bay 5 carries 19, and 21 once she's upstairs on its side.
+fn gallery(weak: Place, strength: Size) -> Game {
+  Game.new(weakened(house_of([" ======", " S G W"]), weak, strength))
+}
+
+test "an overloaded piece creaks for a turn, and then breaks" {
+  pried = played(gallery(upright_at(0, 5), 18), ">>>p")
+  expect pried.creaking() == [upright_at(0, 5)]
+
+  later = played(pried, "<")
+  expect later.house.piece(upright_at(0, 5)) is none and later.house.storeys[0][5].rubble == 5
+  expect later.ending is none and later.creaking().is_empty()
+}
+
+test "a piece that's relieved in time stops creaking" {
+  upstairs = played(gallery(upright_at(0, 5), 16), ">^>>>>")
+  expect upstairs.creaking() == [upright_at(0, 5)]
+  expect played(upstairs, "<").creaking().is_empty()
+  expect played(upstairs, "<").house == upstairs.house
+  expect played(upstairs, ">").house.piece(upright_at(0, 5)) is none
+}
+
+test "each piece in a chain of failures gives its own warning" {
+  start = gallery(upright_at(0, 5), 18)
+  pried = played(Game.new(weakened(start.house, ceiling_at(0, 2), 19)), ">>>p<")
+  expect pried.creaking() == [ceiling_at(0, 2)]
+  expect played(pried, "<").house.pieces().size == 2
+  expect played(pried, "<").ending is none
+}
+
+test "she's hurt by what lands in her room, and loses half" {
+  under = played(gallery(ceiling_at(0, 3), 3), ">>>>>p<<<<<>>>")
+  expect under.ending is none
+  expect played(under, "p").creaking() == [ceiling_at(0, 3)]
+  expect played(under, "p.").ending == :hurt and played(under, "p.").profit() == 50
+  expect played(under, "p<").ending is none
+
+  // This ceiling wasn't overloaded, but it hung from the one that was.
+  expect played(under, "p>").ending == :hurt
+}
+
+test "she falls with her floor" {
+  fallen = played(gallery(ceiling_at(0, 6), 5), ">^>>>>>.")
+  expect fallen.ending == :hurt and fallen.spot == Spot { level: 0, bay: 6 }
+}
+
+test "a refused action doesn't use up the warning" {
+  pried = played(gallery(upright_at(0, 5), 18), ">>>p")
+  expect played(pried, "^") fails :no_stairs
 }

@@ -187,19 +187,29 @@ pub fn House.with_piece(self, place: Place, piece: Piece?) -> House? {
   House.of(storeys)
 }
 
-// Every standing piece, from the ground up.
-pub fn House.pieces(self) -> List<(Place, Piece)> {
-  var pieces = List<(Place, Piece)>()
+// Every place, from the ground up.
+pub fn all_places() -> List<Place> {
+  claim every place: Place { result.has(place) }
+
+  var places = List<Place>()
   for level in 0..level_count {
+    invariant every place: Place { place.spot.level >= level or places.has(place) }
+
     for bay in 0..bay_count {
-      for part in Part.all {
-        place = Place { spot: Spot { level, bay }, part }
-        if @piece(place) is some(piece) { pieces.push((place, piece)) }
+      invariant every place: Place {
+        (place.spot.level, place.spot.bay) >= (level, bay) or places.has(place)
       }
+
+      places.push(upright_at(level, bay))
+      places.push(ceiling_at(level, bay))
     }
   }
 
-  pieces
+  places
+}
+
+pub fn House.pieces(self) -> List<(Place, Piece)> {
+  all_places().filter_map(place => @piece(place).map(piece => (place, piece)))
 }
 
 pub fn upright_at(level: Level, bay: Bay) -> Place {

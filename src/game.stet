@@ -1,5 +1,5 @@
 // One day's salvage. Each action is one turn, however many minutes it takes.
-import ./house { Bay, House, Level, Part, Place, Spot }
+import ./house { Bay, House, Level, Part, Place, Spot, bay_count, ceiling_at, upright_at }
 import ./loads { Loads, Visitor }
 import ./piece { Piece }
 
@@ -9,9 +9,15 @@ pub const day_minutes = 600
 pub const yard = Spot { level: 0, bay: 0 }
 pub const max_haul = 10
 const own_weight = 2
-pub const heaviest_salvager = own_weight + max_haul
 
-pub type Action = left | right | up | down | pry | wait | leave
+// The props are hired, and one that doesn't come back loses its deposit.
+pub const prop_count = 3
+pub const prop_deposit = 40
+pub const prop = Piece { kind: :prop, strength: 45 }
+
+pub const heaviest_salvager = own_weight + max_haul + prop_count * prop.kind.weight
+
+pub type Action = left | right | up | down | tap | pry | set_prop | wait | leave
 
 pub type Ending = drove_off | caught_indoors | hurt
 
@@ -25,6 +31,10 @@ pub table Refusal | message: Str {
   nothing_to_pry  | "There's nothing here to pry loose."
   too_heavy       | "You can't carry that as well. Take your haul to the cart."
   pinned          | "It's pinned: something has nothing else to rest on."
+  no_props        | "You have no props left."
+  no_room         | "A prop needs an empty bay."
+  no_ceiling      | "There's nothing overhead to prop up."
+  nothing_to_tap  | "There's nothing new to learn by tapping here."
 }
 
 pub type Game {
@@ -33,6 +43,8 @@ pub type Game {
   // What she's carrying, and what she has brought out.
   pub readonly haul: List<Piece> = [],
   pub readonly cart: List<Piece> = [],
+  pub readonly props: Size = prop_count,
+  tapped: Set<Place> = Set(),
   pub readonly minutes: Size = 0,
   pub readonly ending: Ending? = none,
 }
@@ -43,7 +55,8 @@ pub fn Game.new(building: House) -> Game { Game { house: building } }
 pub fn Game.haul_weight(self) -> Int { @haul.sum(piece => piece.kind.weight) }
 
 pub fn Game.loads(self) -> Loads {
-  Loads.of(@house, Visitor { spot: @spot, weight: own_weight + @haul_weight() })
+  weight = own_weight + @haul_weight() + @props * prop.kind.weight
+  Loads.of(@house, Visitor { spot: @spot, weight })
 }
 
 // Whether a piece is overloaded, in the words that the claims use.
@@ -66,7 +79,14 @@ pub fn Game.forfeit(self) -> Int {
   if @ending is none or @ending == :drove_off { 0 } else { @takings() / 2 }
 }
 
-pub fn Game.profit(self) -> Int { @takings() - @forfeit() }
+pub fn Game.lost_deposits(self) -> Int { (prop_count - @props) * prop_deposit }
+
+pub fn Game.profit(self) -> Int { @takings() - @forfeit() - @lost_deposits() }
+
+// Whether she can tell a piece's load and strength. Once she can, she follows them as they change.
+pub fn Game.knows(self, place: Place) -> Bool {
+  @house.piece(place) is some(piece) and (piece.kind is :prop or @tapped.has(place))
+}
 
 // The piece that she would pry: the upright beside her, or else the ceiling.
 pub fn Game.target(self) -> Place {
@@ -104,7 +124,9 @@ pub fn step_minutes(building: House, from: Spot, to: Spot, is_hauling: Bool) -> 
   walking * (if is_hauling { 2 } else { 1 }) + building.room(to).rubble / 4
 }
 
+const tap_minutes = 4
 const pry_minutes = 15
+const prop_minutes = 5
 const wait_minutes = 1
 
 fn Game.walk(edit self, action: Action) {
@@ -114,33 +136,72 @@ fn Game.walk(edit self, action: Action) {
   if to == yard { @cart.append(replace(edit @haul, [])) }
 }
 
+// A tap sounds the upright beside her, and the ceiling and the floor for a bay each way.
+fn Game.tap(edit self) {
+  Spot { level, bay } = @spot
+  var sounded: List<Place> = [upright_at(level, bay)]
+  for near in max(bay - 1, 0)..min(bay + 2, bay_count) {
+    sounded.push(ceiling_at(level, near))
+    if level > 0 { sounded.push(ceiling_at(level - 1, near)) }
+  }
+
+  sounded.retain(place => @house.piece(place) is not none and not @knows(place))
+  if sounded.is_empty() { fail Refusal.nothing_to_tap }
+  @tapped.extend(sounded)
+  @minutes += tap_minutes
+}
+
 fn Game.pry(edit self) {
   place = @target()
   piece = @house.piece(place) else fail Refusal.nothing_to_pry
-  if @haul_weight() + piece.kind.weight > max_haul { fail Refusal.too_heavy }
+  is_prop = piece.kind is :prop
+  if not is_prop and @haul_weight() + piece.kind.weight > max_haul { fail Refusal.too_heavy }
   @house = @house.with_piece(place, none) else fail Refusal.pinned
-  @haul.push(piece)
-  @minutes += pry_minutes
+  if is_prop {
+    @props += 1
+    @minutes += prop_minutes
+  } else {
+    @haul.push(piece)
+    @minutes += pry_minutes
+  }
+}
+
+fn Game.set_prop(edit self) {
+  room = @house.room(@spot)
+  if @props == 0 { fail Refusal.no_props }
+  if room.upright is not none { fail Refusal.no_room }
+  if room.ceiling is none { fail Refusal.no_ceiling }
+  @house = @house.with_piece(upright_at(@spot.level, @spot.bay), prop)
+    else panic("she's standing on the floor that the prop needs")
+  @props -= 1
+  @minutes += prop_minutes
 }
 
 fn Game.end_day(edit self) {
   @ending = if @spot == yard { :drove_off } else { :caught_indoors }
 }
 
+// Whether every piece that stands now is still in `later`, apart from one that `action` pries.
+pub spec fn Game.leaves_standing(self, action: Action, later: House) -> Bool {
+  every place: Place {
+    @house.piece(place) is none
+      or (action is :pry and place == @target())
+      or later.piece(place) == @house.piece(place)
+  }
+}
+
 // The game after her part of a turn, and before the house has answered it.
 pub fn Game.after_move(self, action: Action) -> Game {
   claim if succeeds { result.ending != :hurt }
-  claim if succeeds {
-    every place: Place {
-      (action is :pry and place == @target()) or result.house.piece(place) == @house.piece(place)
-    }
-  }
+  claim if succeeds { @leaves_standing(action, result.house) }
 
   if @ending is not none { fail Refusal.day_over }
   var next = copy self
   match action {
     :left | :right | :up | :down => next.walk(action)
+    :tap => next.tap()
     :pry => next.pry()
+    :set_prop => next.set_prop()
     :wait => next.minutes += wait_minutes
     :leave => next.end_day()
   }
@@ -148,18 +209,33 @@ pub fn Game.after_move(self, action: Action) -> Game {
   next
 }
 
-// She's hurt if anything lands in her room, or if her floor goes.
-fn Game.collapse(edit self, broken: [Place]) {
-  claim if broken.is_empty() { self == old self }
-  claim (old self).spot != yard or @spot == yard
-
-  ruined = @house.after_breaking(broken)
-  if not ruined.has_floor(@spot) or ruined.room(@spot).rubble > @house.room(@spot).rubble {
-    @ending = :hurt
+// The house's part of a turn: those of the `warned` pieces that are still overloaded break.
+fn Game.after_collapse(self, warned: [Place]) -> Game {
+  claim if warned.is_empty() { result.house == @house and result.ending == @ending }
+  claim every place: Place {
+    if not warned.has(place) and result.house.could_hold(place) {
+      result.house.piece(place) == @house.piece(place)
+    }
   }
 
-  @spot = ruined.landing(@spot)
-  @house = ruined
+  claim every place in warned { not @creaks(place) or result.house.piece(place) is none }
+  claim every place: Place {
+    @house.piece(place) is not none or result.house.piece(place) is none
+  }
+
+  claim result.cart == @cart and result.haul == @haul
+  claim @spot != yard or result.spot == yard
+
+  ruined = @house.after_breaking(@creaking().filter(place => warned.has(place)))
+
+  // She's hurt if her floor goes, or if anything lands in her room.
+  is_hurt = not ruined.has_floor(@spot) or ruined.room(@spot).rubble > @house.room(@spot).rubble
+  Game {
+    ..self,
+    house: ruined,
+    spot: ruined.landing(@spot),
+    ending: if is_hurt { :hurt } else { @ending },
+  }
 }
 
 // The game after one turn: she moves, and then whatever was creaking and is still overloaded
@@ -185,16 +261,15 @@ pub fn Game.after(self, action: Action) -> Game {
 
   // With no creak to warn her, she isn't hurt, and no piece goes but the one that she pries.
   claim if succeeds and every place: Place { not @creaks(place) } {
-    result.ending != :hurt and every place: Place {
-      (action is :pry and place == @target()) or result.house.piece(place) == @house.piece(place)
-    }
+    result.ending != :hurt and @leaves_standing(action, result.house)
   }
 
   // A piece is hers only once she has pried it, and then it's no longer in the house.
   claim if succeeds {
     if action is :pry {
       @house.piece(@target()) is some(piece)
-        and result.cart + result.haul == @cart + @haul + [piece]
+        and result.cart + result.haul
+          == @cart + @haul + if piece.kind is :prop { [] } else { [piece] }
         and result.house.piece(@target()) is none
     } else {
       result.cart + result.haul == @cart + @haul
@@ -204,10 +279,9 @@ pub fn Game.after(self, action: Action) -> Game {
   // It's paid for only when she brings it to the cart.
   claim if succeeds { result.spot == yard or result.cart == @cart }
 
-  var next = @after_move(action)
   warned = @creaking()
   prove if warned.size > 0 { @creaks(warned[0]) }
-  next.collapse(next.creaking().filter(place => warned.has(place)))
+  var next = @after_move(action).after_collapse(warned)
   if next.ending is none and next.minutes >= day_minutes { next.end_day() }
   next
 }

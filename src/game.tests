@@ -1,6 +1,7 @@
+import random
 import ./house { ceiling_at, upright_at }
 import ./moves { played }
-import ./sketch { house_of, weakened }
+import ./sketch { house_of, ruin, weakened }
 
 fn cottage() -> Game {
   Game.new(house_of([
@@ -75,7 +76,7 @@ test "the crew comes at dusk, and a step that's begun before then is finished" {
   expect played(late, "<").ending == :drove_off and played(late, "<").profit() == 100
 }
 
-// Without the window, the wall in bay 5 carries 19, and 21 once she's upstairs on its side.
+// The wall in bay 5 carries 15, or 19 without the window. With her props, she weighs 5.
 fn gallery(weak: Place, strength: Size) -> Game {
   Game.new(weakened(house_of([" ======", " S G W"]), weak, strength))
 }
@@ -90,7 +91,7 @@ test "an overloaded piece creaks for a turn, and then breaks" {
 }
 
 test "a piece that's relieved in time stops creaking" {
-  upstairs = played(gallery(upright_at(0, 5), 16), ">^>>>>")
+  upstairs = played(gallery(upright_at(0, 5), 17), ">^>>>>")
   expect upstairs.creaking() == [upright_at(0, 5)]
   expect played(upstairs, "<").creaking().is_empty()
   expect played(upstairs, "<").house == upstairs.house
@@ -124,4 +125,88 @@ test "she falls with her floor" {
 test "a refused action doesn't use up the warning" {
   pried = played(gallery(upright_at(0, 5), 18), ">>>p")
   expect played(pried, "^") fails :no_stairs
+}
+
+test "a tap sounds the upright, and the ceiling and the floor for a bay each way" {
+  expect not cottage().knows(upright_at(1, 1))
+  tapped = played(cottage(), ">>^<t")
+  known = house.all_places().filter(place => tapped.knows(place))
+  expect known
+    == [ceiling_at(0, 1), ceiling_at(0, 2), upright_at(1, 1), ceiling_at(1, 1), ceiling_at(1, 2)]
+  expect tapped.minutes == 6 + 4
+  expect played(tapped, "t") fails :nothing_to_tap
+}
+
+test "a prop that's set in the warning turn saves the ceiling, and costs its deposit if it's left" {
+  propped = played(gallery(ceiling_at(0, 3), 3), ">>>pb")
+  expect propped.ending is none and propped.creaking().is_empty() and propped.props == 2
+  expect propped.knows(upright_at(0, 3)) and propped.loads().on(upright_at(0, 3)) == 9
+  expect played(propped, "<<<e").profit() == 100 - 40
+
+  // Taking it back starts the creaking again, and leaves her a turn to step clear.
+  taken = played(propped, "p")
+  expect taken.props == 3 and taken.haul.size == 1 and taken.creaking() == [ceiling_at(0, 3)]
+  expect played(taken, "<<<e").profit() == 100
+}
+
+test "an overloaded prop gives its own warning, and is lost" {
+  building = house_of([" ^^^^^^^", "    W", " =======", " W     W"])
+  propped = played(Game.new(building), ">>>>b")
+  expect propped.creaking() == [upright_at(0, 4)]
+  expect played(propped, "<").house.piece(upright_at(0, 4)) is none
+  expect played(propped, "<").props == 2
+  expect played(propped, "p").props == 3
+}
+
+test "a prop needs an empty bay and a ceiling, and there are three" {
+  hall = Game.new(house_of([" ======", " W"]))
+  expect played(hall, "b") fails :no_ceiling
+  expect played(hall, ">b") fails :no_room
+  expect played(hall, ">>b>b>b>b") fails :no_props
+}
+
+test "a prop frees a pinned piece, and is then pinned itself" {
+  hall = Game.new(house_of([" ==", " W"]))
+  expect played(hall, ">p") fails :pinned
+  expect played(hall, ">>b<p").haul.size == 1
+  expect played(hall, ">>b<p>p") fails :pinned
+}
+
+// Prying and walking inward come up more often, so that a short day still does some damage.
+fn busy_day(choices: [u8]) -> List<Action> {
+  menu: List<Action> = [
+    :right,
+    :right,
+    :right,
+    :pry,
+    :pry,
+    :up,
+    :up,
+    :left,
+    :left,
+    :down,
+    :set_prop,
+    :wait,
+  ]
+  choices.map(choice => menu[choice % menu.size])
+}
+
+test "in any ruin, nothing falls unheralded and no prop or haul appears" (seed: Int) {
+  var current = Game.new(ruin(seed)), rng = random.new(seed)
+  for action in busy_day(rng.bytes(60)) {
+    next = current.after(action) catch _ { continue }
+    gone = current.house.pieces().count(((place, _)) => next.house.piece(place) is none)
+    if current.creaking().is_empty() {
+      expect gone == if action is :pry { 1 } else { 0 }
+      expect next.ending != :hurt
+    }
+
+    expect next.haul_weight() <= max_haul
+    expect props_on_site(next) <= props_on_site(current)
+    current = next
+  }
+}
+
+fn props_on_site(game: Game) -> Int {
+  game.props + game.house.pieces().count(((_, piece)) => piece.kind is :prop)
 }

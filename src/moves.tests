@@ -6,7 +6,9 @@ table action_of(letter: u8) -> Action {
   '>'  => :right
   '^'  => :up
   'v'  => :down
+  't'  => :tap
   'p'  => :pry
+  'b'  => :set_prop
   'e'  => :leave
   else => :wait
 }

@@ -208,6 +208,10 @@ pub fn all_places() -> List<Place> {
   places
 }
 
+pub fn all_spots() -> List<Spot> {
+  all_places().filter(place => place.part is :upright).map(place => place.spot)
+}
+
 pub fn House.pieces(self) -> List<(Place, Piece)> {
   all_places().filter_map(place => @piece(place).map(piece => (place, piece)))
 }

@@ -1,0 +1,97 @@
+// What the game says about a turn, a piece and a day.
+import ./game { Action, Ending, Game }
+import ./house { Place }
+import ./piece { Piece }
+
+const opening_hour = 8
+
+pub fn clock(minutes: Int) -> Text { "{opening_hour + minutes / 60}:{(minutes % 60).zero_pad(2)}" }
+
+pub fn pounds(amount: Int) -> Text {
+  "{if amount < 0 { "-" } else { "" }}£{amount.abs().with_commas()}"
+}
+
+// The piece that she would pry, and what she knows of it.
+pub fn describe_target(state: Game) -> Text {
+  if state.spot == game.yard { return "Your cart. What you bring here is yours." }
+  place = state.target()
+  found = state.house.piece(place) else return "Open sky."
+  lead = if place.part is :ceiling { "Overhead" } else { "Here" }
+  worth = if found.kind is :prop {
+    ""
+  } else {
+    ", {pounds(found.price)}, weighs {found.kind.weight}"
+  }
+
+  "{lead}: {found.kind.title}{worth}. {describe_load(state, place, found)}"
+}
+
+fn describe_load(state: Game, place: Place, found: Piece) -> Text {
+  if not state.knows(place) { return "Not tapped yet." }
+  if found.is_hollow { return "It holds nothing up." }
+  "It carries {state.loads().on(place)}, and can take {found.strength}."
+}
+
+// The pieces that fell in a turn.
+pub fn fallen(before: Game, action: Action, after: Game) -> List<(Place, Piece)> {
+  before.house.pieces().filter(((place, _)) => {
+    after.house.piece(place) is none and not (action is :pry and place == before.target())
+  })
+}
+
+pub fn narrate(before: Game, action: Action, after: Game) -> Text {
+  down = fallen(before, action, after)
+  if not down.is_empty() {
+    lost = pounds(down.sum(((_, each)) => each.price))
+    what = if down is [(_, only)] {
+      "The {only.kind.title} comes"
+    } else {
+      "{down.size} pieces come"
+    }
+
+    return "CRASH! {what} down, and {lost} is smashed."
+  }
+
+  if after.takings() > before.takings() {
+    return "You load {pounds(after.takings() - before.takings())} onto the cart."
+  }
+
+  if not before.creaking().is_empty() and after.creaking().is_empty() {
+    return "The creaking stops."
+  }
+
+  match action {
+    :tap => sound(after)
+    :pry if after.haul.size > before.haul.size =>
+      "The {after.haul[before.haul.size].kind.title} comes free."
+    :pry => "You take the prop back."
+    :set_prop => "You wedge a prop under the ceiling."
+    :wait => "You stand and listen."
+    :left | :right | :up | :down | :leave => ""
+  }
+}
+
+fn sound(state: Game) -> Text {
+  match state.house.room(state.spot).upright {
+    some(upright) if upright.is_hollow => "Tok, tok. It rings hollow."
+    some(_) => "Thud. It's carrying weight."
+    none => "You sound the timbers, and chalk up what they can spare."
+  }
+}
+
+// This covers every creaking piece, since she hears them all.
+pub fn warning(state: Game) -> Text? {
+  creaking = state.creaking()
+  first = try state.house.piece(try creaking.first())
+  if creaking.size == 1 {
+    "CREAK! The {first.kind.title} marked ! breaks after your next move, unless it's eased."
+  } else {
+    "CREAK! {creaking.size} pieces marked ! break after your next move, unless they're eased."
+  }
+}
+
+pub table epitaph(ending: Ending) -> Str {
+  :drove_off      => "You drive off before the ball swings"
+  :caught_indoors => "The crew hauls you out, and takes its cut"
+  :hurt           => "You're dug out, and the doctor takes his fee"
+}

@@ -209,6 +209,11 @@ pub fn Game.after_move(self, action: Action) -> Game {
   next
 }
 
+// Whether a collapse took this room's floor away, or landed anything on it.
+pub fn is_struck(before: House, after: House, spot: Spot) -> Bool {
+  not after.has_floor(spot) or after.room(spot).rubble > before.room(spot).rubble
+}
+
 // The house's part of a turn: those of the `warned` pieces that are still overloaded break.
 fn Game.after_collapse(self, warned: [Place]) -> Game {
   claim if warned.is_empty() { result.house == @house and result.ending == @ending }
@@ -227,14 +232,11 @@ fn Game.after_collapse(self, warned: [Place]) -> Game {
   claim @spot != yard or result.spot == yard
 
   ruined = @house.after_breaking(@creaking().filter(place => warned.has(place)))
-
-  // She's hurt if her floor goes, or if anything lands in her room.
-  is_hurt = not ruined.has_floor(@spot) or ruined.room(@spot).rubble > @house.room(@spot).rubble
   Game {
     ..self,
     house: ruined,
     spot: ruined.landing(@spot),
-    ending: if is_hurt { :hurt } else { @ending },
+    ending: if is_struck(@house, ruined, @spot) { :hurt } else { @ending },
   }
 }
 

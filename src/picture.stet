@@ -1,5 +1,6 @@
 // Draws the mansion from the side, with the salvager, her cart and the wrecking crew's crane.
 import extra/tui { Color, Frame, Style }
+import ./forecast
 import ./game { Game, day_minutes }
 import ./house { House, Place, Spot, bay_count, ceiling_at, level_count, upright_at }
 import ./loads { Loads }
@@ -19,6 +20,7 @@ pub const gold: Color = :rgb(255, 205, 60)
 pub const alarm: Color = :rgb(255, 80, 70)
 pub const amber: Color = :rgb(255, 170, 60)
 const chalk: Color = :rgb(240, 240, 230)
+const ink: Color = :rgb(16, 16, 16)
 const dust: Color = :rgb(170, 155, 135)
 
 const glass_colors: [Color; 4] = [
@@ -177,7 +179,7 @@ fn draw_rubble(edit frame: Frame, state: Game, spot: Spot) {
 
 fn put_mark(edit frame: Frame, place: Place, text: Str, color: Color) {
   column = left_of(place.spot) + (bay_columns - text.char_count() + 1) / 2
-  frame.put(column, top_of(place), text, Style { color, background: :rgb(16, 16, 16), bold: true })
+  frame.put(column, top_of(place), text, Style { color, background: ink, bold: true })
 }
 
 // Chalks a tapped piece: its load on a post, and over it how much more it can take.
@@ -208,6 +210,25 @@ fn draw_salvager(edit frame: Frame, state: Game) {
   put_in_room(edit frame, state, spot, 1, bottom_of(spot), body, :rgb(120, 255, 120))
 }
 
+// These marks don't depend on color.
+fn draw_omens(edit frame: Frame, state: Game) {
+  for spot in forecast.dangerous_spots(state) {
+    put_in_room(edit frame, state, spot, 0, bottom_of(spot) - 1, ":", alarm)
+    put_in_room(edit frame, state, spot, 4, bottom_of(spot) - 1, ":", alarm)
+  }
+
+  known = forecast.of_prying(state) catch _ { none }
+  if known is some(prying) {
+    for place in prying.overloaded { put_flag(edit frame, place, "?", amber) }
+  }
+
+  for place in state.creaking() { put_flag(edit frame, place, "!", alarm) }
+}
+
+fn put_flag(edit frame: Frame, place: Place, flag: Str, background: Color) {
+  frame.put(left_of(place.spot), top_of(place), flag, Style { color: ink, background, bold: true })
+}
+
 pub fn draw(state: Game) -> Frame {
   var frame = Frame.new((columns, rows))
   draw_grounds(edit frame, state.minutes)
@@ -234,17 +255,9 @@ pub fn draw(state: Game) -> Frame {
   carried = state.loads()
   for (place, piece) in pieces {
     if state.knows(place) { draw_marks(edit frame, state.house, carried, place, piece) }
-
-    // This doesn't depend on color, or on whether she has tapped it.
-    if creaking.has(place) {
-      frame.put(left_of(place.spot), top_of(place), "!", Style {
-        color: chalk,
-        background: alarm,
-        bold: true,
-      })
-    }
   }
 
+  draw_omens(edit frame, state)
   draw_salvager(edit frame, state)
   frame
 }

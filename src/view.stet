@@ -4,10 +4,14 @@ import extra/tui { Frame, Key, Style }
 import ./app { App }
 import ./game { Action, Ending, Game }
 import ./picture { alarm, amber, gold }
+import ./route
 import ./words { clock, pounds }
 
 const columns = picture.columns
 const rows = 24
+
+// The clock turns red when she has this little time to spare for the walk out.
+const late_minutes = 30
 
 const action_keys: List<(Key, Action)> = [
   (:left, :left),
@@ -38,8 +42,8 @@ const help = """
 
   A ceiling passes its load to the nearest upright that bears weight.
   You and your haul count too. An overloaded piece creaks and shows !
-  for one move: prop it, step off it or get clear. If you're hit, or
-  indoors at dusk, you lose your haul and half of the cart.
+  for one move: prop it, step off it or get out of the : dust :
+  If you're hit, or indoors at dusk, you lose half of the cart.
   """
 
 // This runs again after every key or timer, so change the state only inside a handler.
@@ -119,7 +123,8 @@ fn screen(state: App) -> Frame {
 
 fn draw_header(edit frame: Frame, state: App) {
   day = state.game
-  is_late = game.day_minutes - day.minutes <= 60
+  way_out = route.way_out(day)
+  is_late = day.minutes + (way_out?.minutes else 0) >= game.day_minutes - late_minutes
   frame.put(0, 0, "No. {state.number}", Style { dim: true })
   frame.append("  {clock(day.minutes)}", Style {
     color: if is_late { alarm } else { :usual },
@@ -133,13 +138,18 @@ fn draw_header(edit frame: Frame, state: App) {
   )
   frame.append("  Props {day.props}", Style {})
   frame.append("  Cart {pounds(day.takings())}", Style { color: gold, bold: true })
+  if way_out is some(way) {
+    frame.append("  Exit {way.minutes} min", Style {})
+  } else {
+    frame.append("  NO WAY OUT", Style { color: alarm, bold: true })
+  }
 }
 
 // The five lines under the picture while the day lasts.
 fn advice(state: App) -> List<(Text, Style)> {
   [
     (words.describe_target(state.game), Style { bold: true }),
-    ("", Style {}),
+    (words.describe_forecast(state.game), Style {}),
     (state.message, Style { color: amber }),
     (words.warning(state.game) else "", Style { color: alarm, bold: true }),
     (

@@ -50,3 +50,9 @@ test "a small terminal asks for more room, and takes no turns" {
   expect session.has_quit()
   expect screen_after("l", (200, 60)).contains("8:01")
 }
+
+test "the screen says how far the cart is, and what a pry would overload" {
+  expect screen_after("llllll").contains("Exit 6 min")
+  expect screen_after("llllllt").contains("Prying it would overload")
+  expect screen_after("llllllp").contains("CREAK!")
+}

@@ -1,4 +1,5 @@
 // What the game says about a turn, a piece and a day.
+import ./forecast { Forecast }
 import ./game { Action, Ending, Game }
 import ./house { Place }
 import ./piece { Piece }
@@ -30,6 +31,17 @@ fn describe_load(state: Game, place: Place, found: Piece) -> Text {
   if not state.knows(place) { return "Not tapped yet." }
   if found.is_hollow { return "It holds nothing up." }
   "It carries {state.loads().on(place)}, and can take {found.strength}."
+}
+
+pub fn describe_forecast(state: Game) -> Text {
+  known = forecast.of_prying(state) catch refusal { return refusal.message }
+  Forecast { overloaded, is_uncertain } = known else return ""
+  match overloaded {
+    [] if is_uncertain => "Prying it would shift weight onto pieces that you haven't tapped."
+    [] => "Prying it would overload nothing."
+    [_] => "Prying it would overload the piece marked ?"
+    else => "Prying it would overload the {overloaded.size} pieces marked ?"
+  }
 }
 
 // The pieces that fell in a turn.

@@ -1,0 +1,31 @@
+// Finds the way from one room to another.
+import ./game { Action, Game }
+import ./house { House, Spot }
+
+pub data Route { steps: List<Action>, minutes: Int }
+
+const directions: [Action; 4] = [:left, :right, :up, :down]
+
+// The route to each room that can be reached. A storey has one staircase, so there's only one.
+pub fn routes(building: House, from: Spot, is_hauling: Bool) -> Map<Spot, Route> {
+  var found = Map.of_pairs([(from, Route { steps: [], minutes: 0 })])
+  var unexplored: List<Spot> = [from]
+  while unexplored.pop() is some(spot) {
+    for direction in directions {
+      next = game.step(building, spot, direction) catch _ { continue }
+      if found.has(next) { continue }
+      var route = found.get(spot) else panic("a spot is found before it's explored")
+      route.steps.push(direction)
+      route.minutes += game.step_minutes(building, spot, next, is_hauling)
+      found[next] = route
+      unexplored.push(next)
+    }
+  }
+
+  found
+}
+
+// The way back to the cart, or none if she's cut off.
+pub fn way_out(state: Game) -> Route? {
+  routes(state.house, state.spot, not state.haul.is_empty()).get(game.yard)
+}

@@ -7,6 +7,11 @@ pub type MansionNumber = u32
 
 pub type Dialog = help | leaving
 
+// A key that comes again this soon is taken to be held down.
+const repeat_time = 300ms
+
+type Press { action: Action, time: Duration }
+
 pub type App {
   pub readonly number: MansionNumber,
   pub readonly game: Game,
@@ -14,19 +19,29 @@ pub type App {
   pub readonly message: Text =
     "The wrecking crew comes at six. Take what you can, and be back at the cart.",
   pub dialog: Dialog? = none,
+  // The latest press of the key that set off a creak, until she lets go of it.
+  held: Press? = none,
 }
 
 pub fn App.new(number: MansionNumber) -> App {
   App { number, game: Game.new(mansion.build(number, game.heaviest_salvager)) }
 }
 
-pub fn App.act(edit self, action: Action) {
+// `now` is how long the program has been running.
+pub fn App.act(edit self, action: Action, now: Duration) {
+  // A key that's held down would spend the warning turn before she had seen it.
+  if @held is some(press) and press.action == action and now - press.time < repeat_time {
+    @held = Press { action, time: now }
+    return
+  }
+
   next = @game.after(action) catch refusal {
     @message = refusal.message
     return
   }
 
   @message = words.narrate(@game, action, next)
+  @held = if next.creaking().is_empty() { none } else { Press { action, time: now } }
   @game = next
 }
 

@@ -75,7 +75,7 @@ fn handle_keys(edit state: App) {
 
   if ui.is_pressed(:char('e')) { state.dialog = :leaving }
   for (key, action) in action_keys {
-    if ui.is_pressed(key) { state.act(action) }
+    if ui.is_pressed(key) { state.act(action, ui.elapsed()) }
   }
 }
 
@@ -104,7 +104,7 @@ fn leaving_dialog(edit state: App) {
     ui.label("y yes   n no", style: Style { color: gold }, align: :right)
     if ui.is_pressed(:char('y')) {
       state.dialog = none
-      state.act(:leave)
+      state.act(:leave, ui.elapsed())
     }
 
     if ui.is_pressed(:char('n')) or ui.is_pressed(:escape) { state.dialog = none }

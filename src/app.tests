@@ -1,0 +1,28 @@
+import ./house { ceiling_at }
+import ./sketch { house_of, weakened }
+
+// The beam in bay 3 creaks under her, and still does when she's one bay further on.
+fn upstairs() -> App {
+  building = weakened(house_of([" ======", " S"]), ceiling_at(0, 3), 16)
+  var state = App { number: 0, game: Game.new(building) }
+  state.act(:right, 0s)
+  state.act(:up, 0s)
+  state
+}
+
+test "a held key stops at a creak, for as long as it's held" {
+  var state = upstairs()
+  for repeat in 0..100 { state.act(:right, 30ms * repeat) }
+  expect state.game.spot.bay == 3 and state.game.creaking() == [ceiling_at(0, 3)]
+
+  state.act(:right, 4s)
+  expect state.game.ending == :hurt
+}
+
+test "another key answers a creak at once" {
+  var state = upstairs()
+  state.act(:right, 0s)
+  state.act(:right, 30ms)
+  state.act(:left, 60ms)
+  expect state.game.spot.bay == 2 and state.game.creaking().is_empty()
+}

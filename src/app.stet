@@ -1,6 +1,7 @@
 // The state of the interface: the day that's being played, and what's being said about it.
 import ./game { Action, Game }
 import ./mansion
+import ./rival
 import ./words
 
 pub type MansionNumber = u32
@@ -15,16 +16,18 @@ type Press { action: Action, time: Duration }
 pub type App {
   pub readonly number: MansionNumber,
   pub readonly game: Game,
+  pub readonly rival_profit: Int,
   // What came of the last key.
-  pub readonly message: Text =
-    "The wrecking crew comes at six. Take what you can, and be back at the cart.",
+  pub readonly message: Text,
   pub dialog: Dialog? = none,
   // The latest press of the key that set off a creak, until she lets go of it.
   held: Press? = none,
 }
 
 pub fn App.new(number: MansionNumber) -> App {
-  App { number, game: Game.new(mansion.build(number, game.heaviest_salvager)) }
+  start = Game.new(mansion.build(number, game.heaviest_salvager))
+  rival_profit = rival.day(start).profit()
+  App { number, game: start, rival_profit, message: words.challenge(rival_profit) }
 }
 
 // `now` is how long the program has been running.

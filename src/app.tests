@@ -4,7 +4,7 @@ import ./sketch { house_of, weakened }
 // The beam in bay 3 creaks under her, and still does when she's one bay further on.
 fn upstairs() -> App {
   building = weakened(house_of([" ======", " S"]), ceiling_at(0, 3), 16)
-  var state = App { number: 0, game: Game.new(building) }
+  var state = App { number: 0, game: Game.new(building), rival_profit: 0, message: "" }
   state.act(:right, 0s)
   state.act(:up, 0s)
   state

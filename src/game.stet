@@ -125,7 +125,7 @@ pub fn step_minutes(building: House, from: Spot, to: Spot, is_hauling: Bool) -> 
 }
 
 const tap_minutes = 4
-const pry_minutes = 15
+pub const pry_minutes = 15
 const prop_minutes = 5
 const wait_minutes = 1
 

@@ -168,7 +168,7 @@ fn reckoning(state: App, ending: Ending) -> List<(Text, Style)> {
     (state.message, Style { color: amber }),
     ("{words.epitaph(ending)}.", Style { bold: true }),
     ("{sums}. Your profit is {pounds(day.profit())}.", Style { color: gold, bold: true }),
-    ("", Style {}),
+    (words.verdict(day, state.rival_profit), Style {}),
     ("r try this mansion again  n next mansion  q quit", Style { dim: true }),
   ]
 }

@@ -56,3 +56,10 @@ test "the screen says how far the cart is, and what a pry would overload" {
   expect screen_after("llllllt").contains("Prying it would overload")
   expect screen_after("llllllp").contains("CREAK!")
 }
+
+test "the day begins with the rival's profit, and is judged against it" {
+  target = pounds(App.new(7).rival_profit)
+  expect screen_after("").contains("there's {target} in this house")
+  expect screen_after("ey")
+    .contains("would have made {target} more. You saved 0 of the 3 gold pieces.")
+}

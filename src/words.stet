@@ -2,6 +2,7 @@
 import ./forecast { Forecast }
 import ./game { Action, Ending, Game }
 import ./house { Place }
+import ./mansion { prize_count, prize_price }
 import ./piece { Piece }
 
 const opening_hour = 8
@@ -100,6 +101,22 @@ pub fn warning(state: Game) -> Text? {
   } else {
     "CREAK! {creaking.size} pieces marked ! break after your next move, unless they're eased."
   }
+}
+
+pub fn challenge(rival_profit: Int) -> Text {
+  "Careful Hob says there's {pounds(rival_profit)} in this house, and no more. Prove him wrong."
+}
+
+pub fn verdict(state: Game, rival_profit: Int) -> Text {
+  prizes = state.cart.count(each => each.price >= prize_price)
+  lead = state.profit() - rival_profit
+  against = match lead.sign() {
+    1 => "You beat Careful Hob by {pounds(lead)}"
+    0 => "You match Careful Hob to the pound"
+    else => "Careful Hob would have made {pounds(-lead)} more"
+  }
+
+  "{against}. You saved {prizes} of the {prize_count} gold pieces."
 }
 
 pub table epitaph(ending: Ending) -> Str {

@@ -9,8 +9,8 @@ import ./route
 type Errand { actions: List<Action>, pounds_an_hour: Int }
 
 // The game after these actions, or none if one is refused, sets off a creak or runs into dusk.
-fn quietly(take start: Game, actions: [Action]) -> Game? {
-  var current = start
+fn quietly(start: Game, actions: [Action]) -> Game? {
+  var current = copy start
   for action in actions {
     current = current.after(action) catch _ { return none }
     if current.ending is not none or not current.creaking().is_empty() { return none }

@@ -2,8 +2,7 @@
 import extra/tui { Color, Frame, Style }
 import ./forecast
 import ./game { Game, day_minutes }
-import ./house { House, Place, Spot, bay_count, ceiling_at, level_count, upright_at }
-import ./loads { Loads }
+import ./house { Bay, Level, Place, Spot }
 import ./mansion { prize_price }
 import ./piece { Kind, Piece }
 
@@ -23,6 +22,10 @@ const chalk: Color = :rgb(240, 240, 230)
 const ink: Color = :rgb(16, 16, 16)
 const dust: Color = :rgb(170, 155, 135)
 
+const slate: Color = :rgb(62, 68, 86)
+const iron: Color = :rgb(25, 25, 30)
+const crane_paint: Color = :rgb(240, 190, 40)
+
 const glass_colors: [Color; 4] = [
   :rgb(225, 60, 90),
   :rgb(70, 130, 255),
@@ -33,7 +36,7 @@ const glass_colors: [Color; 4] = [
 table shape(kind: Kind) -> List<Text> {
   :beam   => ["═════"]
   :roof   => ["▒▒▒▒▒"]
-  :wall   => ["┌─┬─┐", "├─┼─┤", "└─┴─┘"]
+  :wall   => ["┌───┐", "│ ◊ │", "└───┘"]
   :window => ["╭───╮", "│▚▞▚│", "│▞▚▞│"]
   :pillar => ["▀███▀", " ▐█▌ ", "▄███▄"]
   :stairs => ["   ▄█", " ▄██▀", "██▀  "]
@@ -42,7 +45,7 @@ table shape(kind: Kind) -> List<Text> {
 
 table usual_style(kind: Kind) -> Style {
   :beam   => Style { color: :rgb(70, 42, 20), background: :rgb(140, 92, 48) }
-  :roof   => Style { color: :rgb(112, 122, 142), background: :rgb(62, 68, 86) }
+  :roof   => Style { color: :rgb(112, 122, 142), background: slate }
   :wall   => Style { color: :rgb(150, 112, 84), background: :rgb(92, 62, 50) }
   :window => Style { color: :rgb(160, 160, 175), background: wallpaper }
   :pillar => Style { color: :rgb(205, 205, 215), background: wallpaper }
@@ -72,192 +75,154 @@ fn sky(minutes: Int, row: Int) -> Color {
 
 fn blend(from: Int, to: Int, percent: Int) -> u8 { u8(from + (to - from) * percent / 100) }
 
+// A picture that's being drawn, and the game that it's of.
+type Canvas { frame: Frame, state: read Game }
+
 // A room shows its wallpaper for as long as it has a ceiling.
-fn backdrop(state: Game, spot: Spot, row: Int) -> Color {
-  if state.house.room(spot).ceiling is none { sky(state.minutes, row) } else { wallpaper }
+fn Canvas.backdrop(self, column: Int, row: Int) -> Color {
+  bay = Bay.of((column - first_bay_column).floor_div(bay_columns))
+  level = Level.of((ground_row - 1 - row).floor_div(room_rows + 1))
+  is_indoors = bay is some(across)
+    and level is some(up)
+    and @state.house.storeys[up][across].ceiling is not none
+  if is_indoors { wallpaper } else { sky(@state.minutes, row) }
 }
 
-fn put_outdoors(edit frame: Frame, minutes: Int, column: Int, row: Int, text: Str, color: Color) {
-  frame.put(column, row, text, Style { color, background: sky(minutes, row) })
+// Draws text over the sky or the wallpaper. Its spaces leave what's there.
+fn Canvas.put(edit self, column: Int, row: Int, text: Str, color: Color) {
+  for offset, char in text.char_list() {
+    style = Style { color, background: @backdrop(column + offset, row) }
+    if char != ' ' { @frame.put(column + offset, row, "{char}", style) }
+  }
 }
 
-fn put_in_room(
-  edit frame: Frame,
-  state: Game,
-  spot: Spot,
-  column: Int,
-  row: Int,
-  text: Str,
-  color: Color,
-) {
-  frame.put(left_of(spot) + column, row, text, Style {
-    color,
-    background: backdrop(state, spot, row),
-  })
-}
-
-fn draw_grounds(edit frame: Frame, minutes: Int) {
+fn Canvas.draw_grounds(edit self) {
   for row in 0..ground_row {
-    put_outdoors(edit frame, minutes, 0, row, " ".repeat(columns), :usual)
-  }
-
-  from_noon = (2 * minutes - day_minutes).abs()
-  sun_row = 7 * from_noon * from_noon / (day_minutes * day_minutes)
-  put_outdoors(edit frame, minutes, 2 + 72 * minutes / day_minutes, sun_row, "▐█▌", gold)
-  frame.put(0, ground_row, "▀".repeat(columns), Style {
-    color: :rgb(70, 120, 60),
-    background: :rgb(58, 44, 34),
-  })
-
-  // The crane rolls in from the right as the day goes on.
-  crane_column = columns - 3 - 5 * min(minutes, day_minutes) / day_minutes
-  for row in 3..ground_row {
-    line = match row {
-      3 => " ┌━━━━┓"
-      4..=7 => " ┊    ╳"
-      else => "      ╳"
+    for column in 0..columns {
+      @frame.put(column, row, " ", Style { background: @backdrop(column, row) })
     }
-
-    put_outdoors(edit frame, minutes, crane_column, row, line, :rgb(240, 190, 40))
   }
 
-  put_outdoors(edit frame, minutes, crane_column, 8, "▟█▙", :rgb(25, 25, 30))
-  put_outdoors(edit frame, minutes, crane_column, 9, "▜█▛", :rgb(25, 25, 30))
-  put_outdoors(edit frame, minutes, crane_column + 3, ground_row - 1, "▄████", :rgb(240, 190, 40))
+  from_noon = 2 * @state.minutes - day_minutes
+  sun_row = 7 * from_noon * from_noon / (day_minutes * day_minutes)
+  @put(2 + 72 * @state.minutes / day_minutes, sun_row, "●", gold)
+  turf = Style { color: :rgb(70, 120, 60), background: :rgb(58, 44, 34) }
+  @frame.put(0, ground_row, "▀".repeat(columns), turf)
 }
 
-fn draw_cart(edit frame: Frame, state: Game) {
-  put_outdoors(edit frame, state.minutes, 0, ground_row - 2, "▐████▌─", :rgb(120, 72, 40))
-  put_outdoors(edit frame, state.minutes, 0, ground_row - 1, " O  O", :rgb(30, 22, 18))
-  for index, piece in state.cart {
-    style = usual_style(piece.kind)
-    color = if piece.price >= prize_price { gold } else { style.color }
-    put_outdoors(edit frame, state.minutes, 1 + index % 4, ground_row - 3 - index / 4, "▆", color)
+// The crane rolls in from the right as the day goes on.
+fn Canvas.draw_crane(edit self) {
+  column = columns - 3 - 5 * min(@state.minutes, day_minutes) / day_minutes
+  @put(column + 1, 3, "┌━━━━┓", crane_paint)
+  for row in 4..8 { @put(column + 1, row, "┊", iron) }
+  @put(column, 8, "▟█▙", iron)
+  @put(column, 9, "▜█▛", iron)
+  for row in 4..ground_row { @put(column + 6, row, "╳", crane_paint) }
+  @put(column + 3, ground_row - 1, "▄████", crane_paint)
+}
+
+fn Canvas.draw_cart(edit self) {
+  @put(0, ground_row - 2, "▐████▌─", :rgb(120, 72, 40))
+  @put(0, ground_row - 1, " ◉  ◉", iron)
+  for index, piece in @state.cart {
+    @put(1 + index % 4, ground_row - 3 - index / 4, "▆", style_of(piece).color)
   }
 }
 
-fn draw_room(edit frame: Frame, state: Game, spot: Spot) {
-  if state.house.room(spot).ceiling is none { return }
-  for row in bottom_of(spot) - room_rows + 1..=bottom_of(spot) {
-    put_in_room(edit frame, state, spot, 0, row, "     ", :usual)
-  }
+fn style_of(piece: Piece) -> Style {
+  usual = usual_style(piece.kind)
+  if piece.price >= prize_price { Style { ..usual, color: gold } } else { usual }
 }
 
-fn draw_piece(edit frame: Frame, spot: Spot, top: Int, piece: Piece, is_creaking: Bool) {
-  var style = usual_style(piece.kind)
-  if piece.price >= prize_price { style.color = gold }
-  if is_creaking {
-    style = Style { color: alarm, background: :rgb(90, 14, 14), bold: true }
-  }
+fn Canvas.draw_piece(edit self, spot: Spot, top: Int, piece: Piece, is_creaking: Bool) {
+  strained = Style { color: alarm, background: :rgb(90, 14, 14), bold: true }
+  style = if is_creaking { strained } else { style_of(piece) }
+  for row, line in shape(piece.kind) { @frame.put(left_of(spot), top + row, line, style) }
+  if piece.kind is :roof { @put(left_of(spot), top - 1, "▂▄▆▄▂", slate) }
+  if piece.kind is :window and not is_creaking { @draw_panes(spot, top) }
+}
 
-  for row, line in shape(piece.kind) { frame.put(left_of(spot), top + row, line, style) }
-  if piece.kind is not :window or is_creaking { return }
-
+fn Canvas.draw_panes(edit self, spot: Spot, top: Int) {
   for pane in 0..6 {
     color = glass_colors[(pane + spot.bay) % 4]
-    background = glass_colors[(pane + spot.bay + spot.level + 1 + pane / 3) % 4]
-    frame.put(left_of(spot) + 1 + pane % 3, top + 1 + pane / 3, "▚", Style { color, background })
+    background = glass_colors[(pane + spot.bay + 1 + spot.level % 3) % 4]
+    @frame.put(left_of(spot) + 1 + pane % 3, top + 1 + pane / 3, "▚", Style { color, background })
   }
 }
 
-fn draw_rubble(edit frame: Frame, state: Game, spot: Spot) {
-  weight = state.house.room(spot).rubble
+fn Canvas.draw_rubble(edit self, spot: Spot) {
+  weight = @state.house.room(spot).rubble
   if weight == 0 { return }
-  put_in_room(
-    edit frame,
-    state,
-    spot,
-    0,
-    bottom_of(spot),
-    if weight < 10 { "▖▄▂▄▗" } else { "▟▓█▓▙" },
-    dust,
-  )
-  if weight >= 25 {
-    put_in_room(edit frame, state, spot, 1, bottom_of(spot) - 1, "▗▓▖", dust)
-  }
+  @put(left_of(spot), bottom_of(spot), if weight < 10 { "▖▄▂▄▗" } else { "▟▓█▓▙" }, dust)
+  if weight >= 25 { @put(left_of(spot) + 1, bottom_of(spot) - 1, "▗▓▖", dust) }
 }
 
-fn put_mark(edit frame: Frame, place: Place, text: Str, color: Color) {
+fn Canvas.put_mark(edit self, place: Place, text: Str, color: Color) {
   column = left_of(place.spot) + (bay_columns - text.char_count() + 1) / 2
-  frame.put(column, top_of(place), text, Style { color, background: ink, bold: true })
+  @frame.put(column, top_of(place), text, Style { color, background: ink, bold: true })
 }
 
 // Chalks a tapped piece: its load on a post, and over it how much more it can take.
-fn draw_marks(edit frame: Frame, building: House, carried: Loads, place: Place, piece: Piece) {
-  if piece.is_hollow { return put_mark(edit frame, place, "free", chalk) }
-  if place.part is :ceiling and building.room(place.spot).has_post() { return }
-  if place.part is :upright { put_mark(edit frame, place, "↓{carried.on(place)}", chalk) }
+fn Canvas.draw_marks(edit self, place: Place, piece: Piece, load: Int) {
+  if piece.is_hollow { return @put_mark(place, "free", chalk) }
+  if place.part is :ceiling and @state.house.room(place.spot).has_post() { return }
+  if place.part is :upright { @put_mark(place, "↓{load}", chalk) }
 
-  spare = piece.strength - carried.on(place)
+  spare = piece.strength - load
   (text, color) = match spare {
     _ if spare < 0 => ("{spare}", alarm)
     _ if spare < game.heaviest_salvager => ("+{spare}", amber)
     else => ("+{spare}", Color.rgb(130, 220, 130))
   }
 
-  put_mark(edit frame, Place { ..place, part: :ceiling }, text, color)
+  @put_mark(Place { ..place, part: :ceiling }, text, color)
 }
 
-fn draw_salvager(edit frame: Frame, state: Game) {
-  spot = state.spot
-  if state.ending == :hurt {
-    return put_in_room(edit frame, state, spot, 1, bottom_of(spot), "x─<", alarm)
-  }
-
-  head = if state.haul.is_empty() { " ● " } else { "\\●/" }
-  body = if state.haul.is_empty() { "/█\\" } else { " █ " }
-  put_in_room(edit frame, state, spot, 1, bottom_of(spot) - 1, head, :rgb(255, 225, 190))
-  put_in_room(edit frame, state, spot, 1, bottom_of(spot), body, :rgb(120, 255, 120))
+fn Canvas.put_flag(edit self, place: Place, flag: Str, background: Color) {
+  @frame.put(left_of(place.spot), top_of(place), flag, Style { color: ink, background, bold: true })
 }
 
 // These marks don't depend on color.
-fn draw_omens(edit frame: Frame, state: Game) {
-  for spot in forecast.dangerous_spots(state) {
-    put_in_room(edit frame, state, spot, 0, bottom_of(spot) - 1, ":", alarm)
-    put_in_room(edit frame, state, spot, 4, bottom_of(spot) - 1, ":", alarm)
+fn Canvas.draw_omens(edit self) {
+  for spot in forecast.dangerous_spots(@state) {
+    @put(left_of(spot), bottom_of(spot) - 1, ":   :", alarm)
   }
 
-  known = forecast.of_prying(state) catch _ { none }
+  known = forecast.of_prying(@state) catch _ { none }
   if known is some(prying) {
-    for place in prying.overloaded { put_flag(edit frame, place, "?", amber) }
+    for place in prying.overloaded { @put_flag(place, "?", amber) }
   }
 
-  for place in state.creaking() { put_flag(edit frame, place, "!", alarm) }
+  for place in @state.creaking() { @put_flag(place, "!", alarm) }
 }
 
-fn put_flag(edit frame: Frame, place: Place, flag: Str, background: Color) {
-  frame.put(left_of(place.spot), top_of(place), flag, Style { color: ink, background, bold: true })
+fn Canvas.draw_salvager(edit self) {
+  (column, row) = (left_of(@state.spot) + 1, bottom_of(@state.spot))
+  if @state.ending == :hurt { return @put(column, row, "x─<", alarm) }
+  (head, body) = if @state.haul.is_empty() { (" ●", "/█\\") } else { ("\\●/", " █") }
+  @put(column, row - 1, head, :rgb(255, 225, 190))
+  @put(column, row, body, :rgb(120, 255, 120))
 }
 
 pub fn draw(state: Game) -> Frame {
-  var frame = Frame.new((columns, rows))
-  draw_grounds(edit frame, state.minutes)
-  draw_cart(edit frame, state)
-  for spot in house.all_spots() { draw_room(edit frame, state, spot) }
+  var canvas = Canvas { frame: Frame.new((columns, rows)), state }
+  canvas.draw_grounds()
+  canvas.draw_crane()
+  canvas.draw_cart()
 
   creaking = state.creaking()
   pieces = state.house.pieces()
   for (place, piece) in pieces {
-    draw_piece(edit frame, place.spot, top_of(place), piece, creaking.has(place))
-    if piece.kind is :roof {
-      put_outdoors(
-        edit frame,
-        state.minutes,
-        left_of(place.spot),
-        top_of(place) - 1,
-        "▂▄▆▄▂",
-        :rgb(62, 68, 86),
-      )
-    }
+    canvas.draw_piece(place.spot, top_of(place), piece, creaking.has(place))
   }
 
-  for spot in house.all_spots() { draw_rubble(edit frame, state, spot) }
+  for spot in house.all_spots() { canvas.draw_rubble(spot) }
   carried = state.loads()
   for (place, piece) in pieces {
-    if state.knows(place) { draw_marks(edit frame, state.house, carried, place, piece) }
+    if state.knows(place) { canvas.draw_marks(place, piece, carried.on(place)) }
   }
 
-  draw_omens(edit frame, state)
-  draw_salvager(edit frame, state)
-  frame
+  canvas.draw_omens()
+  canvas.draw_salvager()
+  canvas.frame
 }

@@ -16,16 +16,16 @@ fn hall() -> Game { Game.new(house_of([" =====", " W hSP"])) }
 test "a hollow wall looks like any other until it's tapped" {
   expect ground_floor(played(hall(), ">>")) == [
     "═════════════════════════",
-    "┌─┬─┐     ┌─┬─┐   ▄█▀███▀",
-    "├─┼─┤  ●  ├─┼─┤ ▄██▀ ▐█▌ ",
-    "└─┴─┘ /█\\ └─┴─┘██▀  ▄███▄",
+    "┌───┐     ┌───┐   ▄█▀███▀",
+    "│ ◊ │  ●  │ ◊ │ ▄██▀ ▐█▌ ",
+    "└───┘ /█\\ └───┘██▀  ▄███▄",
   ]
 }
 
 test "a tapped piece is chalked with its load and what it has to spare" {
   weak = Game.new(weakened(weakened(hall().house, upright_at(0, 1), 30), ceiling_at(0, 2), 9))
   expect ground_floor(played(weak, ">t"))[..2]
-    == ["═+17═══+5════════════════", "┌↓13┐     ┌─┬─┐   ▄█▀███▀"]
+    == ["═+17═══+5════════════════", "┌↓13┐     ┌───┐   ▄█▀███▀"]
   expect ground_floor(played(hall(), ">>>t"))[1].contains("free")
 }
 

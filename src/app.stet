@@ -1,6 +1,7 @@
 // The state of the interface: the day that's being played, and what's being said about it.
 import ./game { Action, Game }
 import ./mansion
+import ./picture { Tumble }
 import ./rival
 import ./words
 
@@ -19,6 +20,8 @@ pub type App {
   pub readonly rival_profit: Int,
   // What came of the last key.
   pub readonly message: Text,
+  // This is only for show. The game has already moved on.
+  pub readonly tumble: Tumble = Tumble {},
   pub dialog: Dialog? = none,
   // The latest press of the key that set off a creak, until she lets go of it.
   held: Press? = none,
@@ -45,7 +48,13 @@ pub fn App.act(edit self, action: Action, now: Duration) {
 
   @message = words.narrate(@game, action, next)
   @held = if next.creaking().is_empty() { none } else { Press { action, time: now } }
+  @tumble = Tumble { pieces: words.fallen(@game, action, next) }
   @game = next
+}
+
+pub fn App.advance_tumble(edit self) {
+  @tumble.rows += 1
+  if @tumble.rows >= picture.rows { @tumble = Tumble {} }
 }
 
 pub fn App.replay(edit self) { self = App.new(@number) }

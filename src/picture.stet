@@ -204,7 +204,20 @@ fn Canvas.draw_salvager(edit self) {
   @put(column, row, body, :rgb(120, 255, 120))
 }
 
-pub fn draw(state: Game) -> Frame {
+// The pieces that have just come down, and how many rows they've dropped so far.
+pub data Tumble { pieces: List<(Place, Piece)> = [], rows: Size = 0 }
+
+// Draws the pieces that haven't landed yet.
+fn Canvas.draw_tumble(edit self, tumble: Tumble) {
+  for (place, piece) in tumble.pieces {
+    top = top_of(place) + tumble.rows
+    if top + shape(piece.kind).size <= bottom_of(@state.house.landing(place.spot)) + 1 {
+      @draw_piece(place.spot, top, piece, false)
+    }
+  }
+}
+
+pub fn draw(state: Game, tumble: Tumble = Tumble {}) -> Frame {
   var canvas = Canvas { frame: Frame.new((columns, rows)), state }
   canvas.draw_grounds()
   canvas.draw_crane()
@@ -222,6 +235,7 @@ pub fn draw(state: Game) -> Frame {
     if state.knows(place) { canvas.draw_marks(place, piece, carried.on(place)) }
   }
 
+  canvas.draw_tumble(tumble)
   canvas.draw_omens()
   canvas.draw_salvager()
   canvas.frame

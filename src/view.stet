@@ -10,6 +10,9 @@ import ./words { clock, pounds }
 const columns = picture.columns
 const rows = 24
 
+// How long a falling piece takes to drop one row.
+const tumble_beat = 45ms
+
 // The clock turns red when she has this little time to spare for the walk out.
 const late_minutes = 30
 
@@ -49,6 +52,10 @@ const help = """
 // This runs again after every key or timer, so change the state only inside a handler.
 pub fn show(edit state: App) {
   if ui.is_pressed(:char('q')) { ui.quit() }
+  if not state.tumble.pieces.is_empty() and ui.every("tumble", tumble_beat) {
+    state.advance_tumble()
+  }
+
   ui.with_size((width, height) => {
     if width < columns or height < rows {
       return ui.text("Please make the terminal at least {columns} by {rows}, or press q to quit.")
@@ -115,7 +122,7 @@ fn leaving_dialog(edit state: App) {
 fn screen(state: App) -> Frame {
   var frame = Frame.new((columns, rows))
   draw_header(edit frame, state)
-  frame.put_frame(0, 1, picture.draw(state.game))
+  frame.put_frame(0, 1, picture.draw(state.game, state.tumble))
   lines = if state.game.ending is some(ending) { reckoning(state, ending) } else { advice(state) }
   for index, (text, style) in lines { frame.put(0, 1 + picture.rows + index, text, style) }
   frame

@@ -63,3 +63,18 @@ test "the day begins with the rival's profit, and is judged against it" {
   expect screen_after("ey")
     .contains("would have made {target} more. You saved 0 of the 3 gold pieces.")
 }
+
+test "a collapse tumbles down, and then the screen is still" {
+  var state = App.new(7), session = ui.Session.new((80, 24))
+  session.send_keys("llllllph")
+  first = render(edit session, edit state)
+  expect first.contains("CRASH!") and not state.tumble.pieces.is_empty()
+
+  var last = copy first
+  for _ in 0..picture.rows {
+    session.advance(tumble_beat)
+    last = render(edit session, edit state)
+  }
+
+  expect last != first and session.next_timeout() is none
+}

@@ -27,5 +27,5 @@ pub fn of_prying(state: Game) -> Forecast? {
 pub fn dangerous_spots(state: Game) -> List<Spot> {
   ruined = state.house.after_breaking(state.creaking())
   house.all_spots()
-    .filter(spot => state.house.has_floor(spot) and game.is_struck(state.house, ruined, spot))
+    .filter(spot => game.can_stand(state.house, spot) and game.is_struck(state.house, ruined, spot))
 }

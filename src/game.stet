@@ -94,6 +94,13 @@ pub fn Game.target(self) -> Place {
   Place { spot: @spot, part }
 }
 
+// She can stand on any floor that isn't a roof.
+pub fn can_stand(building: House, spot: Spot) -> Bool {
+  spot.level == 0
+    or (building.piece(ceiling_at(spot.level - 1, spot.bay)) is some(floor)
+      and floor.kind is not :roof)
+}
+
 // Where one step leads from `from`.
 pub fn step(building: House, from: Spot, action: Action) -> Spot {
   claim if succeeds { building.has_floor(result) }
@@ -114,7 +121,7 @@ pub fn step(building: House, from: Spot, action: Action) -> Spot {
   }
 
   if not building.has_floor(to) { fail Refusal.no_floor }
-  if level > 0 and building.storeys[level - 1][bay].ceiling?.kind == :roof { fail Refusal.roof }
+  if not can_stand(building, to) { fail Refusal.roof }
   to
 }
 

@@ -78,13 +78,13 @@ fn blend(from: Int, to: Int, percent: Int) -> u8 { u8(from + (to - from) * perce
 // A picture that's being drawn, and the game that it's of.
 type Canvas { frame: Frame, state: read Game }
 
-// A room shows its wallpaper for as long as it has a ceiling.
+// A room shows its wallpaper for as long as there's a ceiling somewhere above it.
 fn Canvas.backdrop(self, column: Int, row: Int) -> Color {
   bay = Bay.of((column - first_bay_column).floor_div(bay_columns))
   level = Level.of((ground_row - 1 - row).floor_div(room_rows + 1))
   is_indoors = bay is some(across)
     and level is some(up)
-    and @state.house.storeys[up][across].ceiling is not none
+    and @state.house.storeys[up..].any(storey => storey[across].ceiling is not none)
   if is_indoors { wallpaper } else { sky(@state.minutes, row) }
 }
 
@@ -236,7 +236,7 @@ pub fn draw(state: Game, tumble: Tumble = Tumble {}) -> Frame {
   }
 
   canvas.draw_tumble(tumble)
-  canvas.draw_omens()
+  if state.ending is none { canvas.draw_omens() }
   canvas.draw_salvager()
   canvas.frame
 }

@@ -121,19 +121,18 @@ fn leaving_dialog(edit state: App) {
 
 fn screen(state: App) -> Frame {
   var frame = Frame.new((columns, rows))
-  draw_header(edit frame, state)
+  draw_header(edit frame, state.game)
   frame.put_frame(0, 1, picture.draw(state.game, state.tumble))
+  frame.put(0, picture.rows, " No. {state.number} ", Style { reverse: true })
   lines = if state.game.ending is some(ending) { reckoning(state, ending) } else { advice(state) }
   for index, (text, style) in lines { frame.put(0, 1 + picture.rows + index, text, style) }
   frame
 }
 
-fn draw_header(edit frame: Frame, state: App) {
-  day = state.game
+fn draw_header(edit frame: Frame, day: Game) {
   way_out = route.way_out(day)
   is_late = day.minutes + (way_out?.minutes else 0) >= game.day_minutes - late_minutes
-  frame.put(0, 0, "No. {state.number}", Style { dim: true })
-  frame.append("  {clock(day.minutes)}", Style {
+  frame.put(0, 0, "{clock(day.minutes)}", Style {
     color: if is_late { alarm } else { :usual },
     bold: true,
   })

@@ -1,4 +1,5 @@
 // A Session runs the view with no terminal.
+import random
 
 fn render(edit session: ui.Session, edit state: App) -> Text {
   session.render((edit provider) => with ui.View = edit provider { show(edit state) }).text()
@@ -36,9 +37,9 @@ test "ending the day is confirmed, and then she can play again" {
   expect screen_after("le").contains("You aren't at the cart")
   expect screen_after("enl").contains("8:01")
   expect screen_after("ey").contains("You drive off")
-  expect screen_after("leyr").contains("No. 7  8:00")
-  expect screen_after("leyn").contains("No. 8  8:00")
-  expect screen_after("lrn").contains("No. 7  8:01")
+  for (keys, number, time) in [("leyr", 7, "8:00"), ("leyn", 8, "8:00"), ("lrn", 7, "8:01")] {
+    expect screen_after(keys).contains(" No. {number} ") and screen_after(keys).starts_with(time)
+  }
 }
 
 test "a small terminal asks for more room, and takes no turns" {
@@ -77,4 +78,19 @@ test "a collapse tumbles down, and then the screen is still" {
   }
 
   expect last != first and session.next_timeout() is none
+}
+
+test "whatever is typed, each line fits and each creak is announced" (number: u32) {
+  keys = "lllllhhhkkjttpppb ".char_list()
+  var state = App.new(number), session = ui.Session.new((80, 24)), rng = random.new(number)
+  for _ in 0..40 {
+    session.advance(1s)
+    session.send_keys("{keys[rng.below(keys.size)]}")
+    text = render(edit session, edit state)
+    lines = if state.game.ending is some(ending) { reckoning(state, ending) } else { advice(state) }
+    for (line, _) in lines { expect text.contains(line) }
+    if state.game.ending is none {
+      expect text.contains("CREAK!") == not state.game.creaking().is_empty()
+    }
+  }
 }

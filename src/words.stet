@@ -17,7 +17,7 @@ pub fn pounds(amount: Int) -> Text {
 pub fn describe_target(state: Game) -> Text {
   if state.spot == game.yard { return "Your cart. What you bring here is yours." }
   place = state.target()
-  found = state.house.piece(place) else return "Open sky."
+  found = state.house.piece(place) else return "There's nothing left to pry here."
   lead = if place.part is :ceiling { "Overhead" } else { "Here" }
   worth = if found.kind is :prop {
     ""
@@ -97,9 +97,9 @@ pub fn warning(state: Game) -> Text? {
   creaking = state.creaking()
   first = try state.house.piece(try creaking.first())
   if creaking.size == 1 {
-    "CREAK! The {first.kind.title} marked ! breaks after your next move, unless it's eased."
+    "CREAK! The {first.kind.title} marked ! will break after your move, unless eased."
   } else {
-    "CREAK! {creaking.size} pieces marked ! break after your next move, unless they're eased."
+    "CREAK! {creaking.size} pieces marked ! will break after your move, unless eased."
   }
 }
 

@@ -13,7 +13,7 @@ const own_weight = 2
 // The props are hired, and one that doesn't come back loses its deposit.
 pub const prop_count = 3
 pub const prop_deposit = 40
-pub const prop = Piece { kind: :prop, strength: 45 }
+pub const prop = Piece { kind: :prop, strength: 55 }
 
 pub const heaviest_salvager = own_weight + max_haul + prop_count * prop.kind.weight
 

@@ -19,6 +19,17 @@ test "q quits, and the terminal is put back" {
   expect Stdout.out.contains("Your cart")
 }
 
+test "--mansion chooses the mansion, and has to be a number in range" {
+  run_as_written()
+  Env.arguments = ["--mansion", "4294967296"]
+  expect main() == 2
+
+  Env.arguments = ["--mansion", "4294967295"]
+  Stdin.after(1s, "\r")
+  Stdin.after(2s, "q")
+  expect main() == 0 and Stdout.out.contains("No. 4294967295")
+}
+
 test "Ctrl-C isn't a success" {
   run_as_written()
   Stdin.after(1s, "\x03")

@@ -55,6 +55,13 @@ pub fn Game.new(building: House) -> Game { Game { house: building } }
 pub fn Game.haul_weight(self) -> Int { @haul.sum(piece => piece.kind.weight) }
 
 pub fn Game.loads(self) -> Loads {
+  // The ground carries the house, its rubble, and her with her haul and her props.
+  claim result.storeys[0].floors.sum()
+    == @house.weight()
+      + own_weight
+      + @haul.sum(piece => piece.kind.weight)
+      + @props * prop.kind.weight
+
   weight = own_weight + @haul_weight() + @props * prop.kind.weight
   Loads.of(@house, Visitor { spot: @spot, weight })
 }
@@ -251,6 +258,9 @@ fn Game.after_collapse(self, warned: [Place]) -> Game {
 // breaks.
 pub fn Game.after(self, action: Action) -> Game {
   claim never uses Random
+
+  // Until the day ends she can always wait, so the claims below don't hold merely by refusal.
+  claim if @ending is none and action is :wait { succeeds }
 
   // A piece that wasn't creaking doesn't break. It falls only if it has nothing left to rest on.
   claim if succeeds {

@@ -16,3 +16,22 @@
 4. A creak is no bluff: a creaking piece that's still overloaded after my move breaks.
 5. There's no luck in a collapse: the same house and the same moves give the same day.
 6. I'm paid once for each piece that I bring to the cart, and for nothing else.
+
+## Other rules
+- Every action is one turn, however many minutes it takes. A refused action isn't a turn.
+- An action that's begun before dusk is finished, so a last step to the cart still counts.
+- Ending the day away from the cart counts as being indoors at dusk. There's no jumping down, so
+  that's all that's left to someone who has lost her stairs.
+- She's hit if anything lands in her room, even an upright that breaks beside her, or if her floor
+  goes. Pieces fall straight down.
+- Between two uprights that are equally near, a load is halved, and the left one gets the odd unit.
+- A ceiling with a bearing upright right under it is never overloaded. A hollow upright never takes
+  weight, whatever else is removed.
+- Rubble adds a minute to a step for each 4 of its weight. Roofs can't be walked on.
+- A tapped piece's numbers stay up to date for the rest of the day. Creaks, dust and "pinned" show
+  whether or not she has tapped.
+- While something creaks, a repeat of the last key within 300 ms is ignored, so that a key that's
+  held down stops at the warning.
+- Profit can be negative, from lost props. The rival knows every load, sets no props and never lets
+  anything creak.
+- Nothing is saved, and `q` quits at once.

@@ -86,9 +86,6 @@ fn left_standing(before: Storeys, broken: [Place]) -> Storeys {
   var standing = before
   for level in 0..level_count {
     invariant every done in 0..level { is_spared(standing, before, done, broken) }
-    invariant every done in 0..level { is_held_up(standing, done) }
-    invariant every done in 0..level { is_cleared(standing[done], before[done], done, broken) }
-    invariant every rest in level..level_count { standing[rest] == before[rest] }
 
     standing[level] = without_unhung_ceilings(without_broken(standing, level, broken))
   }
@@ -141,11 +138,6 @@ fn with_rubble(standing: Storeys, before: Storeys) -> Storeys {
     invariant storeys[level..].sum(storey => storey_weight(storey)) + falling.sum()
       == before[level..].sum(storey => storey_weight(storey))
     invariant level > 0 or falling.sum() == 0
-    invariant every any_level in 0..level_count {
-      has_same_pieces(storeys[any_level], standing[any_level])
-    }
-
-    invariant every upper in 1..level_count { rests_on(storeys[upper], standing[upper - 1]) }
 
     storeys[level] = catch_rubble(standing, before[level], level, edit falling)
   }

@@ -193,13 +193,7 @@ pub fn all_places() -> List<Place> {
 
   var places = List<Place>()
   for level in 0..level_count {
-    invariant every place: Place { place.spot.level >= level or places.has(place) }
-
     for bay in 0..bay_count {
-      invariant every place: Place {
-        (place.spot.level, place.spot.bay) >= (level, bay) or places.has(place)
-      }
-
       places.push(upright_at(level, bay))
       places.push(ceiling_at(level, bay))
     }

@@ -230,9 +230,12 @@ pub fn is_struck(before: House, after: House, spot: Spot) -> Bool {
 
 // The house's part of a turn: those of the `warned` pieces that are still overloaded break.
 fn Game.after_collapse(self, warned: [Place]) -> Game {
-  claim if warned.is_empty() { result.house == @house and result.ending == @ending }
+  claim if every place in warned { not @creaks(place) } {
+    result.house == @house and result.ending == @ending
+  }
+
   claim every place: Place {
-    if not warned.has(place) and result.house.could_hold(place) {
+    if not (warned.has(place) and @creaks(place)) and result.house.could_hold(place) {
       result.house.piece(place) == @house.piece(place)
     }
   }
@@ -269,6 +272,21 @@ pub fn Game.after(self, action: Action) -> Game {
         result.house.piece(place) == @after_move(action).house.piece(place)
       }
     }
+  }
+
+  // Nor does one that she eased in time.
+  claim if succeeds {
+    every place: Place {
+      if not @after_move(action).creaks(place) and result.house.could_hold(place) {
+        result.house.piece(place) == @after_move(action).house.piece(place)
+      }
+    }
+  }
+
+  // If she eased them all, nothing falls and she isn't hurt.
+  claim if succeeds
+      and every place: Place { not (@creaks(place) and @after_move(action).creaks(place)) } {
+    result.house == @after_move(action).house and result.ending != :hurt
   }
 
   // A creak is no bluff.

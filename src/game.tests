@@ -98,6 +98,14 @@ test "a piece that's relieved in time stops creaking" {
   expect played(upstairs, ">").house.piece(upright_at(0, 5)) is none
 }
 
+test "any kind of upright that's relieved in time stays up" {
+  building = house_of([" ======", " S G {each("W", "G", "P", "S", "i")}"])
+  resting_load = Game.new(building).loads().on(upright_at(0, 5))
+  upstairs = played(Game.new(weakened(building, upright_at(0, 5), resting_load + 2)), ">^>>>>")
+  expect upstairs.creaking() == [upright_at(0, 5)]
+  expect played(upstairs, "<").house == upstairs.house
+}
+
 test "each piece in a chain of failures gives its own warning" {
   start = gallery(upright_at(0, 5), 18)
   pried = played(Game.new(weakened(start.house, ceiling_at(0, 2), 19)), ">>>p<")

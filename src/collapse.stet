@@ -52,6 +52,17 @@ spec fn is_spared(after: Storeys, before: Storeys, level: Level, broken: [Place]
   }
 }
 
+// The weight that drops to the bottom of this room: the pieces that it has lost, and if it has no
+// ceiling left, the rubble of the room above along with all that drops into that room.
+pub spec fn weight_dropped(before: Storeys, after: Storeys, level: Level, bay: Bay) -> Int {
+  decreases level_count - level
+
+  (was, now) = (before[level][bay], after[level][bay])
+  lost = (room_weight(was) - was.rubble) - (room_weight(now) - now.rubble)
+  if now.ceiling is not none or level + 1 == level_count { return lost }
+  lost + before[level + 1][bay].rubble + weight_dropped(before, after, level + 1, bay)
+}
+
 // The same house once these pieces have broken, and all that they alone held up has fallen.
 pub fn House.after_breaking(self, broken: [Place]) -> House {
   claim result.weight() == @weight()
@@ -65,13 +76,47 @@ pub fn House.after_breaking(self, broken: [Place]) -> House {
     if not broken.has(place) and result.could_hold(place) { result.piece(place) == @piece(place) }
   }
 
-  if broken.is_empty() { return self }
+  // Each floor that's left keeps its rubble, and catches all that drops straight onto it.
+  claim every spot: Spot {
+    if result.has_floor(spot) {
+      result.room(spot).rubble
+        == @room(spot).rubble + weight_dropped(@storeys, result.storeys, spot.level, spot.bay)
+    }
+  }
+
+  if broken.is_empty() {
+    prove every level in 0..level_count, bay in 0..bay_count {
+      if @has_floor(Spot { level, bay }) { weight_dropped(@storeys, @storeys, level, bay) == 0 }
+    } by {
+      nothing_drops(self, level, bay)
+    }
+
+    return self
+  }
+
   House { storeys: with_rubble(left_standing(@storeys, broken), @storeys) }
+}
+
+proof fn nothing_drops(house: House, level: Level, bay: Bay) {
+  decreases level_count - level
+  claim weight_dropped(house.storeys, house.storeys, level, bay) == 0
+
+  if level + 1 < level_count { nothing_drops(house, level + 1, bay) }
+}
+
+// What drops depends only on which pieces are left.
+proof fn drops_ignore_rubble(before: Storeys, a: Storeys, b: Storeys, level: Level, bay: Bay) {
+  require every at in 0..level_count { has_same_pieces(a[at], b[at]) }
+  decreases level_count - level
+  claim weight_dropped(before, a, level, bay) == weight_dropped(before, b, level, bay)
+
+  if level + 1 < level_count { drops_ignore_rubble(before, a, b, level + 1, bay) }
 }
 
 // Where something that's dropped from `spot` comes to rest.
 pub fn House.landing(self, spot: Spot) -> Spot {
-  claim @has_floor(result)
+  claim @has_floor(result) and result.bay == spot.bay and result.level <= spot.level
+  claim every level in result.level + 1..=spot.level { not @has_floor(Spot { ..spot, level }) }
 
   var below = spot
   while not @has_floor(below) { below.level -= 1 }
@@ -132,14 +177,41 @@ fn with_rubble(standing: Storeys, before: Storeys) -> Storeys {
   claim every level in 0..level_count { has_same_pieces(result[level], standing[level]) }
   claim every level in 0..level_count { is_held_up(result, level) }
   claim result.sum(storey => storey_weight(storey)) == before.sum(storey => storey_weight(storey))
+  claim every level in 0..level_count, bay in 0..bay_count {
+    if has_floor(standing, Spot { level, bay }) {
+      result[level][bay].rubble
+        == before[level][bay].rubble + weight_dropped(before, result, level, bay)
+    }
+  }
 
   var storeys = standing, falling: Row = [0; bay_count]
   for level in reverse 0..level_count {
     invariant storeys[level..].sum(storey => storey_weight(storey)) + falling.sum()
       == before[level..].sum(storey => storey_weight(storey))
     invariant level > 0 or falling.sum() == 0
+    invariant every bay in 0..bay_count {
+      falling[bay]
+        == if level == level_count or has_floor(standing, Spot { level, bay }) {
+          0
+        } else {
+          before[level][bay].rubble + weight_dropped(before, standing, level, bay)
+        }
+    }
+
+    invariant every done in level..level_count, bay in 0..bay_count {
+      if has_floor(standing, Spot { level: done, bay }) {
+        storeys[done][bay].rubble
+          == before[done][bay].rubble + weight_dropped(before, standing, done, bay)
+      }
+    }
 
     storeys[level] = catch_rubble(standing, before[level], level, edit falling)
+  }
+
+  prove every level in 0..level_count, bay in 0..bay_count {
+    weight_dropped(before, storeys, level, bay) == weight_dropped(before, standing, level, bay)
+  } by {
+    drops_ignore_rubble(before, storeys, standing, level, bay)
   }
 
   storeys
@@ -158,6 +230,14 @@ fn catch_rubble(standing: Storeys, before: Storey, level: Level, edit falling: R
   }
 
   claim storey_weight(result) + falling.sum() == storey_weight(before) + (old falling).sum()
+  claim every bay, room in before {
+    room_weight(result[bay]) + falling[bay] == room_weight(room) + (old falling)[bay]
+      and if has_floor(standing, Spot { level, bay }) {
+        falling[bay] == 0
+      } else {
+        result[bay].rubble == 0
+      }
+  }
 
   var storey = standing[level]
   for bay in 0..bay_count {

@@ -20,7 +20,7 @@ pub spec fn House.could_hold(self, place: Place) -> Bool {
 }
 
 // Whether `after` has no piece that `before` didn't have.
-spec fn is_remnant(after: Room, before: Room) -> Bool {
+pub spec fn is_remnant(after: Room, before: Room) -> Bool {
   (after.upright is none or after.upright == before.upright)
     and (after.ceiling is none or after.ceiling == before.ceiling)
 }
@@ -52,15 +52,30 @@ spec fn is_spared(after: Storeys, before: Storeys, level: Level, broken: [Place]
   }
 }
 
+pub spec fn pieces_weight(room: Room) -> Int { room_weight(room) - room.rubble }
+
 // The weight that drops to the bottom of this room: the pieces that it has lost, and if it has no
 // ceiling left, the rubble of the room above along with all that drops into that room.
 pub spec fn weight_dropped(before: Storeys, after: Storeys, level: Level, bay: Bay) -> Int {
   decreases level_count - level
 
   (was, now) = (before[level][bay], after[level][bay])
-  lost = (room_weight(was) - was.rubble) - (room_weight(now) - now.rubble)
+  lost = pieces_weight(was) - pieces_weight(now)
   if now.ceiling is not none or level + 1 == level_count { return lost }
   lost + before[level + 1][bay].rubble + weight_dropped(before, after, level + 1, bay)
+}
+
+// Whether a piece has gone from this room, or from one above with no ceiling left in between.
+pub spec fn is_under_a_fall(before: House, after: House, spot: Spot) -> Bool {
+  any level in spot.level..level_count {
+    has_lost_a_piece(before.storeys[level][spot.bay], after.storeys[level][spot.bay])
+      and every between in spot.level..level { after.storeys[between][spot.bay].ceiling is none }
+  }
+}
+
+pub spec fn has_lost_a_piece(before: Room, after: Room) -> Bool {
+  (before.upright is not none and after.upright is none)
+    or (before.ceiling is not none and after.ceiling is none)
 }
 
 // The same house once these pieces have broken, and all that they alone held up has fallen.
@@ -70,6 +85,10 @@ pub fn House.after_breaking(self, broken: [Place]) -> House {
   claim every place in broken { result.piece(place) is none }
   claim every place: Place {
     result.piece(place) is none or result.piece(place) == @piece(place)
+  }
+
+  claim every level in 0..level_count, bay in 0..bay_count {
+    is_remnant(result.storeys[level][bay], @storeys[level][bay])
   }
 
   claim every place: Place {
@@ -102,6 +121,25 @@ proof fn nothing_drops(house: House, level: Level, bay: Bay) {
   claim weight_dropped(house.storeys, house.storeys, level, bay) == 0
 
   if level + 1 < level_count { nothing_drops(house, level + 1, bay) }
+}
+
+proof fn remnant_weighs_less(now: Room, was: Room) {
+  require is_remnant(now, was)
+  claim pieces_weight(now) <= pieces_weight(was)
+  claim (pieces_weight(now) < pieces_weight(was)) == has_lost_a_piece(was, now)
+}
+
+// Every piece weighs something, so a heap grows just when a piece comes down on it.
+pub proof fn every_fall_has_weight(before: House, after: House, level: Level, bay: Bay) {
+  require every at in 0..level_count { is_remnant(after.storeys[at][bay], before.storeys[at][bay]) }
+  decreases level_count - level
+  claim weight_dropped(before.storeys, after.storeys, level, bay) >= 0
+  claim (weight_dropped(before.storeys, after.storeys, level, bay) > 0)
+    == is_under_a_fall(before, after, Spot { level, bay })
+
+  remnant_weighs_less(after.storeys[level][bay], before.storeys[level][bay])
+
+  if level + 1 < level_count { every_fall_has_weight(before, after, level + 1, bay) }
 }
 
 // What drops depends only on which pieces are left.

@@ -228,6 +228,11 @@ pub fn is_struck(before: House, after: House, spot: Spot) -> Bool {
   not after.has_floor(spot) or after.room(spot).rubble > before.room(spot).rubble
 }
 
+// The same in the words that the claims use, which speak of pieces and not of heaps.
+pub spec fn is_hit(before: House, after: House, spot: Spot) -> Bool {
+  not after.has_floor(spot) or house.is_under_a_fall(before, after, spot)
+}
+
 // The house's part of a turn: those of the `warned` pieces that are still overloaded break.
 fn Game.after_collapse(self, warned: [Place]) -> Game {
   claim if every place in warned { not @creaks(place) } {
@@ -245,10 +250,12 @@ fn Game.after_collapse(self, warned: [Place]) -> Game {
     @house.piece(place) is not none or result.house.piece(place) is none
   }
 
+  claim result.ending == if is_hit(@house, result.house, @spot) { :hurt } else { @ending }
   claim result.cart == @cart and result.haul == @haul
   claim @spot != yard or result.spot == yard
 
   ruined = @house.after_breaking(@creaking().filter(place => warned.has(place)))
+  proof house.every_fall_has_weight(@house, ruined, @spot.level, @spot.bay)
   Game {
     ..self,
     house: ruined,
@@ -299,6 +306,12 @@ pub fn Game.after(self, action: Action) -> Game {
   // With no creak to warn her, she isn't hurt, and no piece goes but the one that she pries.
   claim if succeeds and every place: Place { not @creaks(place) } {
     result.ending != :hurt and @leaves_standing(action, result.house)
+  }
+
+  // She's hurt if her floor goes or a piece comes down in her room, and not otherwise.
+  claim if succeeds {
+    (result.ending == :hurt)
+      == is_hit(@after_move(action).house, result.house, @after_move(action).spot)
   }
 
   // A piece is hers only once she has pried it, and then it's no longer in the house.

@@ -125,6 +125,15 @@ test "she's hurt by what lands in her room, and loses half" {
   expect played(under, "p>").ending == :hurt
 }
 
+test "old rubble in her room neither hurts her nor shields her" {
+  var storeys = copy gallery(ceiling_at(0, 3), 3).house.storeys
+  storeys[0][2].rubble = 5
+  storeys[0][3].rubble = 5
+  under = played(Game.new(House.of(storeys) else panic("the ground holds rubble")), ">>>p")
+  expect played(under, ".").ending == :hurt
+  expect played(under, "<").ending is none
+}
+
 test "she falls with her floor" {
   fallen = played(gallery(ceiling_at(0, 6), 5), ">^>>>>>.")
   expect fallen.ending == :hurt and fallen.spot == Spot { level: 0, bay: 6 }

@@ -5,7 +5,8 @@
   salvager pries out the only support of something. That would fall with no warning, so the pry is
   refused: the piece is "pinned" until a prop or another piece shares the job.
 - SPEC.md doesn't say what being hit, or being indoors at dusk, costs. Each ends the day and costs
-  half of what's on the cart, along with whatever she's carrying.
+  half of what's on the cart, along with whatever she's carrying. She keeps the odd pound, and any
+  lost deposits come out of her half.
 
 ## Rules that must always hold
 1. Nothing floats: every standing piece has a chain of support to the ground.

@@ -81,14 +81,26 @@ pub fn Game.creaking(self) -> List<Place> {
 
 pub fn Game.takings(self) -> Int { @cart.sum(piece => piece.price) }
 
-// A day that ends badly costs half of the takings.
+// A day that ends badly costs half of the takings. She keeps the odd pound.
 pub fn Game.forfeit(self) -> Int {
   if @ending is none or @ending == :drove_off { 0 } else { @takings() / 2 }
 }
 
 pub fn Game.lost_deposits(self) -> Int { (prop_count - @props) * prop_deposit }
 
-pub fn Game.profit(self) -> Int { @takings() - @forfeit() - @lost_deposits() }
+pub fn Game.profit(self) -> Int {
+  spec earned = @cart.sum(piece => piece.price)
+  spec kept = result + (prop_count - @props) * prop_deposit
+
+  // Only the cart pays, and a bad ending leaves her half of it, rounded up.
+  claim if @ending is some(:hurt | :caught_indoors) {
+    earned <= 2 * kept <= earned + 1
+  } else {
+    kept == earned
+  }
+
+  @takings() - @forfeit() - @lost_deposits()
+}
 
 // Whether she can tell a piece's load and strength. Once she can, she follows them as they change.
 pub fn Game.knows(self, place: Place) -> Bool {
@@ -328,6 +340,11 @@ pub fn Game.after(self, action: Action) -> Game {
 
   // It's paid for only when she brings it to the cart.
   claim if succeeds { result.spot == yard or result.cart == @cart }
+
+  // And then all that she brought is paid for.
+  claim if succeeds and @spot != yard and @after_move(action).spot == yard {
+    result.cart == @cart + @haul
+  }
 
   warned = @creaking()
   prove if warned.size > 0 { @creaks(warned[0]) }

@@ -69,6 +69,13 @@ test "leaving from the cart keeps the takings, and from indoors costs half" {
   expect played(sold, "e.") fails :day_over
 }
 
+test "a bad ending leaves her the odd pound, and the deposits come out of her half" {
+  ending = each(Ending.hurt, :caught_indoors)
+  day = Game { ..cottage(), cart: [Piece { kind: :beam, strength: 0, price: 35 }], ending }
+  expect day.forfeit() == 17 and day.profit() == 18
+  expect Game { ..day, props: 2 }.profit() == 18 - 40
+}
+
 test "the crew comes at dusk, and a step that's begun before then is finished" {
   late = played(cottage(), ">p" + ".".repeat(583))
   expect late.minutes == 599 and late.ending is none

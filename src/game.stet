@@ -54,13 +54,19 @@ pub fn Game.new(building: House) -> Game { Game { house: building } }
 
 pub fn Game.haul_weight(self) -> Int { @haul.sum(piece => piece.kind.weight) }
 
+pub spec fn Game.salvager_weight(self) -> Int {
+  own_weight + @haul.sum(piece => piece.kind.weight) + @props * prop.kind.weight
+}
+
 pub fn Game.loads(self) -> Loads {
   // The ground carries the house, its rubble, and her with her haul and her props.
-  claim result.storeys[0].floors.sum()
-    == @house.weight()
-      + own_weight
-      + @haul.sum(piece => piece.kind.weight)
-      + @props * prop.kind.weight
+  claim result.storeys[0].floors.sum() == @house.weight() + @salvager_weight()
+
+  // All of her weight is on the floor of her own room.
+  claim result.storeys[@spot.level].floors[@spot.bay]
+    == result.on(Place { spot: @spot, part: :upright })
+      + @house.room(@spot).rubble
+      + @salvager_weight()
 
   weight = own_weight + @haul_weight() + @props * prop.kind.weight
   Loads.of(@house, Visitor { spot: @spot, weight })

@@ -40,6 +40,11 @@ test "a visitor loads the floor that she stands on" {
   expect ground_floor(["====", "W  W"], downstairs).floors[..4] == [13, 10, 0, 13]
 }
 
+test "a visitor loads each beam between her and the post" {
+  at_the_end = Visitor { spot: Spot { level: 1, bay: 3 }, weight: 10 }
+  expect ground_floor(["====", "W"], at_the_end).ceilings[..4] == [0, 22, 18, 14]
+}
+
 test "a piece is overloaded only past its strength" {
   building = house_of(["==", "W"])
   loads = Loads.of(building, nobody)
@@ -50,7 +55,7 @@ test "a piece is overloaded only past its strength" {
 }
 
 // A slow model, which carries each piece's weight down one floor at a time, a bay at a time.
-fn model_loads(building: House) -> Map<Place, Int> {
+fn model_loads(building: House, visitor: Visitor) -> Map<Place, Int> {
   var carried = Map<Place, Int>(), above = List.filled(bay_count, 0)
   for level in reverse 0..level_count {
     rooms = building.storeys[level]
@@ -77,6 +82,8 @@ fn model_loads(building: House) -> Map<Place, Int> {
     for bay, room in rooms {
       above[bay] = room.rubble + (carried.get(upright_at(level, bay)) else 0)
     }
+
+    if visitor.spot.level == level { above[visitor.spot.bay] += visitor.weight }
   }
 
   carried
@@ -93,9 +100,12 @@ fn nearest_posts(rooms: Storey, bay: Int) -> List<Int> {
   posts.filter(post => (post - bay).abs() == nearest)
 }
 
-test "the loads in any ruin match a slow model's" (seed: Int) {
+test "the loads in any ruin match a slow model's, wherever she stands" (seed: Int, weight: u8) {
   building = ruin(seed)
-  loads = Loads.of(building, nobody)
-  expected = model_loads(building)
-  for (place, _) in building.pieces() { expect loads.on(place) == (expected.get(place) else 0) }
+  upstairs = house.all_spots().filter(spot => spot.level > 0 and building.has_floor(spot))
+  for visitor in [nobody] + upstairs.map(spot => Visitor { spot, weight }) {
+    loads = Loads.of(building, visitor)
+    expected = model_loads(building, visitor)
+    for (place, _) in building.pieces() { expect loads.on(place) == (expected.get(place) else 0) }
+  }
 }

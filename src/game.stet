@@ -62,11 +62,10 @@ pub fn Game.loads(self) -> Loads {
   // The ground carries the house, its rubble, and her with her haul and her props.
   claim result.storeys[0].floors.sum() == @house.weight() + @salvager_weight()
 
-  // All of her weight is on the floor of her own room.
-  claim result.storeys[@spot.level].floors[@spot.bay]
-    == result.on(Place { spot: @spot, part: :upright })
-      + @house.room(@spot).rubble
-      + @salvager_weight()
+  // All of her weight is on the floor of her own room, and is shared out from there.
+  claim every place: Place {
+    result.on(place) == loads.load_on(@house, @spot, @salvager_weight(), place)
+  }
 
   weight = own_weight + @haul_weight() + @props * prop.kind.weight
   Loads.of(@house, Visitor { spot: @spot, weight })

@@ -102,8 +102,8 @@ pub proof fn reaches_the_ground(house: House, level: Level) {
 // The nearest post that this bay's ceiling can hang from, in this bay or to its left.
 pub fn post_to_left(storey: Storey, bay: Bay) -> Bay? {
   claim if result is some(post) { post <= bay and hangs_from(storey, bay, post) }
-  claim if result is none {
-    every post in 0..=bay { not hangs_from(storey, bay, post) }
+  claim every post in 0..=bay {
+    if hangs_from(storey, bay, post) { result is some(nearest) and post <= nearest }
   }
 
   for post in reverse 0..bay + 1 {
@@ -116,8 +116,8 @@ pub fn post_to_left(storey: Storey, bay: Bay) -> Bay? {
 
 pub fn post_to_right(storey: Storey, bay: Bay) -> Bay? {
   claim if result is some(post) { post >= bay and hangs_from(storey, bay, post) }
-  claim if result is none {
-    every post in bay..bay_count { not hangs_from(storey, bay, post) }
+  claim every post in bay..bay_count {
+    if hangs_from(storey, bay, post) { result is some(nearest) and nearest <= post }
   }
 
   for post in bay..bay_count {

@@ -8,6 +8,8 @@ import ./house {
 }
 import ./piece { weight_of }
 
+part shares
+
 // Someone who is standing in a room, with all that she carries.
 pub data Visitor { spot: Spot, weight: Size }
 
@@ -34,6 +36,12 @@ pub spec fn weight_from(building: House, visitor: Visitor, level: Int) -> Int {
 
 // Hands `amount` from the ceiling in `bay` to a post.
 fn pass_along(edit loads: StoreyLoads, bay: Bay, post: Bay, amount: Int) {
+  claim every span in 0..bay_count {
+    loads.ceilings[span]
+      == (old loads).ceilings[span]
+        + if post < span <= bay or bay <= span < post { amount } else { 0 }
+  }
+
   loads.uprights[post] += amount
   for between in min(bay, post)..=max(bay, post) {
     if between != post { loads.ceilings[between] += amount }
@@ -49,6 +57,23 @@ fn share_out(edit loads: StoreyLoads, storey: Storey, bay: Bay, amount: Int) {
   }
 
   claim loads.floors == (old loads).floors
+  claim every post in 0..bay_count {
+    loads.uprights[post] == (old loads).uprights[post] + share(storey, bay, post, amount)
+  }
+
+  claim every span in 0..bay_count {
+    loads.ceilings[span] == (old loads).ceilings[span] + crossing(storey, bay, span, amount)
+  }
+
+  spec on_left = house.post_to_left(storey, bay) else bay
+  spec on_right = house.post_to_right(storey, bay) else bay
+  prove every span in 0..bay_count {
+    crossing(storey, bay, span, amount)
+      == share_across(storey, bay, span, on_left, amount)
+        + share_across(storey, bay, span, on_right, amount)
+  } by {
+    two_terms(storey, bay, span, amount, on_left, on_right, bay_count)
+  }
 
   match (house.post_to_left(storey, bay), house.post_to_right(storey, bay)) {
     (some(left), some(right)) if bay - left == right - bay => {
@@ -73,11 +98,25 @@ fn load_storey(storey: Storey, above: Row, visitors: Row) -> StoreyLoads {
   }
 
   claim every bay, room in storey { room.upright is not none or result.uprights[bay] == 0 }
+  claim every bay in 0..bay_count {
+    result.uprights[bay] == upright_load(storey, above, bay)
+      and result.ceilings[bay] == ceiling_load(storey, above, bay)
+  }
 
   var loads = StoreyLoads { ceilings: unloaded, uprights: unloaded, floors: unloaded }
   for bay, room in storey {
     invariant loads.uprights.sum() + storey[..bay].sum(done => done.rubble)
       == above[..bay].sum() + storey[..bay].sum(done => room_weight(done))
+    invariant every post in 0..bay_count {
+      loads.uprights[post]
+        == (if post < bay { weight_of(storey[post].upright) } else { 0 })
+          + range_list(0, bay).sum(done => share(storey, done, post, burden(storey, above, done)))
+    }
+
+    invariant every span in 0..bay_count {
+      loads.ceilings[span]
+        == range_list(0, bay).sum(done => crossing(storey, done, span, burden(storey, above, done)))
+    }
 
     loads.uprights[bay] += weight_of(room.upright)
     if room.ceiling is some(ceiling) {
@@ -113,6 +152,11 @@ pub fn Loads.of(building: House, visitor: Visitor) -> Loads {
         + if visitor.spot == (Spot { level, bay }) { visitor.weight } else { 0 }
   }
 
+  // Each piece carries just the share that the rule at the top of this file gives it.
+  claim every place: Place {
+    result.on(place) == load_on(building, visitor.spot, visitor.weight, place)
+  }
+
   var storeys =
     [StoreyLoads { ceilings: unloaded, uprights: unloaded, floors: unloaded }; level_count]
   var above = unloaded
@@ -120,6 +164,20 @@ pub fn Loads.of(building: House, visitor: Visitor) -> Loads {
     invariant above.sum() == weight_from(building, visitor, level)
     invariant every done in level..level_count {
       storeys[done].floors.sum() == weight_from(building, visitor, done)
+    }
+
+    invariant above[..] == floor_loads(building, visitor.spot, visitor.weight, level)
+    invariant every done in level..level_count, bay in 0..bay_count {
+      storeys[done].uprights[bay] == upright_load(
+        building.storeys[done],
+        floor_loads(building, visitor.spot, visitor.weight, done + 1),
+        bay,
+      )
+        and storeys[done].ceilings[bay] == ceiling_load(
+          building.storeys[done],
+          floor_loads(building, visitor.spot, visitor.weight, done + 1),
+          bay,
+        )
     }
 
     var visitors = unloaded

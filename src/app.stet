@@ -1,5 +1,7 @@
 // The state of the interface: the day that's being played, and what's being said about it.
 import ./game { Action, Game }
+import ./house { Place }
+import ./loads
 import ./mansion
 import ./picture { Tumble }
 import ./rival
@@ -28,7 +30,25 @@ pub type App {
 }
 
 pub fn App.new(number: MansionNumber) -> App {
+  // While the mansion is untouched, nothing creaks, wherever she stands and whatever she hauls.
+  claim every day: Game, place: Place {
+    if day.house == result.game.house and day.props <= game.prop_count { not day.creaks(place) }
+  }
+
   start = Game.new(mansion.build(number, game.heaviest_salvager))
+  prove every day: Game, place: Place {
+    if day.house == start.house and day.props <= game.prop_count { not day.creaks(place) }
+  } by {
+    loads.lighter_loads_less(
+      day.house,
+      day.house,
+      day.spot,
+      day.salvager_weight(),
+      game.heaviest_salvager,
+      place,
+    )
+  }
+
   rival_profit = rival.day(start).profit()
   App { number, game: start, rival_profit, message: words.challenge(rival_profit) }
 }

@@ -1,4 +1,5 @@
 import ./house { ceiling_at }
+import ./loads { Loads, Visitor }
 import ./sketch { house_of, weakened }
 
 // The beam in bay 3 creaks under her, and still does when she's one bay further on.
@@ -25,4 +26,19 @@ test "another key answers a creak at once" {
   state.act(:right, 30ms)
   state.act(:left, 60ms)
   expect state.game.spot.bay == 2 and state.game.creaking().is_empty()
+}
+
+test "the mansion that's played bears her with a full haul, and has no props of its own" (
+  number: u32,
+) {
+  start = App.new(number).game
+  unladen = start.loads().storeys[0].floors[game.yard.bay]
+  pieces = start.house.pieces()
+  for spot in house.all_spots() {
+    if not start.house.has_floor(spot) { continue }
+    carried = Loads.of(start.house, Visitor { spot, weight: unladen + game.max_haul })
+    expect pieces.all(((place, _)) => not carried.overloads(start.house, place))
+  }
+
+  expect pieces.all(((_, piece)) => piece.kind is not :prop)
 }

@@ -49,6 +49,7 @@ pub type Game {
   pub readonly ending: Ending? = none,
 }
   claim @house.has_floor(@spot)
+  claim @haul.sum(piece => piece.kind.weight) <= max_haul
 
 pub fn Game.new(building: House) -> Game { Game { house: building } }
 
@@ -73,7 +74,8 @@ pub fn Game.loads(self) -> Loads {
 
 // Whether a piece is overloaded, in the words that the claims use.
 pub spec fn Game.creaks(self, place: Place) -> Bool {
-  @house.piece(place) is some(piece) and @loads().on(place) > piece.strength
+  @house.piece(place) is some(piece)
+    and loads.load_on(@house, @spot, @salvager_weight(), place) > piece.strength
 }
 
 // The overloaded pieces, which are the ones that the screen warns of.

@@ -203,10 +203,24 @@ pub fn all_places() -> List<Place> {
 }
 
 pub fn all_spots() -> List<Spot> {
-  all_places().filter(place => place.part is :upright).map(place => place.spot)
+  claim every spot: Spot { result.has(spot) }
+
+  uprights = all_places().filter(place => place.part is :upright)
+  prove every spot: Spot { uprights.has(Place { spot, part: :upright }) }
+  prove every spot: Spot {
+    if uprights.find(Place { spot, part: :upright }) is some(at) {
+      uprights.map(place => place.spot)[at] == spot
+    }
+  }
+
+  uprights.map(place => place.spot)
 }
 
 pub fn House.pieces(self) -> List<(Place, Piece)> {
+  claim every place: Place {
+    if @piece(place) is some(piece) { result.has((place, piece)) }
+  }
+
   all_places().filter_map(place => @piece(place).map(piece => (place, piece)))
 }
 

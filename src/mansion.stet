@@ -33,9 +33,18 @@ table usual_prices(kind: Kind) -> (Int, Int) {
   :prop   => (0, 0)
 }
 
-// Until something is taken out of it, the mansion bears a visitor of this weight anywhere.
+// Whether nothing is overloaded, wherever someone of this weight stands.
+pub spec fn bears(building: House, weight: Int) -> Bool {
+  every spot: Spot, place: Place {
+    if building.has_floor(spot) and building.piece(place) is some(piece) {
+      loads.load_on(building, spot, weight, place) <= piece.strength
+    }
+  }
+}
+
 pub fn build(number: Int, heaviest_visitor: Size) -> House {
   claim never uses Random
+  claim bears(result, heaviest_visitor)
 
   var rng = random.new(number)
   extents = choose_extents(edit rng)
@@ -156,29 +165,63 @@ fn add_hollow_uprights(edit rng: Rng, edit storey: Storey, extent: Extent) {
   }
 }
 
+// Whether no piece carries more than its peak, when the visitor stands at `spot`.
+spec fn covers(peaks: Map<Place, Int>, building: House, spot: Spot, weight: Size) -> Bool {
+  every place: Place {
+    if building.has_floor(spot) and building.piece(place) is not none {
+      peaks.get(place) is some(peak) and loads.load_on(building, spot, weight, place) <= peak
+    }
+  }
+}
+
 // The most that each piece carries, wherever the visitor stands.
 fn peak_loads(building: House, weight: Size) -> Map<Place, Int> {
+  claim every spot: Spot { covers(result, building, spot, weight) }
+
   var peaks = Map<Place, Int>()
   pieces = building.pieces()
-  for level in 0..level_count {
-    for bay in 0..bay_count {
-      spot = Spot { level, bay }
-      if not building.has_floor(spot) { continue }
-      carried = Loads.of(building, Visitor { spot, weight })
-      for (place, _) in pieces {
-        edit peak = peaks.get_or_insert(place, 0)
-        peak = max(peak, carried.on(place))
-      }
+  spots = house.all_spots()
+  for at, spot in spots {
+    invariant every done in spots[..at] { covers(peaks, building, done, weight) }
+
+    if building.has_floor(spot) {
+      raise(edit peaks, pieces, Loads.of(building, Visitor { spot, weight }))
     }
   }
 
   peaks
 }
 
+fn raise(edit peaks: Map<Place, Int>, pieces: [(Place, Piece)], carried: Loads) {
+  claim every place: Place {
+    if (old peaks).get(place) is some(earlier) {
+      peaks.get(place) is some(peak) and earlier <= peak
+    }
+  }
+
+  claim every (place, _) in pieces { peaks.get(place) is some(peak) and carried.on(place) <= peak }
+
+  for (place, _) in pieces {
+    edit peak = peaks.get_or_insert(place, 0)
+    peak = max(peak, carried.on(place))
+  }
+}
+
 // Makes each piece a little stronger than it has to be.
 fn with_strengths(edit rng: Rng, building: House, heaviest_visitor: Size) -> House {
+  claim bears(result, heaviest_visitor)
+
   var storeys = copy building.storeys
-  for place, peak in peak_loads(building, heaviest_visitor) {
+  peaks = peak_loads(building, heaviest_visitor)
+  for place, peak in peaks {
+    invariant every level in 0..level_count {
+      loads.has_same_rooms(storeys[level], building.storeys[level])
+    }
+
+    invariant every done, most in peaks {
+      _rest.has(done) or (piece_in(storeys, done) is some(strong) and most <= strong.strength)
+    }
+
     edit room = storeys[place.spot.level][place.spot.bay]
     edit slot = if place.part is :upright { room.upright } else { room.ceiling }
     edit piece = slot else panic("a place with a load has a piece")
@@ -187,5 +230,20 @@ fn with_strengths(edit rng: Rng, building: House, heaviest_visitor: Size) -> Hou
     piece.strength = max(peak + rng.between(0, 12), rng.between(18, 36))
   }
 
-  standing(storeys)
+  strengthened = standing(storeys)
+  prove every spot: Spot, place: Place {
+    loads.load_on(strengthened, spot, heaviest_visitor, place)
+      <= loads.load_on(building, spot, heaviest_visitor, place)
+  } by {
+    loads.lighter_loads_less(
+      strengthened, building, spot, heaviest_visitor, heaviest_visitor, place,
+    )
+  }
+
+  strengthened
+}
+
+spec fn piece_in(storeys: Storeys, place: Place) -> Piece? {
+  room = storeys[place.spot.level][place.spot.bay]
+  if place.part is :upright { room.upright } else { room.ceiling }
 }

@@ -92,3 +92,104 @@ proof fn two_terms(
 
   if end > 0 { two_terms(storey, bay, span, amount, left, right, end - 1) }
 }
+
+// Whether two houses differ only in things that have no weight, such as strengths.
+pub spec fn has_same_shape(a: House, b: House) -> Bool {
+  every level in 0..level_count { has_same_rooms(a.storeys[level], b.storeys[level]) }
+}
+
+pub spec fn has_same_rooms(a: Storey, b: Storey) -> Bool {
+  every bay in 0..bay_count {
+    a[bay].upright?.kind == b[bay].upright?.kind
+      and a[bay].upright?.is_hollow == b[bay].upright?.is_hollow
+      and a[bay].ceiling?.kind == b[bay].ceiling?.kind
+      and a[bay].rubble == b[bay].rubble
+  }
+}
+
+// Putting something down never adds to a load, and strengths have no say in one.
+pub proof fn lighter_loads_less(
+  a: House,
+  b: House,
+  spot: Spot,
+  light: Int,
+  heavy: Int,
+  place: Place,
+) {
+  require has_same_shape(a, b), light <= heavy
+  claim load_on(a, spot, light, place) <= load_on(b, spot, heavy, place)
+
+  spec level = place.spot.level
+  floors_less(a, b, spot, light, heavy, level + 1)
+  storey_less(
+    a.storeys[level],
+    b.storeys[level],
+    floor_loads(a, spot, light, level + 1),
+    floor_loads(b, spot, heavy, level + 1),
+    place.spot.bay,
+  )
+}
+
+spec fn is_no_heavier(light: [Int], heavy: [Int]) -> Bool {
+  light.size == bay_count
+    and heavy.size == bay_count
+    and every bay in 0..bay_count { light[bay] <= heavy[bay] }
+}
+
+proof fn floors_less(a: House, b: House, spot: Spot, light: Int, heavy: Int, level: Int) {
+  require has_same_shape(a, b), light <= heavy, level >= 0
+  decreases level_count - level
+  claim is_no_heavier(floor_loads(a, spot, light, level), floor_loads(b, spot, heavy, level))
+
+  if level < level_count {
+    floors_less(a, b, spot, light, heavy, level + 1)
+    spec on_a = floor_loads(a, spot, light, level + 1)
+    spec on_b = floor_loads(b, spot, heavy, level + 1)
+    prove every bay in 0..bay_count {
+      upright_load(a.storeys[level], on_a, bay) <= upright_load(b.storeys[level], on_b, bay)
+    } by {
+      storey_less(a.storeys[level], b.storeys[level], on_a, on_b, bay)
+    }
+  }
+}
+
+proof fn storey_less(a: Storey, b: Storey, on_a: [Int], on_b: [Int], at: Bay) {
+  require has_same_rooms(a, b), is_no_heavier(on_a, on_b)
+  claim upright_load(a, on_a, at) <= upright_load(b, on_b, at)
+  claim ceiling_load(a, on_a, at) <= ceiling_load(b, on_b, at)
+
+  prove every bay in 0..bay_count { burden(a, on_a, bay) <= burden(b, on_b, bay) }
+  prove every bay in 0..bay_count {
+    share(a, bay, at, burden(a, on_a, bay)) <= share(b, bay, at, burden(b, on_b, bay))
+  } by {
+    share_less(a, b, bay, at, burden(a, on_a, bay), burden(b, on_b, bay))
+  }
+
+  prove every bay in 0..bay_count {
+    crossing(a, bay, at, burden(a, on_a, bay)) <= crossing(b, bay, at, burden(b, on_b, bay))
+  } by {
+    crossing_less(a, b, bay, at, burden(a, on_a, bay), burden(b, on_b, bay))
+  }
+}
+
+proof fn crossing_less(a: Storey, b: Storey, bay: Int, span: Int, light: Int, heavy: Int) {
+  require has_same_rooms(a, b), light <= heavy
+  claim crossing(a, bay, span, light) <= crossing(b, bay, span, heavy)
+
+  prove every post in 0..bay_count {
+    share_across(a, bay, span, post, light) <= share_across(b, bay, span, post, heavy)
+  } by {
+    share_less(a, b, bay, post, light, heavy)
+  }
+}
+
+proof fn share_less(a: Storey, b: Storey, bay: Int, post: Int, light: Int, heavy: Int) {
+  require has_same_rooms(a, b), light <= heavy
+  claim share(a, bay, post, light) <= share(b, bay, post, heavy)
+
+  prove every other in 0..bay_count {
+    house.hangs_from(a, bay, other) == house.hangs_from(b, bay, other)
+  }
+
+  prove is_nearest(a, bay, post) == is_nearest(b, bay, post)
+}

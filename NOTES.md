@@ -17,6 +17,7 @@
 4. A creak is no bluff: a creaking piece that's still overloaded after my move breaks.
 5. There's no luck in a collapse: the same house and the same moves give the same day.
 6. I'm paid once for each piece that I bring to the cart, and for nothing else.
+7. I can trust the dust: whatever my move is, I'm not hurt if it leaves me in a room that had none.
 
 ## Other rules
 - Every action is one turn, however many minutes it takes. A refused action isn't a turn.
@@ -31,6 +32,9 @@
 - Rubble adds a minute to a step for each 4 of its weight. Roofs can't be walked on.
 - A tapped piece's numbers stay up to date for the rest of the day. Creaks, dust and "pinned" show
   whether or not she has tapped.
+- Dust falls in each room that would be hit if all that's creaking broke. It also falls in her own
+  room if prying there would bring the collapse down on her, and then the screen says that she can
+  safely stand there.
 - While something creaks, a repeat of the last key within 300 ms is ignored, so that a key that's
   held down stops at the warning.
 - Profit can be negative, from lost props. The rival knows every load, sets no props and never lets

@@ -1,5 +1,5 @@
 // What the salvager can work out before she acts.
-import ./game { Game }
+import ./game { Action, Game }
 import ./house { Place, Spot }
 
 // What prying her target would do at once, as far as she knows.
@@ -23,9 +23,45 @@ pub fn of_prying(state: Game) -> Forecast? {
   }
 }
 
-// The rooms where she would be hurt if all that's creaking broke. Dust trickles into these.
+// The room where this action would get her hurt, or none if it's safe or would be refused.
+pub fn injury(state: Game, action: Action) -> Spot? {
+  claim if state.after(action) returns next {
+    result == if next.ending == :hurt { state.after_move(action).spot } else { none }
+  }
+
+  moved = state.after_move(action) catch _ { return none }
+  next = state.after(action) catch _ { return none }
+  if next.ending == :hurt { moved.spot } else { none }
+}
+
+// Dust trickles into the rooms where she would be hurt if all that's creaking broke, and into any
+// other where her next move could get her hurt. A pry can do that, by taking away a support that
+// would have outlasted the collapse.
 pub fn dangerous_spots(state: Game) -> List<Spot> {
-  ruined = state.house.after_breaking(state.creaking())
-  house.all_spots()
+  // Whatever she does, she isn't hurt if it leaves her in a room that had no dust.
+  claim every action: Action {
+    if state.after(action) returns next and next.ending == :hurt {
+      result.has(state.after_move(action).spot)
+    }
+  }
+
+  // There's no dust without a creak.
+  claim if every place: Place { not state.creaks(place) } { result.is_empty() }
+
+  creaking = state.creaking()
+  prove if creaking.size > 0 { state.creaks(creaking[0]) }
+  if creaking.is_empty() { return [] }
+
+  ruined = state.house.after_breaking(creaking)
+  var spots = house.all_spots()
     .filter(spot => game.can_stand(state.house, spot) and game.is_struck(state.house, ruined, spot))
+  for at, action in Action.all {
+    invariant every tried in Action.all[..at] {
+      if injury(state, tried) returns some(spot) { spots.has(spot) }
+    }
+
+    if injury(state, action) is some(spot) { spots.push_unique(spot) }
+  }
+
+  spots
 }

@@ -1,6 +1,6 @@
 import random
-import ./game { Action }
 import ./house { ceiling_at, upright_at }
+import ./mansion
 import ./moves { played }
 import ./sketch { house_of, ruin, weakened }
 
@@ -23,17 +23,23 @@ test "dust falls where a collapse would land" {
     == [Spot { level: 0, bay: 3 }, Spot { level: 1, bay: 3 }]
 }
 
-test "in any ruin, a step to a room with no dust is never hurt" (seed: Int) {
+test "dust falls where her own pry would bring a collapse down on her" {
+  day = played(Game.new(mansion.build(639, game.heaviest_salvager)), ">>>p>")
+  expect played(day, "p").ending == :hurt and played(day, ".").ending is none
+  expect dangerous_spots(day).has(day.spot)
+  expect not dangerous_spots(day).has(played(day, ">").spot)
+}
+
+test "in any ruin, no move that ends in a room with no dust is hurt" (seed: Int) {
   menu: List<Action> = [:right, :right, :right, :up, :up, :left, :pry, :wait]
   var current = Game.new(ruin(seed)), rng = random.new(seed)
   for _ in 0..30 {
-    action = menu[rng.below(menu.size)]
-    moved = current.after_move(action) catch _ { continue }
-    next = current.after(action)
-    if action is not :pry and next.ending == :hurt {
-      expect dangerous_spots(current).has(moved.spot)
+    dusty = dangerous_spots(current)
+    for action in Action.all {
+      moved = current.after_move(action) catch _ { continue }
+      if current.after(action).ending == :hurt { expect dusty.has(moved.spot) }
     }
 
-    current = next
+    current = current.after(menu[rng.below(menu.size)]) catch _ { continue }
   }
 }

@@ -36,3 +36,11 @@ test "each creaking piece is marked, tapped or not" (seed: Int) {
     expect (lines[top_of(place)][left_of(place.spot)] == '!') == state.creaking().has(place)
   }
 }
+
+test "dust is drawn in each dangerous room and in no other, wherever she stands" (seed: Int) {
+  state = played(Game.new(ruin(seed)), ">".repeat(seed.floor_mod(4))) catch _ { return }
+  if state.ending is not none { return }
+  lines = draw(state).text().lines().map(line => line.pad_end(columns).char_list())
+  dusty = house.all_spots().filter(spot => lines[bottom_of(spot) - 1][left_of(spot)] == ':')
+  expect Set.of(dusty) == Set.of(forecast.dangerous_spots(state))
+}

@@ -5,9 +5,9 @@ fn render(edit session: ui.Session, edit state: App) -> Text {
   session.render((edit provider) => with ui.View = edit provider { show(edit state) }).text()
 }
 
-// The text on the screen after these keys are typed in mansion 7, a second apart.
-fn screen_after(keys: Str, size: (Int, Int) = (80, 24)) -> Text {
-  var state = App.new(7), session = ui.Session.new(size)
+// The text on the screen after these keys are typed in a mansion, a second apart.
+fn screen_after(keys: Str, size: (Int, Int) = (80, 24), mansion: u32 = 7) -> Text {
+  var state = App.new(mansion), session = ui.Session.new(size)
   for key in keys.chars {
     session.advance(1s)
     session.send_keys("{key}")
@@ -56,6 +56,15 @@ test "the screen says how far the cart is, and what a pry would overload" {
   expect screen_after("llllll").contains("Exit 6 min")
   expect screen_after("llllllt").contains("Prying it would overload")
   expect screen_after("llllllp").contains("CREAK!")
+}
+
+test "the screen warns of a pry that would bring a collapse down on her" {
+  text = screen_after("lllpl", mansion: 639)
+  expect text.contains(":\\●/:") and text.contains("prying would bring the collapse down on you")
+  expect screen_after("lllplp", mansion: 639).contains("You're dug out")
+
+  // Where she was a move earlier, standing still isn't safe.
+  expect not screen_after("lllp", mansion: 639).contains("You can stand here")
 }
 
 test "the day begins with the rival's profit, and is judged against it" {

@@ -35,6 +35,11 @@ fn describe_load(state: Game, place: Place, found: Piece) -> Text {
 }
 
 pub fn describe_forecast(state: Game) -> Text {
+  // The dust alone wouldn't tell her that she may stay where she is.
+  if forecast.injury(state, :pry) is not none and forecast.injury(state, :wait) is none {
+    return "You can stand here, but prying would bring the collapse down on you."
+  }
+
   known = forecast.of_prying(state) catch refusal { return refusal.message }
   Forecast { overloaded, is_uncertain } = known else return ""
   match overloaded {

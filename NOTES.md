@@ -7,6 +7,10 @@
 - SPEC.md doesn't say what being hit, or being indoors at dusk, costs. Each ends the day and costs
   half of what's on the cart, along with whatever she's carrying. She keeps the odd pound, and any
   lost deposits come out of her half.
+- A terminal doesn't say when a key is let go, so a held key is told by its timing (see below).
+  Someone who answers a creak with the same key within 2 s has to press it twice. A keyboard that
+  waits 2 s or more before it repeats, or 300 ms or more between repeats, still spends the warning.
+  Only asking for a different key would stop those too. Is that worth an extra key at each creak?
 
 ## Rules that must always hold
 1. Nothing floats: every standing piece has a chain of support to the ground.
@@ -35,8 +39,9 @@
 - Dust falls in each room that would be hit if all that's creaking broke. It also falls in her own
   room if prying there would bring the collapse down on her, and then the screen says that she can
   safely stand there.
-- While something creaks, a repeat of the last key within 300 ms is ignored, so that a key that's
-  held down stops at the warning.
+- A key that's held down stops at the warning. While something creaks, the key that took the last
+  turn is ignored if it comes again within 2 s, and then for as long as it keeps coming within
+  300 ms. The screen says so. Any other move is taken at once.
 - Profit can be negative, from lost props. The rival knows every load, sets no props and never lets
   anything creak.
 - Nothing is saved, and `q` quits at once.

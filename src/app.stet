@@ -11,10 +11,12 @@ pub type MansionNumber = u32
 
 pub type Dialog = help | leaving
 
-// A key that comes again this soon is taken to be held down.
+// A terminal doesn't say when a key is let go, so one that comes again this soon is taken to be
+// held down. A keyboard waits much longer before its first repeat than between the later ones.
+const first_repeat_time = 2s
 const repeat_time = 300ms
 
-type Press { action: Action, time: Duration }
+type Press { action: Action, time: Duration, is_repeat: Bool = false }
 
 pub type App {
   pub readonly number: MansionNumber,
@@ -53,11 +55,26 @@ pub fn App.new(number: MansionNumber) -> App {
   App { number, game: start, rival_profit, message: words.challenge(rival_profit) }
 }
 
+// Whether this could be the key that set off a creak, still held down.
+fn App.could_be_held(self, action: Action, now: Duration) -> Bool {
+  press = @held else return false
+  press.action == action
+    and now - press.time < if press.is_repeat { repeat_time } else { first_repeat_time }
+}
+
+// Whether the last key was ignored, since it may have been held down.
+pub fn App.has_ignored_key(self) -> Bool { @held is some(press) and press.is_repeat }
+
 // `now` is how long the program has been running.
 pub fn App.act(edit self, action: Action, now: Duration) {
+  // Unless it's ignored, a key takes exactly one turn by the game's rules, whenever it's pressed.
+  claim if not (old self).could_be_held(action, now) and (old @game).after(action) returns next {
+    identical(@game, next)
+  }
+
   // A key that's held down would spend the warning turn before she had seen it.
-  if @held is some(press) and press.action == action and now - press.time < repeat_time {
-    @held = Press { action, time: now }
+  if @could_be_held(action, now) {
+    @held = Press { action, time: now, is_repeat: true }
     return
   }
 

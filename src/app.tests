@@ -20,6 +20,36 @@ test "a held key stops at a creak, for as long as it's held" {
   expect state.game.ending == :hurt
 }
 
+test "it stops whatever the keyboard's delay and rate, and whichever press set off the creak" {
+  (delay, gap) = (each(100ms, 250ms, 500ms, 660ms, 1s, 1999ms), each(15ms, 90ms, 299ms))
+  var state = upstairs()
+  if each(true, false) { state.act(:right, 9900ms) }
+  state.act(:right, 10s)
+  for repeat in 0..40 { state.act(:right, 10s + delay + gap * repeat) }
+  expect state.game.spot.bay == 3 and state.game.creaking() == [ceiling_at(0, 3)]
+}
+
+test "the same key answers a creak after a pause, or at the second try" {
+  var patient = upstairs()
+  patient.act(:right, 0s)
+  patient.act(:right, 10s)
+  var hasty = copy patient
+
+  patient.act(:right, 12s)
+  expect patient.game.spot.bay == 4
+
+  hasty.act(:right, 10500ms)
+  expect hasty.game.spot.bay == 3 and hasty.has_ignored_key()
+  hasty.act(:right, 10800ms)
+  expect hasty.game.spot.bay == 4 and not hasty.has_ignored_key()
+}
+
+test "a refused key doesn't let a held one through" {
+  var state = upstairs()
+  for action in [Action.right, :right, :up, :right] { state.act(action, 10s) }
+  expect state.game.spot.bay == 3
+}
+
 test "another key answers a creak at once" {
   var state = upstairs()
   state.act(:right, 0s)

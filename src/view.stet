@@ -158,11 +158,22 @@ fn advice(state: App) -> List<(Text, Style)> {
     (words.describe_forecast(state.game), Style {}),
     (state.message, Style { color: amber }),
     (words.warning(state.game) else "", Style { color: alarm, bold: true }),
-    (
-      "←↑↓→ move  t tap  p pry  b brace  space wait  e end the day  ? help  q quit",
-      Style { dim: true },
-    ),
+    key_hint(state),
   ]
+}
+
+fn key_hint(state: App) -> (Text, Style) {
+  if state.has_ignored_key() {
+    return (
+      "That key may have been held down. Let go, and press it again if you mean it.",
+      Style { color: amber },
+    )
+  }
+
+  (
+    "←↑↓→ move  t tap  p pry  b brace  space wait  e end the day  ? help  q quit",
+    Style { dim: true },
+  )
 }
 
 fn reckoning(state: App, ending: Ending) -> List<(Text, Style)> {

@@ -67,6 +67,28 @@ test "the screen warns of a pry that would bring a collapse down on her" {
   expect not screen_after("lllp", mansion: 639).contains("You can stand here")
 }
 
+test "a held key whose first press sets off a creak is ignored after that, and the screen says so" {
+  var state = App.new(70), session = ui.Session.new((80, 24))
+  for key in "llllllllkhhhkhph".chars {
+    session.advance(1s)
+    session.send_keys("{key}")
+    expect not render(edit session, edit state).contains("held down")
+  }
+
+  warned = copy state.game
+  for repeat in 0..30 {
+    session.advance(if repeat == 0 { 500ms } else { 30ms })
+    session.send_keys("h")
+    text = render(edit session, edit state)
+    expect state.game == warned and text.contains("CREAK!")
+    expect text.contains("may have been held down. Let go, and press it again if you mean it.")
+  }
+
+  session.advance(1s)
+  session.send_keys("h")
+  expect render(edit session, edit state).contains("You're dug out")
+}
+
 test "the day begins with the rival's profit, and is judged against it" {
   target = pounds(App.new(7).rival_profit)
   expect screen_after("").contains("there's {target} in this house")

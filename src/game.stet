@@ -59,6 +59,11 @@ pub spec fn Game.salvager_weight(self) -> Int {
   own_weight + @haul.sum(piece => piece.kind.weight) + @props * prop.kind.weight
 }
 
+// The weight of the house, its rubble, the salvager and all that's on the cart.
+pub spec fn Game.total_weight(self) -> Int {
+  @house.weight() + @salvager_weight() + @cart.sum(piece => piece.kind.weight)
+}
+
 pub fn Game.loads(self) -> Loads {
   // The ground carries the house, its rubble, and her with her haul and her props.
   claim result.storeys[0].floors.sum() == @house.weight() + @salvager_weight()
@@ -227,6 +232,20 @@ pub spec fn Game.leaves_standing(self, action: Action, later: House) -> Bool {
 pub fn Game.after_move(self, action: Action) -> Game {
   claim if succeeds { result.ending != :hurt }
   claim if succeeds { @leaves_standing(action, result.house) }
+  claim if succeeds { result.total_weight() == @total_weight() }
+
+  // She adds nothing to the house but one of her props, and moves no rubble.
+  claim if succeeds {
+    every place: Place {
+      if @house.piece(place) is none and result.house.piece(place) is some(added) {
+        action is :set_prop and place == (Place { spot: @spot, part: :upright }) and added == prop
+      }
+    }
+  }
+
+  claim if succeeds {
+    every spot: Spot { result.house.room(spot).rubble == @house.room(spot).rubble }
+  }
 
   if @ending is not none { fail Refusal.day_over }
   var next = copy self
@@ -271,6 +290,7 @@ fn Game.after_collapse(self, warned: [Place]) -> Game {
 
   claim result.ending == if is_hit(@house, result.house, @spot) { :hurt } else { @ending }
   claim result.cart == @cart and result.haul == @haul
+  claim result.total_weight() == @total_weight()
   claim @spot != yard or result.spot == yard
 
   ruined = @house.after_breaking(@creaking().filter(place => warned.has(place)))
@@ -332,6 +352,9 @@ pub fn Game.after(self, action: Action) -> Game {
     (result.ending == :hurt)
       == is_hit(@after_move(action).house, result.house, @after_move(action).spot)
   }
+
+  // No weight is lost or made up, whether it's pried, carried, set down or smashed.
+  claim if succeeds { result.total_weight() == @total_weight() }
 
   // A piece is hers only once she has pried it, and then it's no longer in the house.
   claim if succeeds {

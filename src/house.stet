@@ -177,6 +177,10 @@ pub fn House.piece(self, place: Place) -> Piece? {
 // The same house with another piece, or none, in one place. Returns none if that would leave
 // anything in the air.
 pub fn House.with_piece(self, place: Place, piece: Piece?) -> House? {
+  claim if result is some(changed) {
+    changed.weight() == @weight() - weight_of(@piece(place)) + weight_of(piece)
+  }
+
   var storeys = @storeys
   edit room = storeys[place.spot.level][place.spot.bay]
   match place.part {

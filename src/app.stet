@@ -31,7 +31,7 @@ pub type App {
   held: Press? = none,
 }
 
-pub fn App.new(number: MansionNumber) -> App {
+pub fn App.new(number: MansionNumber) -> App uses nothing {
   // While the mansion is untouched, nothing creaks, wherever she stands and whatever she hauls.
   claim every day: Game, place: Place {
     if day.house == result.game.house and day.props <= game.prop_count { not day.creaks(place) }
@@ -66,7 +66,7 @@ fn App.could_be_held(self, action: Action, now: Duration) -> Bool {
 pub fn App.has_ignored_key(self) -> Bool { @held is some(press) and press.is_repeat }
 
 // `now` is how long the program has been running.
-pub fn App.act(edit self, action: Action, now: Duration) {
+pub fn App.act(edit self, action: Action, now: Duration) uses nothing {
   // Unless it's ignored, a key takes exactly one turn by the game's rules, whenever it's pressed.
   claim if not (old self).could_be_held(action, now) and (old @game).after(action) returns next {
     identical(@game, next)

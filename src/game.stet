@@ -305,9 +305,9 @@ fn Game.after_collapse(self, warned: [Place]) -> Game {
 
 // The game after one turn: she moves, and then whatever was creaking and is still overloaded
 // breaks.
-pub fn Game.after(self, action: Action) -> Game {
-  claim never uses Random
-
+//
+// It can't reach a random number, the clock or anything else outside, so there's no luck in it.
+pub fn Game.after(self, action: Action) -> Game uses nothing {
   // Until the day ends she can always wait, so the claims below don't hold merely by refusal.
   claim if @ending is none and action is :wait { succeeds }
 
@@ -374,6 +374,20 @@ pub fn Game.after(self, action: Action) -> Game {
   // And then all that she brought is paid for.
   claim if succeeds and @spot != yard and @after_move(action).spot == yard {
     result.cart == @cart + @haul
+  }
+
+  // Each turn takes time unless she leaves, and there are none once the day is over.
+  claim if succeeds {
+    @ending is none and (action is :leave or result.minutes > @minutes)
+  }
+
+  // Unless she's hurt, the day ends just when she leaves or dusk comes, and well only at the cart.
+  claim if succeeds and result.ending != :hurt {
+    if action is :leave or result.minutes >= day_minutes {
+      result.ending == if result.spot == yard { :drove_off } else { :caught_indoors }
+    } else {
+      result.ending is none
+    }
   }
 
   warned = @creaking()

@@ -42,8 +42,7 @@ pub spec fn bears(building: House, weight: Int) -> Bool {
   }
 }
 
-pub fn build(number: Int, heaviest_visitor: Size) -> House {
-  claim never uses Random
+pub fn build(number: Int, heaviest_visitor: Size) -> House uses nothing {
   claim bears(result, heaviest_visitor)
 
   var rng = random.new(number)

@@ -1,7 +1,7 @@
 import random
 import ./house { ceiling_at, upright_at }
 import ./moves { played }
-import ./sketch { house_of, ruin, weakened }
+import ./sketch { house_of, ruin, storeys_of, weakened }
 
 fn cottage() -> Game {
   Game.new(house_of([
@@ -35,6 +35,7 @@ test "stairs, a haul and rubble each take longer" {
 
   littered = Game.new(cottage().house.after_breaking([upright_at(0, 6)]))
   expect played(littered, ">>>>>>").minutes == 6 + 2
+  expect played(littered, ">>>>>><").minutes == 6 + 2 + 1
 }
 
 test "she pries the upright first, and then the ceiling" {
@@ -161,6 +162,18 @@ test "a tap sounds the upright, and the ceiling and the floor for a bay each way
   expect played(tapped, "t") fails :nothing_to_tap
 }
 
+test "a tap reaches no further to the left than to the right" {
+  tapped = played(cottage(), ">>>>t")
+  expect house.all_places().filter(place => tapped.knows(place))
+    == [ceiling_at(0, 3), upright_at(0, 4), ceiling_at(0, 4), ceiling_at(0, 5)]
+}
+
+test "what she has tapped stays known through a pry and a collapse" {
+  later = played(gallery(upright_at(0, 5), 18), ">t>>p<")
+  expect later.house.piece(upright_at(0, 5)) is none
+  expect later.knows(upright_at(0, 1)) and later.knows(ceiling_at(0, 2))
+}
+
 test "a prop that's set in the warning turn saves the ceiling, and costs its deposit if it's left" {
   propped = played(gallery(ceiling_at(0, 3), 3), ">>>pb")
   expect propped.ending is none and propped.creaking().is_empty() and propped.props == 2
@@ -180,6 +193,23 @@ test "an overloaded prop gives its own warning, and is lost" {
   expect played(propped, "<").house.piece(upright_at(0, 4)) is none
   expect played(propped, "<").props == 2
   expect played(propped, "p").props == 3
+}
+
+test "a prop takes 5 minutes each way, and comes back even with a full haul" {
+  laden = played(Game.new(house_of([" =====", " WW  W"])), ">p>p")
+  expect laden.haul_weight() == max_haul
+  expect played(laden, "b").minutes == laden.minutes + 5
+  expect played(laden, "bp").minutes == laden.minutes + 10 and played(laden, "bp").props == 3
+}
+
+test "a prop takes a load of 55 and no more" {
+  // The prop carries itself, the beam over it and the rubble on that beam.
+  load = each(55, 56)
+  var storeys = storeys_of([" ==", " W"])
+  storeys[1][2].rubble = load - 1 - 4
+  propped = played(Game.new(House.of(storeys) else panic("the beam holds rubble")), ">>b")
+  expect propped.loads().on(upright_at(0, 2)) == load
+  expect propped.creaking().is_empty() == (load == 55)
 }
 
 test "a prop needs an empty bay and a ceiling, and there are three" {

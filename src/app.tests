@@ -1,4 +1,4 @@
-import ./house { ceiling_at }
+import ./house { ceiling_at, upright_at }
 import ./loads { Loads, Visitor }
 import ./sketch { house_of, weakened }
 
@@ -42,6 +42,32 @@ test "the same key answers a creak after a pause, or at the second try" {
   expect hasty.game.spot.bay == 3 and hasty.has_ignored_key()
   hasty.act(:right, 10800ms)
   expect hasty.game.spot.bay == 4 and not hasty.has_ignored_key()
+}
+
+// The wall in bay 5 creaks once the window is out, and the beam in bay 2 once that wall has gone.
+fn at_the_window() -> App {
+  gallery = weakened(house_of([" ======", " S G W"]), upright_at(0, 5), 18)
+  building = weakened(gallery, ceiling_at(0, 2), 19)
+  var state = App { number: 0, game: Game.new(building), rival_profit: 0, message: "" }
+  for _ in 0..3 { state.act(:right, 0s) }
+  state
+}
+
+test "a held key of any kind stops, and at each creak of a chain" {
+  var state = at_the_window()
+  for repeat in 0..10 { state.act(:pry, 30ms * repeat) }
+  expect state.game.creaking() == [upright_at(0, 5)] and state.game.haul.size == 1
+
+  action = each(Action.left, :wait)
+  for repeat in 10..20 { state.act(action, 30ms * repeat) }
+  expect state.game.creaking() == [ceiling_at(0, 2)] and state.game.ending is none
+}
+
+test "playing again forgets the last day" {
+  var state = upstairs()
+  for _ in 0..3 { state.act(:right, 0s) }
+  state.replay()
+  expect state == App.new(0)
 }
 
 test "a refused key doesn't let a held one through" {

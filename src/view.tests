@@ -1,5 +1,8 @@
 // A Session runs the view with no terminal.
 import random
+import ./house { upright_at }
+import ./moves { played }
+import ./sketch { house_of, weakened }
 
 fn render(edit session: ui.Session, edit state: App) -> Text {
   session.render((edit provider) => with ui.View = edit provider { show(edit state) }).text()
@@ -22,6 +25,45 @@ test "walking and tapping take time, and tell her about the wall" {
   expect screen_after("l").contains("Here: panelled wall")
     and screen_after("l").contains("Not tapped")
   expect screen_after("lt").contains("8:05") and screen_after("lt").contains("It carries")
+}
+
+test "each key takes the action that README.md gives it" {
+  (key, action) = each(
+    ("h", Action.left),
+    ("\x1b[D", Action.left),
+    ("l", Action.right),
+    ("\x1b[C", Action.right),
+    ("k", Action.up),
+    ("\x1b[A", Action.up),
+    ("j", Action.down),
+    ("\x1b[B", Action.down),
+    ("t", Action.tap),
+    ("p", Action.pry),
+    ("b", Action.set_prop),
+    (" ", Action.wait),
+  )
+
+  // Nine steps lead to the foot of the stairs, and eight to an empty bay.
+  way = match action {
+    :set_prop => "llllllll"
+    :down => "lllllllllk"
+    else => "lllllllll"
+  }
+
+  var state = App.new(7), session = ui.Session.new((80, 24))
+  session.send_keys(way)
+  _ = render(edit session, edit state)
+  expected = state.game.after(action)
+  session.send_keys(key)
+  _ = render(edit session, edit state)
+  expect state.game == expected
+}
+
+test "q quits from a dialog too" {
+  var state = App.new(7), session = ui.Session.new((80, 24))
+  session.send_keys(each("?q", "eq"))
+  _ = render(edit session, edit state)
+  expect session.has_quit()
 }
 
 test "a refusal is explained, and takes no time" {
@@ -94,6 +136,34 @@ test "the day begins with the rival's profit, and is judged against it" {
   expect screen_after("").contains("there's {target} in this house")
   expect screen_after("ey")
     .contains("would have made {target} more. You saved 0 of the 3 gold pieces.")
+}
+
+test "the reckoning shows the cart, the forfeit, the deposits and what's left" {
+  // She sells a wall for £60, and leaves a prop in the next bay.
+  expect screen_after("lphllb").contains("Props 2  Cart £60")
+  expect screen_after("lphllbey")
+    .contains("Cart £60, less half (£30), less £40 for props. Your profit is -£10.")
+  expect screen_after("lphllbhhey").contains("Cart £60, less £40 for props. Your profit is £20.")
+}
+
+fn header(day: Game) -> Frame {
+  var frame = Frame.new((columns, 1))
+  draw_header(edit frame, day)
+  frame
+}
+
+test "the clock turns red when the walk out leaves her half an hour" {
+  far = played(Game.new(house_of([])), ">".repeat(10) + ".".repeat(549))
+  expect header(far).runs()[0][0].style.color != alarm
+  expect header(played(far, ".")).runs()[0][0].style.color == alarm
+}
+
+test "the header says when she's cut off" {
+  upstairs = played(Game.new(house_of([" ===", " S W"])), ">^>>")
+  expect header(upstairs).text().contains("Exit 6 min")
+
+  weak_stairs = weakened(upstairs.house, upright_at(0, 1), 14)
+  expect header(played(Game.new(weak_stairs), ">^>")).text().contains("NO WAY OUT")
 }
 
 test "a collapse tumbles down, and then the screen is still" {

@@ -1,0 +1,52 @@
+import ./house { ceiling_at, upright_at }
+import ./moves { played }
+import ./sketch { house_of, weakened }
+
+// The wall in bay 5 carries 15, or 19 without the window.
+fn gallery(weak: Place, strength: Size) -> Game {
+  Game.new(weakened(house_of([" ======", " S G W"]), weak, strength))
+}
+
+test pounds {
+  0    => "£0"
+  1310 => "£1,310"
+  -40  => "-£40"
+}
+
+test "a tapped piece tells its load and its strength" {
+  expect describe_target(played(gallery(upright_at(0, 5), 18), ">>>>>t"))
+    == "Here: panelled wall, £100, weighs 5. It carries 15, and can take 18."
+}
+
+test "a pry is called safe only if she has tapped all that it would load" {
+  start = gallery(upright_at(0, 5), 19)
+  expect describe_forecast(played(start, ">>>t")).contains("pieces that you haven't tapped")
+  expect describe_forecast(played(start, ">t>>>>t<<t")) == "Prying it would overload nothing."
+}
+
+test "she isn't told that she can stand still where that would hurt her too" {
+  // Her floor creaks under her, whether or not she pries the window that stands on it.
+  loft = weakened(house_of(["  G", " ==", " S"]), ceiling_at(0, 2), 7)
+  above = played(Game.new(loft), ">^>")
+  expect played(above, ".").ending == :hurt and played(above, "p").ending == :hurt
+  expect describe_forecast(above) == ""
+}
+
+test "the creaking is said to stop only when it has" {
+  upstairs = played(gallery(upright_at(0, 5), 17), ">^>>>>")
+  expect narrate(upstairs, :left, played(upstairs, "<")) == "The creaking stops."
+
+  // This step eases the wall, and overloads the beam beside it.
+  both = played(Game.new(weakened(upstairs.house, ceiling_at(0, 4), 8)), ">^>>>>")
+  expect both.creaking() == [upright_at(0, 5)]
+  expect played(both, "<").creaking() == [ceiling_at(0, 4)]
+  expect narrate(both, :left, played(both, "<")) == ""
+}
+
+test "the verdict goes by her profit, and not by her takings" {
+  day = played(gallery(upright_at(0, 5), 99), ">>>pb<<<e")
+  expect day.takings() == 100 and day.profit() == 60
+  expect verdict(day, 59).starts_with("You beat Careful Hob by £1.")
+  expect verdict(day, 60).starts_with("You match Careful Hob")
+  expect verdict(day, 61).starts_with("Careful Hob would have made £1 more.")
+}

@@ -17,10 +17,35 @@ test "a forecast names only what she has tapped" {
     == Forecast { overloaded: [upright_at(0, 5)], is_uncertain: false }
 }
 
+test "in any ruin, a pry that's called safe sets off no new creak" (seed: Int) {
+  menu: List<Action> = [:right, :right, :up, :left, :tap, :tap, :tap, :pry]
+  var current = Game.new(ruin(seed)), rng = random.new(seed)
+  for _ in 0..40 {
+    known = of_prying(current) catch _ { none }
+    if known == (Forecast { overloaded: [], is_uncertain: false }) {
+      (before, pried) = (current.loads(), current.after_move(:pry))
+      for (place, _) in pried.house.pieces() {
+        expect current.knows(place) or pried.loads().on(place) <= before.on(place)
+      }
+
+      expect pried.creaking().all(place => current.creaking().has(place))
+    }
+
+    current = current.after(menu[rng.below(menu.size)]) catch _ { continue }
+  }
+}
+
 test "dust falls where a collapse would land" {
   expect dangerous_spots(gallery(ceiling_at(0, 3), 3)).is_empty()
   expect dangerous_spots(played(gallery(ceiling_at(0, 3), 3), ">>>p"))
     == [Spot { level: 0, bay: 3 }, Spot { level: 1, bay: 3 }]
+}
+
+test "dust falls under every creak, however far from her" {
+  hall = weakened(house_of([" =========", " W   W   W"]), ceiling_at(0, 3), 3)
+  twice = Game.new(weakened(hall, ceiling_at(0, 7), 3))
+  expect dangerous_spots(twice).map(spot => (spot.level, spot.bay))
+    == [(0, 3), (0, 7), (1, 3), (1, 7)]
 }
 
 test "dust falls where her own pry would bring a collapse down on her" {

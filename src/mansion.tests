@@ -16,6 +16,10 @@ test "a staircase leads to each upper floor, and the yard is clear" (number: Int
   expect building.storeys.all(storey => storey[0] == Room {})
 }
 
+test "some uprights are hollow" {
+  expect build(7, visitor_weight).pieces().any(((_, piece)) => piece.is_hollow)
+}
+
 test "the two most valuable pieces hold up the upper staircases" (number: Int) {
   building = build(number, visitor_weight)
   dearest = building.pieces().sorted_by(((_, piece)) => -piece.price)

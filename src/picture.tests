@@ -1,6 +1,7 @@
-import ./house { ceiling_at, upright_at }
+import ./house { House, ceiling_at, upright_at }
 import ./moves { played }
 import ./sketch { house_of, ruin, weakened }
+import ./words
 
 // The ground floor's first five bays, from its ceiling down.
 fn ground_floor(state: Game) -> List<Text> {
@@ -22,11 +23,42 @@ test "a hollow wall looks like any other until it's tapped" {
   ]
 }
 
+// The same house with no hollow upright, and with every piece far stronger.
+fn made_solid(building: House) -> House {
+  var solid = copy building
+  for (place, piece) in building.pieces() {
+    solid = solid.with_piece(place, Piece { ..piece, strength: 9999, is_hollow: false })
+      else panic("one more post leaves nothing in the air")
+  }
+
+  solid
+}
+
+test "until she taps, no color or word gives away a strength or a hollow upright" (
+  number: u32,
+  bay: Bay,
+) {
+  building = mansion.build(number, game.heaviest_salvager)
+  real = played(Game.new(building), ">".repeat(bay))
+  solid = played(Game.new(made_solid(building)), ">".repeat(bay))
+  expect draw(real).runs() == draw(solid).runs()
+  expect words.describe_target(real) == words.describe_target(solid)
+  expect words.describe_forecast(real) == words.describe_forecast(solid)
+}
+
 test "a tapped piece is chalked with its load and what it has to spare" {
   weak = Game.new(weakened(weakened(hall().house, upright_at(0, 1), 30), ceiling_at(0, 2), 9))
   expect ground_floor(played(weak, ">t"))[..2]
     == ["═+17═══+5════════════════", "┌↓13┐     ┌───┐   ▄█▀███▀"]
   expect ground_floor(played(hall(), ">>>t"))[1].contains("free")
+}
+
+test "a tapped piece is flagged if the pry would overload it, and then shows by how much" {
+  gallery = Game.new(weakened(house_of([" ======", " S G W"]), upright_at(0, 5), 18))
+  planning = played(gallery, ">>>>>t<<t")
+  expect ground_floor(planning)[1].ends_with("?↓15┐")
+  expect ground_floor(played(planning, "p"))[1].ends_with("!↓19┐")
+  expect ground_floor(played(planning, "p"))[0].ends_with("══-1═")
 }
 
 test "each creaking piece is marked, tapped or not" (seed: Int) {

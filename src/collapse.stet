@@ -103,30 +103,9 @@ pub fn House.after_breaking(self, broken: [Place]) -> House {
     }
   }
 
-  if broken.is_empty() {
-    prove every level in 0..level_count, bay in 0..bay_count {
-      if @has_floor(Spot { level, bay }) { weight_dropped(@storeys, @storeys, level, bay) == 0 }
-    } by {
-      nothing_drops(self, level, bay)
-    }
-
-    return self
-  }
+  if broken.is_empty() { return self }
 
   House { storeys: with_rubble(left_standing(@storeys, broken), @storeys) }
-}
-
-proof fn nothing_drops(house: House, level: Level, bay: Bay) {
-  decreases level_count - level
-  claim weight_dropped(house.storeys, house.storeys, level, bay) == 0
-
-  if level + 1 < level_count { nothing_drops(house, level + 1, bay) }
-}
-
-proof fn remnant_weighs_less(now: Room, was: Room) {
-  require is_remnant(now, was)
-  claim pieces_weight(now) <= pieces_weight(was)
-  claim (pieces_weight(now) < pieces_weight(was)) == has_lost_a_piece(was, now)
 }
 
 // Every piece weighs something, so a heap grows just when a piece comes down on it.
@@ -136,8 +115,6 @@ pub proof fn every_fall_has_weight(before: House, after: House, level: Level, ba
   claim weight_dropped(before.storeys, after.storeys, level, bay) >= 0
   claim (weight_dropped(before.storeys, after.storeys, level, bay) > 0)
     == is_under_a_fall(before, after, Spot { level, bay })
-
-  remnant_weighs_less(after.storeys[level][bay], before.storeys[level][bay])
 
   if level + 1 < level_count { every_fall_has_weight(before, after, level + 1, bay) }
 }

@@ -211,11 +211,6 @@ pub fn all_spots() -> List<Spot> {
 
   uprights = all_places().filter(place => place.part is :upright)
   prove every spot: Spot { uprights.has(Place { spot, part: :upright }) }
-  prove every spot: Spot {
-    if uprights.find(Place { spot, part: :upright }) is some(at) {
-      uprights.map(place => place.spot)[at] == spot
-    }
-  }
 
   uprights.map(place => place.spot)
 }

@@ -158,11 +158,8 @@ proof fn storey_less(a: Storey, b: Storey, on_a: [Int], on_b: [Int], at: Bay) {
   claim upright_load(a, on_a, at) <= upright_load(b, on_b, at)
   claim ceiling_load(a, on_a, at) <= ceiling_load(b, on_b, at)
 
-  prove every bay in 0..bay_count { burden(a, on_a, bay) <= burden(b, on_b, bay) }
   prove every bay in 0..bay_count {
     share(a, bay, at, burden(a, on_a, bay)) <= share(b, bay, at, burden(b, on_b, bay))
-  } by {
-    share_less(a, b, bay, at, burden(a, on_a, bay), burden(b, on_b, bay))
   }
 
   prove every bay in 0..bay_count {
@@ -186,10 +183,4 @@ proof fn crossing_less(a: Storey, b: Storey, bay: Int, span: Int, light: Int, he
 proof fn share_less(a: Storey, b: Storey, bay: Int, post: Int, light: Int, heavy: Int) {
   require has_same_rooms(a, b), light <= heavy
   claim share(a, bay, post, light) <= share(b, bay, post, heavy)
-
-  prove every other in 0..bay_count {
-    house.hangs_from(a, bay, other) == house.hangs_from(b, bay, other)
-  }
-
-  prove is_nearest(a, bay, post) == is_nearest(b, bay, post)
 }

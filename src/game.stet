@@ -292,6 +292,7 @@ fn Game.after_collapse(self, warned: [Place]) -> Game {
   claim result.cart == @cart and result.haul == @haul
   claim result.total_weight() == @total_weight()
   claim @spot != yard or result.spot == yard
+  claim result.ending == :hurt or result.spot == @spot
 
   ruined = @house.after_breaking(@creaking().filter(place => warned.has(place)))
   proof house.every_fall_has_weight(@house, ruined, @spot.level, @spot.bay)
@@ -353,6 +354,9 @@ pub fn Game.after(self, action: Action) -> Game uses nothing {
       == is_hit(@after_move(action).house, result.house, @after_move(action).spot)
   }
 
+  // If she isn't, the collapse leaves her where her move did.
+  claim if succeeds and result.ending != :hurt { result.spot == @after_move(action).spot }
+
   // No weight is lost or made up, whether it's pried, carried, set down or smashed.
   claim if succeeds { result.total_weight() == @total_weight() }
 
@@ -371,7 +375,8 @@ pub fn Game.after(self, action: Action) -> Game uses nothing {
   // It's paid for only when she brings it to the cart.
   claim if succeeds { result.spot == yard or result.cart == @cart }
 
-  // And then all that she brought is paid for.
+  // And then all that she brought is paid for, and stays on the cart.
+  claim if succeeds { @cart.is_prefix_of(result.cart) }
   claim if succeeds and @spot != yard and @after_move(action).spot == yard {
     result.cart == @cart + @haul
   }

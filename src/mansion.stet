@@ -184,14 +184,15 @@ fn peak_loads(building: House, weight: Size) -> Map<Place, Int> {
     invariant every done in spots[..at] { covers(peaks, building, done, weight) }
 
     if building.has_floor(spot) {
-      raise(edit peaks, pieces, Loads.of(building, Visitor { spot, weight }))
+      raise_peaks(edit peaks, pieces, Loads.of(building, Visitor { spot, weight }))
     }
   }
 
   peaks
 }
 
-fn raise(edit peaks: Map<Place, Int>, pieces: [(Place, Piece)], carried: Loads) {
+// Raises each piece's peak to what it carries now, if that's more.
+fn raise_peaks(edit peaks: Map<Place, Int>, pieces: [(Place, Piece)], carried: Loads) {
   claim every place: Place {
     if (old peaks).get(place) is some(earlier) {
       peaks.get(place) is some(peak) and earlier <= peak

@@ -18,10 +18,12 @@
    pieces, the rubble and the salvager with all that she carries.
 3. I always get a warning: a piece breaks only if it was creaking before my move, and nothing falls,
    and I'm never hurt, in a turn that began with no creak.
-4. A creak is no bluff: a creaking piece that's still overloaded after my move breaks.
+4. A creak is no bluff: a creaking piece that's still overloaded after my move breaks. One that I
+   eased in time doesn't.
 5. There's no luck in a collapse: the same house and the same moves give the same day.
 6. I'm paid once for each piece that I bring to the cart, and for nothing else.
 7. I can trust the dust: whatever my move is, I'm not hurt if it leaves me in a room that had none.
+8. An untouched mansion bears me anywhere, with a full haul and my props.
 
 ## Other rules
 - Every action is one turn, however many minutes it takes. A refused action isn't a turn.

@@ -30,6 +30,7 @@ You can haul a weight of 10, and you're paid when you bring it to the cart.
   your haul and any rubble count too.
 - **Heed the creak.** An overloaded piece shows `!`, and you have one move to prop it, step off it
   or get out of the rooms marked `:   :`. What falls is smashed, and may overload the floor below.
+  A key that may still be held down is ignored, so you may have to press the same one twice.
 - **Borrow support.** Pry a pillar and set a prop in its place as your next move. A prop takes only
   55, so you may have to lighten the floors above first. Each one left behind costs £40.
 
@@ -37,29 +38,59 @@ If you're hit, or indoors at dusk, you lose your haul and half of the cart.
 
 ## What's proved
 
+**The house**
 - Every standing piece has a chain of support to the ground.
 - The loads that reach the ground add up to the weight of the pieces, the rubble and the salvager
-  with what she carries. A collapse turns pieces into rubble of the same total weight.
-- A piece that wasn't creaking before your move stays up for as long as it has something to rest
-  on, unless you pry it. In a turn that begins with no creak, nothing falls and you aren't hurt.
+  with what she carries. No turn changes the total weight of those and the cart.
+- Each piece carries just its share: a ceiling passes its own weight and all that's on it, you
+  included, to the nearest bearing upright, or half to each of two, and loads the ceilings on the
+  way. A piece creaks just when that's more than its strength.
+- Nothing creaks in an untouched mansion, wherever you stand with any haul and three props.
+
+**A collapse**
+- A piece that wasn't creaking before your move, or that your move eased, stays up for as long as
+  it has something to rest on, unless you pry it. If nothing was creaking, or you eased all that
+  was, nothing falls and you aren't hurt.
 - A creaking piece that's still overloaded after your move comes down.
-- A turn draws no random number from the system, and nor does building a mansion from its number.
-- Your haul and cart gain a piece only when you pry it out of the house, and the cart changes only
-  when you're at it.
+- What falls lands straight below, on the first floor that's left, as rubble of the same weight.
+- You're hurt if your floor goes or a piece comes down in your room, and never otherwise.
+- No move hurts you, not even a pry, if it leaves you in a room that had no dust. There's no dust
+  without a creak.
+- There's no luck: neither a turn nor the building of a mansion from its number can reach the
+  system's random numbers, its clock or anything else outside the game.
+
+**The day**
+- Your haul and cart gain a piece only when you pry it out of the house, and your haul never weighs
+  more than the limit. The cart changes only when you're at it, and then takes all that you
+  brought.
+- Your profit is what's on the cart, or after a bad ending half of it rounded up, less a deposit
+  for each prop that you don't have.
+- Unless you're hurt, the day ends just when you leave or dusk comes, and ends well just when
+  you're at the cart then.
+
+These are proved of the game's state, and say nothing of a call that panics. They take as given the
+table of weights, the game's constants, and the few lines that look up a room's pieces and floor.
+The only action that's proved to be allowed is waiting.
 
 ## What's only tested
 
-Which upright gets which share of a load, and which pieces a collapse spares, are compared with
-slow models on random ruins. Also only tested are where rubble lands, who is hit, the clock, the sums
-of money, the forecasts, the rival, the screen and its warnings, and that an untouched mansion bears
-you anywhere with a full haul. That a new mansion is fully supported is checked each time one is
-built.
+- Which actions are refused, where a step leads, which piece a pry takes, how many minutes each
+  action takes and what a tap reveals. Also that you never have more than three props.
+- The screen: that it draws the creaks, the dust and the sums that the game works out, and gives
+  away nothing that you haven't tapped. The dust is proved only for the rooms that your next move
+  can reach, so where else it falls is tested, and so is that it leaves safe rooms clear.
+- The keys, and that a held one stops at a creak. NOTES.md says which keyboards that covers.
+- The layout of a mansion, the forecast of a pry, the way out and the rival.
+
+The loads, with the salvager on each floor, and what a collapse spares are also compared with slow
+models on random ruins. That a new mansion is fully supported is checked each time one is built.
 
 ## The code
 
 | In src/ | What it has |
 |-|-|
 | piece, house, collapse, loads | The structure: what holds what up, what it carries and what falls |
+| shares | Which piece carries what, as the claims state it |
 | mansion | The generator |
 | game | The rules of a turn |
 | route, forecast, rival | What can be worked out from a game |

@@ -397,7 +397,14 @@ pub fn Game.after(self, action: Action) -> Game uses nothing {
 
   warned = @creaking()
   prove if warned.size > 0 { @creaks(warned[0]) }
-  var next = @after_move(action).after_collapse(warned)
+  moved = @after_move(action)
+
+  // If she eased every creak, none of the warned pieces is left to break.
+  prove if every place: Place { not (@creaks(place) and moved.creaks(place)) } {
+    every place in warned { not moved.creaks(place) }
+  }
+
+  var next = moved.after_collapse(warned)
   if next.ending is none and next.minutes >= day_minutes { next.end_day() }
   next
 }

@@ -232,6 +232,7 @@ pub spec fn Game.leaves_standing(self, action: Action, later: House) -> Bool {
 pub fn Game.after_move(self, action: Action) -> Game {
   claim if succeeds { result.ending != :hurt }
   claim if succeeds { @leaves_standing(action, result.house) }
+  claim if succeeds and action is :pry { result.house.piece(@target()) is none }
   claim if succeeds { result.total_weight() == @total_weight() }
 
   // She adds nothing to the house but one of her props, and moves no rubble.

@@ -109,6 +109,16 @@ test "the screen warns of a pry that would bring a collapse down on her" {
   expect not screen_after("lllp", mansion: 639).contains("You can stand here")
 }
 
+test "a pry that a collapse would follow isn't called safe" {
+  expect screen_after("llltlphp", mansion: 145).contains("You're dug out")
+  expect not screen_after("llltlph", mansion: 145).contains("would overload nothing")
+}
+
+test "the forecast doesn't point to marks that aren't there" {
+  // Both pieces that it spoke of are creaking already, so they're marked ! and not ?
+  expect not screen_after("lplkt", mansion: 2415).contains("marked ?")
+}
+
 test "a held key whose first press sets off a creak is ignored after that, and the screen says so" {
   var state = App.new(70), session = ui.Session.new((80, 24))
   for key in "llllllllkhhhkhph".chars {

@@ -12,6 +12,25 @@ pub data Forecast {
 
 // Returns none until she has tapped the target, and fails as the pry itself would.
 pub fn of_prying(state: Game) -> Forecast? {
+  // A forecast is of the whole turn: nothing falls in it, and she isn't hurt.
+  claim if succeeds and result is not none and state.after(:pry) returns next {
+    state.leaves_standing(:pry, next.house) and next.ending != :hurt
+  }
+
+  // It names just the tapped pieces that will creak then, and none of them is creaking yet.
+  claim if succeeds and result is some(forecast) and state.after(:pry) returns next {
+    every place: Place {
+      forecast.overloaded.has(place) == (state.knows(place) and next.creaks(place))
+        and not (forecast.overloaded.has(place) and state.creaks(place))
+    }
+  }
+
+  // Unless it says that it's uncertain, no other piece will creak.
+  claim if succeeds and result is some(forecast) and state.after(:pry) returns next {
+    forecast.is_uncertain
+      or every place: Place { not next.creaks(place) or forecast.overloaded.has(place) }
+  }
+
   if not state.knows(state.target()) { return none }
   pried = state.after_move(:pry)
   (before, after) = (state.loads(), pried.loads())

@@ -76,3 +76,30 @@ test "dust is drawn in each dangerous room and in no other, wherever she stands"
   dusty = house.all_spots().filter(spot => lines[bottom_of(spot) - 1][left_of(spot)] == ':')
   expect Set.of(dusty) == Set.of(forecast.dangerous_spots(state))
 }
+
+fn expect_marks_as_said(state: Game) {
+  if state.ending is not none { return }
+  said = words.describe_forecast(state)
+  match draw(state).text().count("?") {
+    0 => expect not said.contains("marked ?")
+    1 => expect said.contains("the piece marked ?")
+    marks => expect said.contains("the {marks} pieces marked ?")
+  }
+}
+
+test "the forecast's words count the ? marks that are drawn, creak or no creak" (number: u32) {
+  var state = Game.new(mansion.build(number, game.heaviest_salvager))
+  for _ in 1..house.bay_count {
+    state = played(state, ">")
+    state = state.after(:tap) catch :nothing_to_tap { continue }
+  }
+
+  // With the whole ground floor tapped, she tries a pry in each of its rooms, and a move after it.
+  while state.spot != game.yard {
+    for letters in ["", "p", "p<", "p>", "pb"] {
+      expect_marks_as_said(played(state, letters) catch _ { continue })
+    }
+
+    state = played(state, "<")
+  }
+}

@@ -41,6 +41,8 @@
 - Dust falls in each room that would be hit if all that's creaking broke. It also falls in her own
   room if prying there would bring the collapse down on her, and then the screen says that she can
   safely stand there.
+- During a creak, the forecast of a tapped piece says just that the pry wouldn't stop the collapse,
+  unless it would ease all that's creaking, tapped or not. Only then are pieces marked `?`.
 - A key that's held down stops at the warning. While something creaks, the key that took the last
   turn is ignored if it comes again within 2 s, and then for as long as it keeps coming within
   300 ms. The screen says so. Any other move is taken at once.

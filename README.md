@@ -56,6 +56,8 @@ If you're hit, or indoors at dusk, you lose your haul and half of the cart.
 - You're hurt if your floor goes or a piece comes down in your room, and never otherwise.
 - No move hurts you, not even a pry, if it leaves you in a room that had no dust. There's no dust
   without a creak.
+- The forecast of a pry comes true. If it foretells a collapse, something falls. Otherwise nothing
+  does, and it marks just the tapped pieces that will creak. After "overload nothing", none will.
 - There's no luck: neither a turn nor the building of a mansion from its number can reach the
   system's random numbers, its clock or anything else outside the game.
 
@@ -76,11 +78,12 @@ The only action that's proved to be allowed is waiting.
 
 - Which actions are refused, where a step leads, which piece a pry takes, how many minutes each
   action takes and what a tap reveals. Also that you never have more than three props.
-- The screen: that it draws the creaks, the dust and the sums that the game works out, and gives
-  away nothing that you haven't tapped. The dust is proved only for the rooms that your next move
-  can reach, so where else it falls is tested, and so is that it leaves safe rooms clear.
+- The screen: that it draws the creaks, the dust, the forecast and the sums that the game works
+  out, and gives away nothing that you haven't tapped. The dust is proved only for the rooms that
+  your next move can reach, so where else it falls is tested, and so is that it leaves safe rooms
+  clear.
 - The keys, and that a held one stops at a creak. NOTES.md says which keyboards that covers.
-- The layout of a mansion, the forecast of a pry, the way out and the rival.
+- The layout of a mansion, the way out and the rival.
 
 The loads, with the salvager on each floor, and what a collapse spares are also compared with slow
 models on random ruins. That a new mansion is fully supported is checked each time one is built.

@@ -2,44 +2,53 @@
 import ./game { Action, Game }
 import ./house { Place, Spot }
 
-// What prying her target would do at once, as far as she knows.
-pub data Forecast {
-  // The tapped pieces that it would leave overloaded.
-  overloaded: List<Place>,
-  // Whether it would add to the load on a piece that she hasn't tapped.
-  is_uncertain: Bool,
-}
+// What prying her target would do, as far as she knows.
+pub type Forecast =
+  // She has to tap the target first.
+  | untapped
+  // Something that's creaking would break, so there's no telling where the loads would go.
+  | collapse
+  // The tapped pieces that it would overload, and whether it would add to the load on any other.
+  | shift(overloaded: List<Place>, is_uncertain: Bool)
 
-// Returns none until she has tapped the target, and fails as the pry itself would.
-pub fn of_prying(state: Game) -> Forecast? {
-  // A forecast is of the whole turn: nothing falls in it, and she isn't hurt.
-  claim if succeeds and result is not none and state.after(:pry) returns next {
+// Once she has tapped the target, this fails as the pry itself would.
+pub fn of_prying(state: Game) -> Forecast {
+  claim if succeeds { (result is :untapped) == not state.knows(state.target()) }
+
+  // A shift is all that would happen in the turn: nothing falls, and she isn't hurt.
+  claim if succeeds and result is :shift(_, _) and state.after(:pry) returns next {
     state.leaves_standing(:pry, next.house) and next.ending != :hurt
   }
 
   // It names just the tapped pieces that will creak then, and none of them is creaking yet.
-  claim if succeeds and result is some(forecast) and state.after(:pry) returns next {
+  claim if succeeds and result is :shift(overloaded, _) and state.after(:pry) returns next {
     every place: Place {
-      forecast.overloaded.has(place) == (state.knows(place) and next.creaks(place))
-        and not (forecast.overloaded.has(place) and state.creaks(place))
+      overloaded.has(place) == (state.knows(place) and next.creaks(place))
+        and not (overloaded.has(place) and state.creaks(place))
     }
   }
 
-  // Unless it says that it's uncertain, no other piece will creak.
-  claim if succeeds and result is some(forecast) and state.after(:pry) returns next {
-    forecast.is_uncertain
-      or every place: Place { not next.creaks(place) or forecast.overloaded.has(place) }
+  // Unless it's uncertain, no other piece will creak.
+  claim if succeeds and result is :shift(overloaded, false) and state.after(:pry) returns next {
+    every place: Place { not next.creaks(place) or overloaded.has(place) }
   }
 
-  if not state.knows(state.target()) { return none }
-  pried = state.after_move(:pry)
-  (before, after) = (state.loads(), pried.loads())
-  Forecast {
-    overloaded: pried.creaking().filter(place => state.knows(place)),
-    is_uncertain: pried.house.pieces().any(((place, _)) => {
-      not state.knows(place) and after.on(place) > before.on(place)
-    }),
+  // A collapse that's foretold is no bluff.
+  claim if succeeds and result is :collapse and state.after(:pry) returns next {
+    not state.leaves_standing(:pry, next.house)
   }
+
+  if not state.knows(state.target()) { return :untapped }
+  pried = state.after_move(:pry)
+  (warned, creaking) = (state.creaking(), pried.creaking())
+  if creaking.any(place => warned.has(place)) { return :collapse }
+
+  (before, after) = (state.loads(), pried.loads())
+  is_uncertain = pried.house.pieces().any(((place, _)) => {
+    not state.knows(place) and after.on(place) > before.on(place)
+  })
+
+  :shift(creaking.filter(place => state.knows(place)), is_uncertain)
 }
 
 // The room where this action would get her hurt, or none if it's safe or would be refused.

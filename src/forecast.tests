@@ -11,10 +11,19 @@ fn gallery(weak: Place, strength: Size) -> Game {
 
 test "a forecast names only what she has tapped" {
   start = gallery(upright_at(0, 5), 18)
-  expect of_prying(played(start, ">>>")) is none
-  expect of_prying(played(start, ">>>t")) == Forecast { overloaded: [], is_uncertain: true }
-  expect of_prying(played(start, ">t>>>>t<<t"))
-    == Forecast { overloaded: [upright_at(0, 5)], is_uncertain: false }
+  expect of_prying(played(start, ">>>")) is :untapped
+  expect of_prying(played(start, ">>>t")) == :shift([], true)
+  expect of_prying(played(start, ">t>>>>t<<t")) == :shift([upright_at(0, 5)], false)
+}
+
+test "during a creak, a pry is forecast as usual only if it eases all that's creaking" {
+  // The prop is overloaded, and taking it back puts the load where it was.
+  propped = played(Game.new(house_of([" ^^^^^^^", "    W", " =======", " W     W"])), ">t>>>b")
+  expect propped.creaking() == [upright_at(0, 4)] and of_prying(propped) == :shift([], true)
+
+  // The far wall creaks once the window is out, and prying the beam over her head wouldn't ease it.
+  hall = played(Game.new(weakened(house_of([" ======", " SG  W"]), upright_at(0, 5), 18)), ">>tp")
+  expect hall.creaking() == [upright_at(0, 5)] and of_prying(hall) is :collapse
 }
 
 test "in any ruin, a pry that's called safe sets off no new creak" (seed: Int) {
@@ -22,7 +31,7 @@ test "in any ruin, a pry that's called safe sets off no new creak" (seed: Int) {
   var current = Game.new(ruin(seed)), rng = random.new(seed)
   for _ in 0..40 {
     known = of_prying(current) catch _ { none }
-    if known == (Forecast { overloaded: [], is_uncertain: false }) {
+    if known is some(:shift([], false)) {
       (before, pried) = (current.loads(), current.after_move(:pry))
       for (place, _) in pried.house.pieces() {
         expect current.knows(place) or pried.loads().on(place) <= before.on(place)

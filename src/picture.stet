@@ -189,8 +189,8 @@ fn Canvas.draw_omens(edit self) {
   }
 
   known = forecast.of_prying(@state) catch _ { none }
-  if known is some(prying) {
-    for place in prying.overloaded { @put_flag(place, "?", amber) }
+  if known is some(:shift(overloaded, _)) {
+    for place in overloaded { @put_flag(place, "?", amber) }
   }
 
   for place in @state.creaking() { @put_flag(place, "!", alarm) }

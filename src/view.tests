@@ -112,6 +112,7 @@ test "the screen warns of a pry that would bring a collapse down on her" {
 test "a pry that a collapse would follow isn't called safe" {
   expect screen_after("llltlphp", mansion: 145).contains("You're dug out")
   expect not screen_after("llltlph", mansion: 145).contains("would overload nothing")
+  expect screen_after("llltlph", mansion: 145).contains("Prying it wouldn't stop the collapse.")
 }
 
 test "the forecast doesn't point to marks that aren't there" {

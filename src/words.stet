@@ -1,5 +1,5 @@
 // What the game says about a turn, a piece and a day.
-import ./forecast { Forecast }
+import ./forecast
 import ./game { Action, Ending, Game }
 import ./house { Place }
 import ./mansion { prize_count, prize_price }
@@ -41,12 +41,13 @@ pub fn describe_forecast(state: Game) -> Text {
   }
 
   known = forecast.of_prying(state) catch refusal { return refusal.message }
-  Forecast { overloaded, is_uncertain } = known else return ""
-  match overloaded {
-    [] if is_uncertain => "Prying it would shift weight onto pieces that you haven't tapped."
-    [] => "Prying it would overload nothing."
-    [_] => "Prying it would overload the piece marked ?"
-    else => "Prying it would overload the {overloaded.size} pieces marked ?"
+  match known {
+    :untapped => ""
+    :collapse => "Prying it wouldn't stop the collapse."
+    :shift([], true) => "Prying it would shift weight onto pieces that you haven't tapped."
+    :shift([], false) => "Prying it would overload nothing."
+    :shift([_], _) => "Prying it would overload the piece marked ?"
+    :shift(overloaded, _) => "Prying it would overload the {overloaded.size} pieces marked ?"
   }
 }
 

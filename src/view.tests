@@ -142,6 +142,12 @@ test "a held key whose first press sets off a creak is ignored after that, and t
   expect render(edit session, edit state).contains("You're dug out")
 }
 
+test "a refused key isn't said to have been held down" {
+  expect screen_after("llllllpp").contains("That key may have been held down")
+  expect screen_after("llllllppk").contains("There's no staircase")
+  expect not screen_after("llllllppk").contains("That key may have been held down")
+}
+
 test "the day begins with the rival's profit, and is judged against it" {
   target = pounds(App.new(7).rival_profit)
   expect screen_after("").contains("there's {target} in this house")

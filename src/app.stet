@@ -72,6 +72,10 @@ pub fn App.act(edit self, action: Action, now: Duration) uses nothing {
     identical(@game, next)
   }
 
+  // A key is said to be ignored just when it is, and then it leaves the game alone.
+  claim @has_ignored_key() == (old self).could_be_held(action, now)
+  claim if @has_ignored_key() { identical(@game, old @game) }
+
   // A key that's held down would spend the warning turn before she had seen it.
   if @could_be_held(action, now) {
     @held = Press { action, time: now, is_repeat: true }

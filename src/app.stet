@@ -24,6 +24,8 @@ pub type App {
   pub readonly rival_profit: Int,
   // What came of the last key.
   pub readonly message: Text,
+  // Whether that key was ignored, since it may have been held down.
+  pub readonly has_ignored_key: Bool = false,
   // This is only for show. The game has already moved on.
   pub readonly tumble: Tumble = Tumble {},
   pub dialog: Dialog? = none,
@@ -62,9 +64,6 @@ fn App.could_be_held(self, action: Action, now: Duration) -> Bool {
     and now - press.time < if press.is_repeat { repeat_time } else { first_repeat_time }
 }
 
-// Whether the last key was ignored, since it may have been held down.
-pub fn App.has_ignored_key(self) -> Bool { @held is some(press) and press.is_repeat }
-
 // `now` is how long the program has been running.
 pub fn App.act(edit self, action: Action, now: Duration) uses nothing {
   // Unless it's ignored, a key takes exactly one turn by the game's rules, whenever it's pressed.
@@ -73,11 +72,12 @@ pub fn App.act(edit self, action: Action, now: Duration) uses nothing {
   }
 
   // A key is said to be ignored just when it is, and then it leaves the game alone.
-  claim @has_ignored_key() == (old self).could_be_held(action, now)
-  claim if @has_ignored_key() { identical(@game, old @game) }
+  claim @has_ignored_key == (old self).could_be_held(action, now)
+  claim if @has_ignored_key { identical(@game, old @game) }
 
   // A key that's held down would spend the warning turn before she had seen it.
-  if @could_be_held(action, now) {
+  @has_ignored_key = @could_be_held(action, now)
+  if @has_ignored_key {
     @held = Press { action, time: now, is_repeat: true }
     return
   }

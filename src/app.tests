@@ -39,9 +39,9 @@ test "the same key answers a creak after a pause, or at the second try" {
   expect patient.game.spot.bay == 4
 
   hasty.act(:right, 10500ms)
-  expect hasty.game.spot.bay == 3 and hasty.has_ignored_key()
+  expect hasty.game.spot.bay == 3 and hasty.has_ignored_key
   hasty.act(:right, 10800ms)
-  expect hasty.game.spot.bay == 4 and not hasty.has_ignored_key()
+  expect hasty.game.spot.bay == 4 and not hasty.has_ignored_key
 }
 
 // The wall in bay 5 creaks once the window is out, and the beam in bay 2 once that wall has gone.

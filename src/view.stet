@@ -163,7 +163,7 @@ fn advice(state: App) -> List<(Text, Style)> {
 }
 
 fn key_hint(state: App) -> (Text, Style) {
-  if state.has_ignored_key() {
+  if state.has_ignored_key {
     return (
       "That key may have been held down. Let go, and press it again if you mean it.",
       Style { color: amber },

@@ -50,3 +50,12 @@ test "the verdict goes by her profit, and not by her takings" {
   expect verdict(day, 60).starts_with("You match Careful Hob")
   expect verdict(day, 61).starts_with("Careful Hob would have made £1 more.")
 }
+
+test "a prop that falls as soon as it's set is counted in the crash" {
+  // Her floor creaks under her, and a prop on top of it is no help.
+  loft = weakened(house_of([" ===", " W  ", " ===", " S"]), ceiling_at(0, 3), 7)
+  above = played(Game.new(loft), ">^>>")
+  expect above.creaking() == [ceiling_at(0, 3)]
+  expect narrate(above, :set_prop, played(above, "b"))
+    == "CRASH! 2 pieces come down, and £100 is smashed."
+}

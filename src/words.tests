@@ -1,6 +1,8 @@
-import ./house { ceiling_at, upright_at }
+import random
+import ./house { House, Spot, ceiling_at, upright_at }
 import ./moves { played }
-import ./sketch { house_of, weakened }
+import ./route
+import ./sketch { house_of, ruin, weakened }
 
 // The wall in bay 5 carries 15, or 19 without the window.
 fn gallery(weak: Place, strength: Size) -> Game {
@@ -58,4 +60,40 @@ test "a prop that falls as soon as it's set is counted in the crash" {
   expect above.creaking() == [ceiling_at(0, 3)]
   expect narrate(above, :set_prop, played(above, "b"))
     == "CRASH! 2 pieces come down, and £100 is smashed."
+}
+
+fn rubble(state: Game) -> Int { house.all_spots().sum(spot => state.house.room(spot).rubble) }
+
+fn expect_each_fall_told(state: Game) {
+  for action in Action.all {
+    next = state.after(action) catch _ { continue }
+    expect fallen(state, action, next).sum(((_, each)) => each.kind.weight)
+      == rubble(next) - rubble(state)
+  }
+}
+
+test "whatever she does in any ruin, what's said to have fallen is the new rubble" (seed: Int) {
+  menu: List<Action> = [:right, :right, :up, :left, :pry]
+  var current = Game.new(ruin(seed)), rng = random.new(seed)
+  for _ in 0..10 {
+    expect_each_fall_told(current)
+    current = current.after(menu[rng.below(menu.size)]) catch _ { continue }
+  }
+}
+
+fn walked(building: House, steps: [Action]) -> Game {
+  var current = Game.new(building)
+  for step in steps { current = current.after(step) }
+  current
+}
+
+test "all that falls is told when her own floor gives way, in any room" (number: u32, spot: Spot) {
+  building = mansion.build(number, game.heaviest_salvager)
+  way = route.routes(building, game.yard, false).get(spot) else return
+  if spot.level == 0 { return }
+
+  floor = ceiling_at(spot.level - 1, spot.bay)
+  load = walked(building, way.steps).loads().on(floor)
+  if load == 0 { return }
+  expect_each_fall_told(walked(weakened(building, floor, load - 1), way.steps) catch _ { return })
 }

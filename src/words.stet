@@ -53,9 +53,8 @@ pub fn describe_forecast(state: Game) -> Text {
 
 // The pieces that fell in a turn.
 pub fn fallen(before: Game, action: Action, after: Game) -> List<(Place, Piece)> {
-  before.house.pieces().filter(((place, _)) => {
-    after.house.piece(place) is none and not (action is :pry and place == before.target())
-  })
+  moved = before.after_move(action) catch _ { panic("a turn that was taken wasn't refused") }
+  moved.house.pieces().filter(((place, _)) => after.house.piece(place) is none)
 }
 
 pub fn narrate(before: Game, action: Action, after: Game) -> Text {

@@ -62,6 +62,9 @@ If you're hit, or indoors at dusk, you lose your haul and half of the cart.
   system's random numbers, its clock or anything else outside the game.
 
 **The day**
+- Until the day ends, you can always wait, leave, step onto a floor beside you that isn't a roof,
+  take a staircase, and set a prop that you have in an empty bay with a ceiling. Only a step moves
+  you, unless you fall. A pry is refused only if the piece is too heavy or something would float.
 - Your haul and cart gain a piece only when you pry it out of the house, and your haul never weighs
   more than the limit. The cart changes only when you're at it, and then takes all that you
   brought.
@@ -72,12 +75,11 @@ If you're hit, or indoors at dusk, you lose your haul and half of the cart.
 
 These are proved of the game's state, and say nothing of a call that panics. They take as given the
 table of weights, the game's constants, and the few lines that look up a room's pieces and floor.
-The only action that's proved to be allowed is waiting.
 
 ## What's only tested
 
-- Which actions are refused, where a step leads, which piece a pry takes, how many minutes each
-  action takes and what a tap reveals. Also that you never have more than three props.
+- Which piece a pry takes, how many minutes each action takes, when a tap is refused and what it
+  reveals. Also that you never have more than three props.
 - The screen: that it draws the creaks, the dust, the forecast and the sums that the game works
   out, and gives away nothing that you haven't tapped. The dust is proved only for the rooms that
   your next move can reach, so where else it falls is tested, and so is that it leaves safe rooms

@@ -132,9 +132,24 @@ pub fn can_stand(building: House, spot: Spot) -> Bool {
       and floor.kind is not :roof)
 }
 
+// Whether `to` is the next room that way, with a floor for her and any stairs that she needs.
+pub spec fn leads_to(building: House, from: Spot, action: Action, to: Spot) -> Bool {
+  (rise, across) = (to.level - from.level, to.bay - from.bay)
+  can_stand(building, to) and match action {
+    :left => rise == 0 and across == -1
+    :right => rise == 0 and across == 1
+    :up => rise == 1 and across == 0 and building.room(from).upright?.kind == :stairs
+    :down => rise == -1 and across == 0 and building.room(to).upright?.kind == :stairs
+    else => false
+  }
+}
+
 // Where one step leads from `from`.
 pub fn step(building: House, from: Spot, action: Action) -> Spot {
   claim if succeeds { building.has_floor(result) }
+  claim every to: Spot {
+    leads_to(building, from, action, to) == (succeeds and result == to)
+  }
 
   (up, right) = match action {
     :left => (0, -1)
@@ -248,6 +263,32 @@ pub fn Game.after_move(self, action: Action) -> Game {
     every spot: Spot { result.house.room(spot).rubble == @house.room(spot).rubble }
   }
 
+  // She can always take a step that's there to take, and nothing else moves her.
+  claim every to: Spot {
+    if @ending is none and leads_to(@house, @spot, action, to) { succeeds and result.spot == to }
+  }
+
+  claim if succeeds {
+    result.spot == @spot or leads_to(@house, @spot, action, result.spot)
+  }
+
+  // She can always prop a ceiling over an empty bay, for as long as she has props.
+  claim if @ending is none and action is :set_prop {
+    succeeds
+      == (@props > 0
+        and @house.room(@spot).upright is none
+        and @house.room(@spot).ceiling is not none)
+  }
+
+  // A pry is refused only if she couldn't carry the piece, or it would leave something in the air.
+  claim if @ending is none and action is :pry and @house.piece(@target()) is some(piece) {
+    succeeds
+      == ((piece.kind is :prop or @haul_weight() + piece.kind.weight <= max_haul)
+        and @house.with_piece(@target(), none) is not none)
+  }
+
+  claim if @ending is none and action is :wait | :leave { succeeds }
+
   if @ending is not none { fail Refusal.day_over }
   var next = copy self
   match action {
@@ -312,6 +353,9 @@ fn Game.after_collapse(self, warned: [Place]) -> Game {
 pub fn Game.after(self, action: Action) -> Game uses nothing {
   // Until the day ends she can always wait, so the claims below don't hold merely by refusal.
   claim if @ending is none and action is :wait { succeeds }
+
+  // Nor is any other move refused because of what would follow it.
+  claim if @after_move(action) returns _ { succeeds }
 
   // A piece that wasn't creaking doesn't break. It falls only if it has nothing left to rest on.
   claim if succeeds {

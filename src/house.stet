@@ -174,11 +174,27 @@ pub fn House.piece(self, place: Place) -> Piece? {
   }
 }
 
+// Whether `other` has this piece, or none, in one place, and is otherwise the same.
+pub spec fn House.differs_by(self, other: House, place: Place, piece: Piece?) -> Bool {
+  every level in 0..level_count, bay in 0..bay_count {
+    other.storeys[level][bay] == match place.part {
+      _ if place.spot != (Spot { level, bay }) => @storeys[level][bay]
+      :upright => Room { ..@storeys[level][bay], upright: piece }
+      :ceiling => Room { ..@storeys[level][bay], ceiling: piece }
+    }
+  }
+}
+
 // The same house with another piece, or none, in one place. Returns none if that would leave
 // anything in the air.
 pub fn House.with_piece(self, place: Place, piece: Piece?) -> House? {
   claim if result is some(changed) {
     changed.weight() == @weight() - weight_of(@piece(place)) + weight_of(piece)
+  }
+
+  // Nothing floats in any House, so this is refused only if there's no such house.
+  claim every other: House {
+    if @differs_by(other, place, piece) { result is not none }
   }
 
   var storeys = @storeys

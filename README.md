@@ -58,6 +58,7 @@ If you're hit, or indoors at dusk, you lose your haul and half of the cart.
   without a creak.
 - The forecast of a pry comes true. If it foretells a collapse, something falls. Otherwise nothing
   does, and it marks just the tapped pieces that will creak. After "overload nothing", none will.
+- No key is ignored as held down unless something is creaking.
 - There's no luck: neither a turn nor the building of a mansion from its number can reach the
   system's random numbers, its clock or anything else outside the game.
 

@@ -32,6 +32,7 @@ pub type App {
   // The latest press of the key that set off a creak, until she lets go of it.
   held: Press? = none,
 }
+  claim @held is none or any place: Place { @game.creaks(place) }
 
 pub fn App.new(number: MansionNumber) -> App uses nothing {
   // While the mansion is untouched, nothing creaks, wherever she stands and whatever she hauls.
@@ -74,6 +75,11 @@ pub fn App.act(edit self, action: Action, now: Duration) uses nothing {
   // A key is said to be ignored just when it is, and then it leaves the game alone.
   claim @has_ignored_key == (old self).could_be_held(action, now)
   claim if @has_ignored_key { identical(@game, old @game) }
+
+  // No key is ignored unless something is creaking.
+  claim if @has_ignored_key {
+    any place: Place { @game.creaks(place) }
+  }
 
   // A key that's held down would spend the warning turn before she had seen it.
   @has_ignored_key = @could_be_held(action, now)

@@ -1,5 +1,5 @@
 import random
-import ./house { ceiling_at, upright_at }
+import ./house { Bay, ceiling_at, upright_at }
 import ./mansion
 import ./moves { played }
 import ./sketch { house_of, ruin, weakened }
@@ -75,5 +75,30 @@ test "in any ruin, no move that ends in a room with no dust is hurt" (seed: Int)
     }
 
     current = current.after(menu[rng.below(menu.size)]) catch _ { continue }
+  }
+}
+
+// The rooms that lose their floor or gain rubble if she waits, of those that she could stand in.
+fn wrecked_by_waiting(state: Game) -> List<Spot> {
+  later = played(state, ".").house
+  house.all_spots().filter(spot => {
+    game.can_stand(state.house, spot)
+      and (not later.has_floor(spot) or later.room(spot).rubble != state.house.room(spot).rubble)
+  })
+}
+
+test "on every floor, dust falls just where waiting or her own pry would do harm" (
+  number: u32,
+  bay: Bay,
+) {
+  start = Game.new(mansion.build(number, game.heaviest_salvager))
+  var current = played(start, ">".repeat(bay) + "p") catch _ { return }
+  while current.ending is none and not current.creaking().is_empty() {
+    var expected = Set.of(wrecked_by_waiting(current))
+    pried = current.after(:pry) catch _ { none }
+    if pried?.ending == :hurt { expected.add(current.spot) }
+    expect Set.of(dangerous_spots(current)) == expected
+
+    current = current.after(:left) catch :edge { played(current, ".") }
   }
 }

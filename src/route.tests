@@ -1,6 +1,6 @@
 import ./house { ceiling_at, upright_at }
 import ./moves { played }
-import ./sketch { house_of }
+import ./sketch { house_of, ruin }
 
 fn manor() -> Game { Game.new(house_of([" ^^^^^", " W   G", " =====", " WS hW"])) }
 
@@ -20,4 +20,13 @@ test "a hole in the floor cuts her off" {
 test "so does the loss of a staircase" {
   stairless = manor().house.after_breaking([upright_at(0, 2)])
   expect not routes(stairless, Spot { level: 1, bay: 2 }, false).has(game.yard)
+}
+
+test "in any ruin, each route leads to its room and takes as long as it says" (seed: Int) {
+  start = Game.new(ruin(seed))
+  for spot, way in routes(start.house, game.yard, false) {
+    var current = copy start
+    for step in way.steps { current = current.after_move(step) }
+    expect current.spot == spot and current.minutes == way.minutes
+  }
 }

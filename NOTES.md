@@ -10,7 +10,15 @@
 - A terminal doesn't say when a key is let go, so a held key is told by its timing (see below).
   Someone who answers a creak with the same key within 2 s has to press it twice. A keyboard that
   waits 2 s or more before it repeats, or 300 ms or more between repeats, still spends the warning.
-  Only asking for a different key would stop those too. Is that worth an extra key at each creak?
+  So does any keyboard, if she presses the key again after the creak and then holds it, since its
+  first repeat looks like a second try. Only asking for a different key would stop those too. Is
+  that worth an extra key at each creak?
+- A warning doesn't always leave a way out. In mansion 15, `l p l` ends in a room that had no dust,
+  and then every move gets her hurt. In mansion 83, so does every way of playing on from `l l l l p`,
+  the day's first pry. SPEC.md promises only the warning. Should dust also mark such traps?
+- A tap tells of uprights that it didn't sound. A tapped ceiling has a number only if no bearing
+  upright is under it, so a number over an untapped upright shows that it's hollow. Hiding that
+  number would also hide what her floor can spare. Is that a fair clue?
 
 ## Rules that must always hold
 1. Nothing floats: every standing piece has a chain of support to the ground.
@@ -35,9 +43,10 @@
 - Between two uprights that are equally near, a load is halved, and the left one gets the odd unit.
 - A ceiling with a bearing upright right under it is never overloaded. A hollow upright never takes
   weight, whatever else is removed.
-- Rubble adds a minute to a step for each 4 of its weight. Roofs can't be walked on.
-- A tapped piece's numbers stay up to date for the rest of the day. Creaks, dust and "pinned" show
-  whether or not she has tapped.
+- Rubble adds a minute to a step for each 4 of its weight. It can't be cleared, so it pins the
+  ceiling that it lies on. Roofs can't be walked on.
+- A tapped piece's numbers stay up to date for the rest of the day. Creaks and dust show whether or
+  not she has tapped, and so does "pinned" once she tries the pry.
 - Dust falls in each room that would be hit if all that's creaking broke. It also falls in her own
   room if prying there would bring the collapse down on her, and then the screen says that she can
   safely stand there.
@@ -46,6 +55,6 @@
 - A key that's held down stops at the warning. While something creaks, the key that took the last
   turn is ignored if it comes again within 2 s, and then for as long as it keeps coming within
   300 ms. The screen says so. Any other move is taken at once.
-- Profit can be negative, from lost props. The rival knows every load, sets no props and never lets
-  anything creak.
+- A prop that falls loses its deposit, though the crash counts it as £0. So profit can be negative.
+- The rival knows every load, sets no props and never lets anything creak.
 - Nothing is saved, and `q` quits at once.

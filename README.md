@@ -55,7 +55,7 @@ If you're hit, or indoors at dusk, you lose your haul and half of the cart.
 - What falls lands straight below, on the first floor that's left, as rubble of the same weight.
 - You're hurt if your floor goes or a piece comes down in your room, and never otherwise.
 - No move hurts you, not even a pry, if it leaves you in a room that had no dust. There's no dust
-  without a creak.
+  without a creak. That looks one move ahead, and doesn't promise that a safe move is always left.
 - The forecast of a pry comes true. If it foretells a collapse, something falls. Otherwise nothing
   does, and it marks just the tapped pieces that will creak. After "overload nothing", none will.
 - No key is ignored as held down unless something is creaking.
@@ -65,7 +65,7 @@ If you're hit, or indoors at dusk, you lose your haul and half of the cart.
 **The day**
 - Until the day ends, you can always wait, leave, step onto a floor beside you that isn't a roof,
   take a staircase, and set a prop that you have in an empty bay with a ceiling. Only a step moves
-  you, unless you fall. A pry is refused only if the piece is too heavy or something would float.
+  you, unless you fall. A pry is refused only if its piece is too heavy or something would float.
 - Your haul and cart gain a piece only when you pry it out of the house, and your haul never weighs
   more than the limit. The cart changes only when you're at it, and then takes all that you
   brought.
@@ -82,10 +82,10 @@ table of weights, the game's constants, and the few lines that look up a room's 
 - Which piece a pry takes, how many minutes each action takes, when a tap is refused and what it
   reveals. Also that you never have more than three props.
 - The screen: that it draws the creaks, the dust, the forecast and the sums that the game works
-  out, and gives away nothing that you haven't tapped. The dust is proved only for the rooms that
-  your next move can reach, so where else it falls is tested, and so is that it leaves safe rooms
-  clear.
-- The keys, and that a held one stops at a creak. NOTES.md says which keyboards that covers.
+  out, and that a hollow upright looks like any other until you tap it or the ceiling over it. The
+  dust is proved only for the rooms that your next move can reach, so where else it falls is tested,
+  and so is that it leaves safe rooms clear.
+- The keys, and that a held one stops at a creak. NOTES.md says when it doesn't.
 - The layout of a mansion, the way out and the rival.
 
 The loads, with the salvager on each floor, and what a collapse spares are also compared with slow

@@ -14,8 +14,8 @@
   first repeat looks like a second try. Only asking for a different key would stop those too. Is
   that worth an extra key at each creak?
 - A warning doesn't always leave a way out. In mansion 15, `l p l` ends in a room that had no dust,
-  and then every move gets her hurt. In mansion 83, so does every way of playing on from `l l l l p`,
-  the day's first pry. SPEC.md promises only the warning. Should dust also mark such traps?
+  and then every move gets her hurt. In mansion 83, so does every way of playing on from the day's
+  first pry, `l l l l p`. SPEC.md promises only the warning. Should dust also mark such traps?
 - A tap tells of uprights that it didn't sound. A tapped ceiling has a number only if no bearing
   upright is under it, so a number over an untapped upright shows that it's hollow. Hiding that
   number would also hide what her floor can spare. Is that a fair clue?

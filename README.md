@@ -82,9 +82,9 @@ table of weights, the game's constants, and the few lines that look up a room's 
 - Which piece a pry takes, how many minutes each action takes, when a tap is refused and what it
   reveals. Also that you never have more than three props.
 - The screen: that it draws the creaks, the dust, the forecast and the sums that the game works
-  out, and that a hollow upright looks like any other until you tap it or the ceiling over it. The
-  dust is proved only for the rooms that your next move can reach, so where else it falls is tested,
-  and so is that it leaves safe rooms clear.
+  out, and that a hollow upright looks like any other until you tap it or the ceiling over it.
+- Where the dust falls beyond the rooms that your next move can reach, and that it leaves safe rooms
+  clear.
 - The keys, and that a held one stops at a creak. NOTES.md says when it doesn't.
 - The layout of a mansion, the way out and the rival.
 

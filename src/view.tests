@@ -163,6 +163,15 @@ test "the reckoning shows the cart, the forfeit, the deposits and what's left" {
   expect screen_after("lphllbhhey").contains("Cart £60, less £40 for props. Your profit is £20.")
 }
 
+test "a crash counts a fallen prop at its deposit, which she's charged just once" {
+  expect screen_after("lpbh", mansion: 16)
+    .contains("CRASH! The prop comes down, and £40 is smashed.")
+
+  text = screen_after("tltlhplllkpb", mansion: 84)
+  expect text.contains("CRASH! 10 pieces come down, and £1,030 is smashed.")
+  expect text.contains("Your profit is -£40.")
+}
+
 fn header(day: Game) -> Frame {
   var frame = Frame.new((columns, 1))
   draw_header(edit frame, day)

@@ -97,3 +97,27 @@ test "all that falls is told when her own floor gives way, in any room" (number:
   if load == 0 { return }
   expect_each_fall_told(walked(weakened(building, floor, load - 1), way.steps) catch _ { return })
 }
+
+// Her profit if she could still sell all that's standing or in her arms, and return every prop.
+fn prospects(state: Game) -> Int {
+  standing = state.house.pieces().map(((_, each)) => each)
+  props_on_site = state.props + standing.count(each => each.kind is :prop)
+  goods = standing.filter(each => each.kind is not :prop) + state.haul + state.cart
+  goods.sum(each => each.price) - (game.prop_count - props_on_site) * game.prop_deposit
+}
+
+test "in any ruin, a crash names just the sum that the turn has cost her" (seed: Int) {
+  menu: List<Action> = [:right, :right, :up, :left, :pry, :set_prop]
+  var current = Game.new(ruin(seed)), rng = random.new(seed)
+  for _ in 0..20 {
+    action = menu[rng.below(menu.size)]
+    next = current.after(action) catch _ { continue }
+    lost = prospects(current) - prospects(next)
+    said = narrate(current, action, next)
+    if lost != 0 or said.starts_with("CRASH!") {
+      expect said.ends_with(", and {pounds(lost)} is smashed.")
+    }
+
+    current = next
+  }
+}

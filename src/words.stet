@@ -57,10 +57,15 @@ pub fn fallen(before: Game, action: Action, after: Game) -> List<(Place, Piece)>
   moved.house.pieces().filter(((place, _)) => after.house.piece(place) is none)
 }
 
+// What she loses by a piece that's smashed.
+fn cost_of(smashed: Piece) -> Int {
+  if smashed.kind is :prop { game.prop_deposit } else { smashed.price }
+}
+
 pub fn narrate(before: Game, action: Action, after: Game) -> Text {
   down = fallen(before, action, after)
   if not down.is_empty() {
-    lost = pounds(down.sum(((_, each)) => each.price))
+    lost = pounds(down.sum(((_, each)) => cost_of(each)))
     what = if down is [(_, only)] {
       "The {only.kind.title} comes"
     } else {

@@ -59,7 +59,7 @@ test "a prop that falls as soon as it's set is counted in the crash" {
   above = played(Game.new(loft), ">^>>")
   expect above.creaking() == [ceiling_at(0, 3)]
   expect narrate(above, :set_prop, played(above, "b"))
-    == "CRASH! 2 pieces come down, and £100 is smashed."
+    == "CRASH! 2 pieces come down, and £140 is smashed."
 }
 
 fn rubble(state: Game) -> Int { house.all_spots().sum(spot => state.house.room(spot).rubble) }

@@ -120,6 +120,14 @@ test "the forecast doesn't point to marks that aren't there" {
   expect not screen_after("lplkt", mansion: 2415).contains("marked ?")
 }
 
+test "a forecast that marks pieces says that untapped ones may be overloaded too" {
+  expect screen_after("lt", mansion: 2)
+    .contains("Prying it would overload the piece marked ? and perhaps untapped ones too.")
+  expect screen_after("ltp", mansion: 2).contains("CREAK! 2 pieces")
+  expect screen_after("lt", mansion: 4)
+    .contains("Prying it would overload the 2 pieces marked ? and perhaps untapped ones too.")
+}
+
 test "a held key whose first press sets off a creak is ignored after that, and the screen says so" {
   var state = App.new(70), session = ui.Session.new((80, 24))
   for key in "llllllllkhhhkhph".chars {

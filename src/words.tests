@@ -121,3 +121,33 @@ test "in any ruin, a crash names just the sum that the turn has cost her" (seed:
     current = next
   }
 }
+
+// Whether her pry would add to the load on a piece that she hasn't tapped.
+fn loads_the_untapped(state: Game, pried: Game) -> Bool {
+  (before, after) = (state.loads(), pried.loads())
+  house.all_places().any(place => not state.knows(place) and after.on(place) > before.on(place))
+}
+
+fn expect_doubt_told(state: Game) {
+  said = describe_forecast(state)
+  if not said.starts_with("Prying it would ") { return }
+  pried = played(state, "p")
+  is_hedged = said.ends_with("marked ? and perhaps untapped ones too.")
+    or said.ends_with("pieces that you haven't tapped.")
+
+  // It's hedged whether or not those pieces would creak, so it doesn't give their strengths away.
+  expect is_hedged == loads_the_untapped(state, pried)
+  expect is_hedged or pried.creaking().all(place => state.knows(place))
+}
+
+test "a forecast sounds complete just when she has tapped all that the pry would load" (
+  number: u32,
+) {
+  var state = Game.new(mansion.build(number, game.heaviest_salvager))
+
+  // She knows little on her way in, and the whole ground floor on her way back.
+  for letter in (">t".repeat(12) + "<".repeat(11)).chars {
+    state = played(state, "{letter}") catch :nothing_to_tap { continue }
+    expect_doubt_told(state)
+  }
+}

@@ -25,7 +25,8 @@ You can haul a weight of 10, and you're paid when you bring it to the cart.
 
 - **Tap first.** `↓48` is what an upright carries, and the `+15` over it is how much more it can
   take. A number on a beam is what that beam can spare. A `free` upright holds nothing up. Once
-  you've tapped a piece, `?` marks the tapped pieces that prying it would overload.
+  you've tapped a piece, `?` marks the tapped pieces that prying it would overload, and the forecast
+  says if it would also load untapped ones.
 - **Loads shift.** A ceiling passes its load along to the nearest upright that bears weight. You,
   your haul and any rubble count too.
 - **Heed the creak.** An overloaded piece shows `!`, and you have one move to prop it, step off it

@@ -46,8 +46,11 @@ pub fn describe_forecast(state: Game) -> Text {
     :collapse => "Prying it wouldn't stop the collapse."
     :shift([], true) => "Prying it would shift weight onto pieces that you haven't tapped."
     :shift([], false) => "Prying it would overload nothing."
-    :shift([_], _) => "Prying it would overload the piece marked ?"
-    :shift(overloaded, _) => "Prying it would overload the {overloaded.size} pieces marked ?"
+    :shift(overloaded, is_uncertain) => {
+      marked = if overloaded.size == 1 { "piece" } else { "{overloaded.size} pieces" }
+      doubt = if is_uncertain { " and perhaps untapped ones too." } else { "" }
+      "Prying it would overload the {marked} marked ?{doubt}"
+    }
   }
 }
 

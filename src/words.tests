@@ -26,6 +26,12 @@ test "a pry is called safe only if she has tapped all that it would load" {
   expect describe_forecast(played(start, ">t>>>>t<<t")) == "Prying it would overload nothing."
 }
 
+test "a forecast ends at its marks once she has tapped all that the pry would load" {
+  start = gallery(upright_at(0, 5), 18)
+  expect describe_forecast(played(start, ">t>>>>t<<t"))
+    == "Prying it would overload the piece marked ?"
+}
+
 test "she isn't told that she can stand still where that would hurt her too" {
   // Her floor creaks under her, whether or not she pries the window that stands on it.
   loft = weakened(house_of(["  G", " ==", " S"]), ceiling_at(0, 2), 7)

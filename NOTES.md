@@ -57,6 +57,6 @@ None.
   turn is ignored if it comes again within 2 s, and then for as long as it keeps coming within
   300 ms. The screen says so. Any other move is taken at once, and no creak asks for an extra key.
 - A prop that falls loses its deposit, and the crash counts it at that. So profit can be negative.
-- Each standing gold piece carries a `£` that nothing hides. No other piece has one.
+- A gold piece carries its `£` for as long as it stands, and nothing hides it. No other has one.
 - The rival knows every load, sets no props and never lets anything creak.
 - Nothing is saved, and `q` quits at once.

@@ -1,8 +1,9 @@
 # Before the Wrecking Ball
 
 A turn-based game for the terminal. The wrecking crew comes at 18:00, and you have the day to
-salvage beams, stairs and stained glass from a condemned mansion. The three gold pieces are worth
-most, and two of them are holding up the stairs. Each mansion has a rival's profit to beat.
+salvage beams, stairs and stained glass from a condemned mansion. The three gold pieces, marked
+`£`, are worth most, and two of them are holding up the stairs. Each mansion has a rival's profit to
+beat.
 
     stet build
     tmp/main                 # a random mansion

@@ -2,6 +2,7 @@
 import sockets { FakeSignals }
 import system { FakeEnv, FakeLog, FakeStdin, FakeStdout }
 import unix { FakeTerminal }
+import extra/tui
 
 with Env = FakeEnv.new(),
   Log = FakeLog.new(),
@@ -28,6 +29,22 @@ test "--mansion chooses the mansion, and has to be a number in range" {
   Stdin.after(1s, "\r")
   Stdin.after(2s, "q")
   expect main() == 0 and Stdout.out.contains("No. 4294967295")
+}
+
+test "with NO_COLOR set, the picture still shows the three gold pieces" {
+  run_as_written()
+  Env.vars["NO_COLOR"] = "1"
+  Env.arguments = ["--mansion", "7"]
+  Stdin.after(1s, "\r")
+  Stdin.after(2s, "q")
+  expect main() == 0
+
+  // The game's screen is gone once the terminal has been put back.
+  (drawn, _) = Stdout.out.cut_bytes("\x1b[?1049l")
+  var screen = tui.Pane.new(80, 24, 0)
+  _ = screen.push(drawn)
+  expect screen.frame(0).runs().all(row => row.all(run => run.style.color == :usual))
+  expect screen.frame(0).text().lines()[1..19].sum(line => line.count("£")) == 3
 }
 
 test "Ctrl-C isn't a success" {

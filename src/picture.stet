@@ -196,6 +196,12 @@ fn Canvas.draw_omens(edit self) {
   for place in @state.creaking() { @put_flag(place, "!", alarm) }
 }
 
+// The sign goes in a bottom corner, which the salvager, the dust and the chalk all leave alone.
+fn Canvas.draw_pound_sign(edit self, place: Place, piece: Piece) {
+  row = top_of(place) + shape(piece.kind).size - 1
+  @frame.put(left_of(place.spot), row, "£", Style { color: ink, background: gold, bold: true })
+}
+
 fn Canvas.draw_salvager(edit self) {
   (column, row) = (left_of(@state.spot) + 1, bottom_of(@state.spot))
   if @state.ending == :hurt { return @put(column, row, "x─<", alarm) }
@@ -236,6 +242,10 @@ pub fn draw(state: Game, tumble: Tumble = Tumble {}) -> Frame {
   }
 
   canvas.draw_tumble(tumble)
+  for (place, piece) in pieces {
+    if piece.price >= prize_price { canvas.draw_pound_sign(place, piece) }
+  }
+
   if state.ending is none { canvas.draw_omens() }
   canvas.draw_salvager()
   canvas.frame

@@ -1,6 +1,6 @@
 import ./house { House, ceiling_at, upright_at }
 import ./moves { played }
-import ./sketch { house_of, ruin, weakened }
+import ./sketch { house_of, ruin, storeys_of, weakened }
 import ./words
 
 // The ground floor's first five bays, from its ceiling down.
@@ -102,4 +102,48 @@ test "the forecast's words count the ? marks that are drawn, creak or no creak" 
 
     state = played(state, "<")
   }
+}
+
+// The room of each £ in a picture, from the ground up.
+fn pound_signs(frame: Frame) -> List<(Int, Int)> {
+  var rooms = List<(Int, Int)>()
+  for row, line in frame.text().lines() {
+    for column, char in line.char_list() {
+      if char != '£' { continue }
+      level = (ground_row - 1 - row) / (room_rows + 1)
+      rooms.push((level, (column - first_bay_column) / bay_columns))
+    }
+  }
+
+  rooms.sorted()
+}
+
+test "each gold piece carries a £, until it's pried" {
+  start = Game.new(mansion.build(7, game.heaviest_salvager))
+  expect pound_signs(draw(start)) == [(0, 6), (1, 9), (3, 8)]
+  expect pound_signs(draw(played(start, ">>>>>>t"))) == [(0, 6), (1, 9), (3, 8)]
+  expect pound_signs(draw(played(start, ">>>>>>tp"))) == [(1, 9), (3, 8)]
+}
+
+fn gold_rooms(building: House) -> List<(Int, Int)> {
+  prizes = building.pieces().filter(((_, piece)) => piece.price >= prize_price)
+  prizes.map(((place, _)) => (Int(place.spot.level), Int(place.spot.bay))).sorted()
+}
+
+test "nothing hides a £: not the salvager, rubble, chalk, dust, a creak or a falling piece" {
+  (kind, is_weak) = (each(Kind.pillar, :window), each(true, false))
+  var storeys = storeys_of(["==", "PW"])
+  storeys[0][0].upright = Piece { kind, strength: if is_weak { 1 } else { 99 }, price: prize_price }
+  storeys[0][0].rubble = each(0, 5, 30)
+  start = Game.new(House.of(storeys) else panic("the ground holds rubble"))
+  state = played(start, if is_weak { "" } else { "t" })
+
+  falling = Piece { kind: :window, strength: 0, price: prize_price }
+  tumble = Tumble { pieces: [(upright_at(0, 0), falling)] }
+  expect pound_signs(draw(state, tumble)) == [(0, 0)]
+}
+
+test "in any ruin, each standing gold piece has one £, and no other piece has any" (seed: Int) {
+  state = played(Game.new(ruin(seed)), ">".repeat(seed.floor_mod(4))) catch _ { return }
+  expect pound_signs(draw(state)) == gold_rooms(state.house)
 }

@@ -33,7 +33,7 @@ const action_keys: List<(Key, Action)> = [
 
 const help = """
   The crew comes at 18:00. Pry pieces loose and haul them to the cart.
-  The gold ones are worth most, and are holding the house up.
+  The gold ones, marked £, are worth most, and are holding the house up.
 
   ← → ↑ ↓  Walk, and take the stairs (or h l k j). A haul slows you.
   t        Tap, 4 min. ↓30 is what a piece carries. The +9 above it is

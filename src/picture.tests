@@ -147,3 +147,27 @@ test "in any ruin, each standing gold piece has one £, and no other piece has a
   state = played(Game.new(ruin(seed)), ">".repeat(seed.floor_mod(4))) catch _ { return }
   expect pound_signs(draw(state)) == gold_rooms(state.house)
 }
+
+// The rooms that show this mark on both sides, from the ground up.
+fn rooms_marked(state: Game, mark: Char) -> List<Spot> {
+  lines = draw(state).text().lines().map(line => line.pad_end(columns).char_list())
+  house.all_spots().filter(spot => {
+    line = lines[bottom_of(spot) - 1]
+    line[left_of(spot)] == mark and line[left_of(spot) + bay_columns - 1] == mark
+  })
+}
+
+fn in_mansion(number: Int, letters: Str) -> Game {
+  played(Game.new(mansion.build(number, game.heaviest_salvager)), letters)
+}
+
+test "faint dust marks the rooms that a collapse will spread to" {
+  state = in_mansion(15, ">p")
+  expect played(state, ">.").ending == :hurt and played(state, "<").spot == game.yard
+
+  dusty = Spot { level: 0, bay: 3 }
+  others = house.all_spots()
+    .filter(spot => game.can_stand(state.house, spot) and spot != dusty and spot != game.yard)
+  expect rooms_marked(state, ':') == [dusty]
+  expect rooms_marked(state, '.') == others and others.size == 34 and others.has(state.spot)
+}

@@ -18,3 +18,13 @@ pub fn played(start: Game, letters: Str) -> Game {
   for letter in letters.bytes { current = current.after(action_of(letter)) }
   current
 }
+
+// The game once she has waited until the creaking stops or the day ends.
+pub fn waited_out(start: Game) -> Game {
+  var current = start
+  while current.ending is none and not current.creaking().is_empty() {
+    current = current.after(:wait)
+  }
+
+  current
+}

@@ -1,5 +1,7 @@
+import random
+import ./game { Action }
 import ./house { House, ceiling_at, upright_at }
-import ./moves { played }
+import ./moves { played, waited_out }
 import ./sketch { house_of, ruin, storeys_of, weakened }
 import ./words
 
@@ -170,4 +172,34 @@ test "faint dust marks the rooms that a collapse will spread to" {
     .filter(spot => game.can_stand(state.house, spot) and spot != dusty and spot != game.yard)
   expect rooms_marked(state, ':') == [dusty]
   expect rooms_marked(state, '.') == others and others.size == 34 and others.has(state.spot)
+}
+
+const steps_and_wait: List<Action> = [:left, :right, :up, :down, :wait]
+
+// Wanders through a collapse, and at each turn tries waiting it out in each room within reach.
+fn expect_marks_to_come_true(start: Game, seed: Int) {
+  var state = start, rng = random.new(seed)
+  while state.ending is none and not state.creaking().is_empty() {
+    (dusty, faint) = (rooms_marked(state, ':'), rooms_marked(state, '.'))
+    for action in steps_and_wait {
+      moved = state.after_move(action) catch _ { continue }
+      if dusty.has(moved.spot) { continue }
+      expect (waited_out(state.after(action)).ending == :hurt) == faint.has(moved.spot)
+    }
+
+    state = state.after(steps_and_wait[rng.below(steps_and_wait.size)]) catch _ { continue }
+  }
+}
+
+test "in any mansion, she can wait in a room with no mark, and is hurt in faint dust" (
+  number: u32,
+) {
+  start = in_mansion(number, "")
+  for bay in 1..house.bay_count {
+    expect_marks_to_come_true(played(start, ">".repeat(bay) + "p") catch _ { continue }, number)
+  }
+}
+
+test "in any ruin, she can wait in a room with no mark, and is hurt in faint dust" (seed: Int) {
+  expect_marks_to_come_true(Game.new(ruin(seed)), seed)
 }

@@ -1,6 +1,7 @@
 // What the salvager can work out before she acts.
 import ./game { Action, Game }
-import ./house { Place, Spot }
+import ./house { House, Place, Spot }
+import ./loads { Visitor }
 
 // What prying her target would do, as far as she knows.
 pub type Forecast =
@@ -92,4 +93,31 @@ pub fn dangerous_spots(state: Game) -> List<Spot> {
   }
 
   spots
+}
+
+// Whether a visitor who stays put is hit before the creaking stops, with `warned` creaking now.
+fn is_hit_in_the_end(building: House, visitor: Visitor, warned: [Place]) -> Bool {
+  proved require building.has_floor(visitor.spot)
+
+  if warned.is_empty() { return false }
+  ruined = game.give_way(building, visitor, warned)
+  game.is_struck(building, ruined, visitor.spot)
+    or is_hit_in_the_end(ruined, visitor, loads.overloaded(ruined, visitor))
+}
+
+// Whether she'd be hurt if her next move put her in this room, and she then only waited until the
+// creaking stopped. Dusk plays no part in it.
+pub fn spreads_to(state: Game, spot: Spot) -> Bool {
+  proved require state.house.has_floor(spot)
+
+  is_hit_in_the_end(state.house, Visitor { ..state.visitor(), spot }, state.creaking())
+}
+
+// Faint dust falls in each room that the collapse would spread to, unless it's dangerous already.
+pub fn threatened_spots(state: Game) -> List<Spot> {
+  if state.creaking().is_empty() { return [] }
+  dangerous = dangerous_spots(state)
+  house.all_spots().filter(spot => {
+    game.can_stand(state.house, spot) and not dangerous.has(spot) and spreads_to(state, spot)
+  })
 }

@@ -64,6 +64,11 @@ pub spec fn Game.total_weight(self) -> Int {
   @house.weight() + @salvager_weight() + @cart.sum(piece => piece.kind.weight)
 }
 
+// The salvager as the house feels her, with her haul and her props.
+pub fn Game.visitor(self) -> Visitor {
+  Visitor { spot: @spot, weight: own_weight + @haul_weight() + @props * prop.kind.weight }
+}
+
 pub fn Game.loads(self) -> Loads {
   // The ground carries the house, its rubble, and her with her haul and her props.
   claim result.storeys[0].floors.sum() == @house.weight() + @salvager_weight()
@@ -73,8 +78,7 @@ pub fn Game.loads(self) -> Loads {
     result.on(place) == loads.load_on(@house, @spot, @salvager_weight(), place)
   }
 
-  weight = own_weight + @haul_weight() + @props * prop.kind.weight
-  Loads.of(@house, Visitor { spot: @spot, weight })
+  Loads.of(@house, @visitor())
 }
 
 // Whether a piece is overloaded, in the words that the claims use.
@@ -87,8 +91,7 @@ pub spec fn Game.creaks(self, place: Place) -> Bool {
 pub fn Game.creaking(self) -> List<Place> {
   claim every place: Place { result.has(place) == @creaks(place) }
 
-  carried = @loads()
-  house.all_places().filter(place => carried.overloads(@house, place))
+  loads.overloaded(@house, @visitor())
 }
 
 pub fn Game.takings(self) -> Int { @cart.sum(piece => piece.price) }
@@ -314,6 +317,13 @@ pub spec fn is_hit(before: House, after: House, spot: Spot) -> Bool {
 }
 
 // The house's part of a turn: those of the `warned` pieces that are still overloaded break.
+pub fn give_way(building: House, visitor: Visitor, warned: [Place]) -> House {
+  proved require building.has_floor(visitor.spot)
+
+  building.after_breaking(loads.overloaded(building, visitor).filter(place => warned.has(place)))
+}
+
+// The game once the house has given way, which may hurt her.
 fn Game.after_collapse(self, warned: [Place]) -> Game {
   claim if every place in warned { not @creaks(place) } {
     result.house == @house and result.ending == @ending
@@ -336,7 +346,7 @@ fn Game.after_collapse(self, warned: [Place]) -> Game {
   claim @spot != yard or result.spot == yard
   claim result.ending == :hurt or result.spot == @spot
 
-  ruined = @house.after_breaking(@creaking().filter(place => warned.has(place)))
+  ruined = give_way(@house, @visitor(), warned)
   proof house.every_fall_has_weight(@house, ruined, @spot.level, @spot.bay)
   Game {
     ..self,

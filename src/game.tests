@@ -1,6 +1,7 @@
 import random
+import ./forecast
 import ./house { ceiling_at, upright_at }
-import ./moves { played }
+import ./moves { played, waited_out }
 import ./sketch { house_of, ruin, storeys_of, weakened }
 
 fn cottage() -> Game {
@@ -263,4 +264,37 @@ test "in any ruin, nothing falls unheralded and no prop or haul appears" (seed: 
 
 fn props_on_site(game: Game) -> Int {
   game.props + game.house.pieces().count(((_, piece)) => piece.kind is :prop)
+}
+
+// A slow model of the faint dust, which is here because no other module can put her in any room.
+// It plays out a whole collapse for each room, first thing in the morning so that dusk can't come.
+fn faint_dust_by_playing(state: Game) -> List<Spot> {
+  dusty = forecast.dangerous_spots(state)
+  house.all_spots().filter(spot => {
+    if not can_stand(state.house, spot) or dusty.has(spot) { return false }
+    there = Game { ..state, spot, minutes: 0 }.after_collapse(state.creaking())
+    not state.creaking().is_empty()
+      and (waited_out(there) catch _ { panic("she can always wait") }).ending == :hurt
+  })
+}
+
+type Props = Int where 0 <= it <= prop_count
+
+test "in any ruin, faint dust falls where she'd be hurt, with any haul and at any time" (
+  seed: Int,
+  spot: Spot,
+  props: Props,
+  is_hauling: Bool,
+  is_late: Bool,
+) {
+  building = ruin(seed)
+  state = Game {
+    house: building,
+    spot: building.landing(spot),
+    haul: if is_hauling { [Piece { kind: :pillar, strength: 0 }] } else { [] },
+    props,
+    minutes: if is_late { day_minutes - 1 } else { 0 },
+  }
+
+  expect forecast.threatened_spots(state) == faint_dust_by_playing(state)
 }

@@ -199,3 +199,11 @@ pub fn Loads.on(self, place: Place) -> Int {
 pub fn Loads.overloads(self, building: House, place: Place) -> Bool {
   building.piece(place) is some(piece) and @on(place) > piece.strength
 }
+
+// The pieces that carry more than they can take, with this visitor in the house.
+pub fn overloaded(building: House, visitor: Visitor) -> List<Place> {
+  proved require building.has_floor(visitor.spot)
+
+  carried = Loads.of(building, visitor)
+  house.all_places().filter(place => carried.overloads(building, place))
+}

@@ -188,6 +188,10 @@ fn Canvas.draw_omens(edit self) {
     @put(left_of(spot), bottom_of(spot) - 1, ":   :", alarm)
   }
 
+  for spot in forecast.threatened_spots(@state) {
+    @put(left_of(spot), bottom_of(spot) - 1, ".   .", amber)
+  }
+
   known = forecast.of_prying(@state) catch _ { none }
   if known is some(:shift(overloaded, _)) {
     for place in overloaded { @put_flag(place, "?", amber) }

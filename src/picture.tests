@@ -203,3 +203,34 @@ test "in any mansion, she can wait in a room with no mark, and is hurt in faint 
 test "in any ruin, she can wait in a room with no mark, and is hurt in faint dust" (seed: Int) {
   expect_marks_to_come_true(Game.new(ruin(seed)), seed)
 }
+
+fn bays_on(level: Level, spots: [Spot]) -> List<Int> {
+  spots.filter(spot => spot.level == level).map(spot => Int(spot.bay))
+}
+
+test "she can wait out a long collapse in a room with no mark, and then the marks are gone" {
+  state = in_mansion(677, ">>p")
+  expect bays_on(0, rooms_marked(state, ':')) == [3, 4]
+  expect bays_on(0, rooms_marked(state, '.')) == [7, 8, 9, 10, 11, 12]
+
+  later = played(state, "....")
+  expect later.spot == Spot { level: 0, bay: 2 } and later.ending is none
+  expect later.creaking().is_empty()
+  expect rooms_marked(later, ':').is_empty() and rooms_marked(later, '.').is_empty()
+}
+
+test "a collapse that won't spread has no faint dust" {
+  state = in_mansion(58, ">>p")
+  expect rooms_marked(state, ':') == [Spot { level: 0, bay: 2 }, Spot { level: 1, bay: 2 }]
+  expect rooms_marked(state, '.').is_empty()
+}
+
+test "faint dust counts her own weight in the room" {
+  state = in_mansion(676, ">>^p")
+  expect state.spot == Spot { level: 1, bay: 2 } and rooms_marked(state, '.').has(state.spot)
+  expect waited_out(state).ending == :hurt
+
+  // With her out in the yard, the same house never touches that room.
+  without_her = waited_out(Game.new(state.house))
+  expect not game.is_struck(state.house, without_her.house, state.spot)
+}

@@ -8,11 +8,16 @@ fn render(edit session: ui.Session, edit state: App) -> Text {
   session.render((edit provider) => with ui.View = edit provider { show(edit state) }).text()
 }
 
-// The text on the screen after these keys are typed in a mansion, a second apart.
-fn screen_after(keys: Str, size: (Int, Int) = (80, 24), mansion: u32 = 7) -> Text {
+// The text on the screen after these keys are typed in a mansion, with a pause before each.
+fn screen_after(
+  keys: Str,
+  size: (Int, Int) = (80, 24),
+  mansion: u32 = 7,
+  pause: Duration = 1s,
+) -> Text {
   var state = App.new(mansion), session = ui.Session.new(size)
   for key in keys.chars {
-    session.advance(1s)
+    session.advance(pause)
     session.send_keys("{key}")
     _ = render(edit session, edit state)
   }
@@ -107,6 +112,25 @@ test "the screen warns of a pry that would bring a collapse down on her" {
 
   // Where she was a move earlier, standing still isn't safe.
   expect not screen_after("lllp", mansion: 639).contains("You can stand here")
+}
+
+test "she's told that she can stand here only if she could wait out the whole collapse" {
+  doomed = screen_after("lllpl", mansion: 639)
+  expect doomed.contains(
+    "The collapse will spread here, and prying would bring it down on you now."
+  )
+  expect doomed.contains(":\\●/:") and not doomed.contains("You can stand here")
+
+  // Each wait is pressed slowly, so that it isn't taken for a held key.
+  expect not screen_after("lllpl ", mansion: 639, pause: 3s).contains("You're dug out")
+  expect screen_after("lllpl  ", mansion: 639, pause: 3s).contains("You're dug out")
+
+  safe = screen_after("llllllllph", mansion: 464)
+  expect safe.contains("You can stand here, but prying would bring the collapse down on you.")
+  expect safe.contains(":\\●/:")
+
+  later = screen_after("llllllllph    ", mansion: 464, pause: 3s)
+  expect not later.contains("You're dug out") and not later.contains("CREAK!")
 }
 
 test "a pry that a collapse would follow isn't called safe" {

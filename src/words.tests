@@ -1,6 +1,6 @@
 import random
 import ./house { House, Spot, ceiling_at, upright_at }
-import ./moves { played }
+import ./moves { played, waited_out }
 import ./route
 import ./sketch { house_of, ruin, weakened }
 
@@ -155,5 +155,32 @@ test "a forecast sounds complete just when she has tapped all that the pry would
   for letter in (">t".repeat(12) + "<".repeat(11)).chars {
     state = played(state, "{letter}") catch :nothing_to_tap { continue }
     expect_doubt_told(state)
+  }
+}
+
+fn expect_true_advice_on_standing(state: Game) {
+  if state.ending is not none { return }
+  pried = state.after(:pry) catch _ { none }
+  said = describe_forecast(state)
+  if pried?.ending != :hurt or played(state, ".").ending == :hurt {
+    expect not said.contains("down on you")
+  } else if waited_out(state).ending == :hurt {
+    expect said == "The collapse will spread here, and prying would bring it down on you now."
+  } else {
+    expect said == "You can stand here, but prying would bring the collapse down on you."
+  }
+}
+
+// These lines are rare, so this goes through many mansions and doesn't draw them.
+test "what's said of standing still comes true, a step away from each first pry" {
+  set_time_limit(120s)
+  for number in 0..100 {
+    var state = Game.new(mansion.build(number, game.heaviest_salvager))
+    for _ in 1..house.bay_count {
+      state = played(state, ">")
+      for letters in ["p<", "p>"] {
+        expect_true_advice_on_standing(played(state, letters) catch _ { continue })
+      }
+    }
   }
 }

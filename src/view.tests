@@ -107,11 +107,12 @@ test "the screen says how far the cart is, and what a pry would overload" {
 
 test "the screen warns of a pry that would bring a collapse down on her" {
   text = screen_after("lllpl", mansion: 639)
-  expect text.contains(":\\●/:") and text.contains("prying would bring the collapse down on you")
+  expect text.contains(":\\●/:") and text.contains("prying would bring it down on you now")
   expect screen_after("lllplp", mansion: 639).contains("You're dug out")
 
   // Where she was a move earlier, standing still isn't safe.
   expect not screen_after("lllp", mansion: 639).contains("You can stand here")
+  expect not screen_after("lllp", mansion: 639).contains("The collapse will spread here")
 }
 
 test "she's told that she can stand here only if she could wait out the whole collapse" {

@@ -35,9 +35,13 @@ fn describe_load(state: Game, place: Place, found: Piece) -> Text {
 }
 
 pub fn describe_forecast(state: Game) -> Text {
-  // The dust alone wouldn't tell her that she may stay where she is.
+  // The dust alone wouldn't tell her whether she may stay where she is.
   if forecast.injury(state, :pry) is not none and forecast.injury(state, :wait) is none {
-    return "You can stand here, but prying would bring the collapse down on you."
+    return if forecast.spreads_to(state, state.spot) {
+      "The collapse will spread here, and prying would bring it down on you now."
+    } else {
+      "You can stand here, but prying would bring the collapse down on you."
+    }
   }
 
   known = forecast.of_prying(state) catch refusal { return refusal.message }

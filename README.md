@@ -32,7 +32,14 @@ You can haul a weight of 10, and you're paid when you bring it to the cart.
   your haul and any rubble count too.
 - **Heed the creak.** An overloaded piece shows `!`, and you have one move to prop it, step off it
   or get out of the rooms marked `:   :`. What falls is smashed, and may overload the floor below.
-  A key that may still be held down is ignored, so you may have to press the same one twice.
+- **Read the dust.** `:   :` is where your next move could get you hurt. The faint dust `.   .` is
+  where the collapse will spread: you'd be hurt if you went there next and then only waited. In a
+  room with neither, you can wait until the creaking stops. The marks suppose that you wait, so a
+  prop or a pry can change them, and they don't promise that a safe room is in reach.
+- **Let go of the key.** During a creak, a key that may still be held down is ignored, so you may
+  have to press the same one twice. That's told only by its timing. So a held key still spends the
+  warning if your keyboard waits 2 s or more before it repeats, or 300 ms or more between repeats,
+  or if you press the key again after the creak and then hold it.
 - **Borrow support.** Pry a pillar and set a prop in its place as your next move. A prop takes only
   55, so you may have to lighten the floors above first. Each one left behind costs £40.
 
@@ -87,7 +94,7 @@ table of weights, the game's constants, and the few lines that look up a room's 
   out, and that a hollow upright looks like any other until you tap it or the ceiling over it.
 - Where the dust falls beyond the rooms that your next move can reach, and that it leaves safe rooms
   clear.
-- The keys, and that a held one stops at a creak. NOTES.md says when it doesn't.
+- The keys, and that a held one stops at a creak, within the limit that's given above.
 - The layout of a mansion, the way out and the rival.
 
 The loads, with the salvager on each floor, and what a collapse spares are also compared with slow

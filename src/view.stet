@@ -45,7 +45,9 @@ const help = """
 
   A ceiling passes its load to the nearest upright that bears weight.
   You and your haul count too. An overloaded piece creaks and shows !
-  for one move: prop it, step off it or get out of the : dust :
+  for one move: prop it, step off it or get out of the dust.
+  :   :    Dust. Your next move could get you hurt in this room.
+  .   .    Faint dust. The collapse will spread here if you only wait.
   If you're hit, or indoors at dusk, you lose half of the cart.
   """
 

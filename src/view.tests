@@ -80,6 +80,12 @@ test "the help fits the screen, and holds the game still" {
   expect screen_after("?l\r").contains("8:00")
 }
 
+test "the help is shown whole, and explains both kinds of dust and the gold" {
+  text = screen_after("?")
+  for line in help.lines() { expect text.contains(line) }
+  for mark in [":   :", ".   .", "marked £"] { expect help.contains(mark) }
+}
+
 test "ending the day is confirmed, and then she can play again" {
   expect screen_after("le").contains("You aren't at the cart")
   expect screen_after("enl").contains("8:01")

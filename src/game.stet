@@ -66,6 +66,8 @@ pub spec fn Game.total_weight(self) -> Int {
 
 // The salvager as the house feels her, with her haul and her props.
 pub fn Game.visitor(self) -> Visitor {
+  claim result.spot == @spot and result.weight == @salvager_weight()
+
   Visitor { spot: @spot, weight: own_weight + @haul_weight() + @props * prop.kind.weight }
 }
 
@@ -319,6 +321,9 @@ pub spec fn is_hit(before: House, after: House, spot: Spot) -> Bool {
 // The house's part of a turn: those of the `warned` pieces that are still overloaded break.
 pub fn give_way(building: House, visitor: Visitor, warned: [Place]) -> House {
   proved require building.has_floor(visitor.spot)
+  claim every place in warned {
+    not loads.is_overloaded(building, visitor, place) or result.piece(place) is none
+  }
 
   building.after_breaking(loads.overloaded(building, visitor).filter(place => warned.has(place)))
 }

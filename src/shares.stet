@@ -66,6 +66,11 @@ pub spec fn load_on(building: House, spot: Spot, weight: Int, place: Place) -> I
   }
 }
 
+pub spec fn is_overloaded(building: House, visitor: Visitor, place: Place) -> Bool {
+  building.piece(place) is some(piece)
+    and load_on(building, visitor.spot, visitor.weight, place) > piece.strength
+}
+
 // No more than two posts are nearest, so a crossing has no more than two terms.
 proof fn two_terms(
   storey: Storey,

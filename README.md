@@ -63,8 +63,12 @@ If you're hit, or indoors at dusk, you lose your haul and half of the cart.
 - A creaking piece that's still overloaded after your move comes down.
 - What falls lands straight below, on the first floor that's left, as rubble of the same weight.
 - You're hurt if your floor goes or a piece comes down in your room, and never otherwise.
-- No move hurts you, not even a pry, if it leaves you in a room that had no dust. There's no dust
-  without a creak. That looks one move ahead, and doesn't promise that a safe move is always left.
+- No move hurts you, not even a pry, if it leaves you in a room that had no `:   :`. That looks one
+  move ahead. There's no dust of either kind without a creak, and no room has both.
+- If a step or a wait during a creak leaves you on a floor, other than a roof, that had neither
+  mark, no amount of waiting there hurts you.
+- If it leaves you in faint dust and you only wait, the creaking never stops with you unhurt. Only
+  dusk can end the day before you're hit.
 - The forecast of a pry comes true. If it foretells a collapse, something falls. Otherwise nothing
   does, and it marks just the tapped pieces that will creak. After "overload nothing", none will.
 - No key is ignored as held down unless something is creaking.
@@ -90,15 +94,19 @@ table of weights, the game's constants, and the few lines that look up a room's 
 
 - Which piece a pry takes, how many minutes each action takes, when a tap is refused and what it
   reveals. Also that you never have more than three props.
-- The screen: that it draws the creaks, the dust, the forecast and the sums that the game works
-  out, and that a hollow upright looks like any other until you tap it or the ceiling over it.
-- Where the dust falls beyond the rooms that your next move can reach, and that it leaves safe rooms
-  clear.
+- The screen: that it draws the creaks, both kinds of dust, the forecast, the sums that the game
+  works out and a `£` on each gold piece, and that a hollow upright looks like any other until you
+  tap it or the ceiling over it.
+- The words: when a forecast adds that untapped pieces may be overloaded too, when you're told that
+  you can stand where you are, and that a crash names just the sum that it cost you.
+- Where both kinds of dust fall beyond the rooms that your next move can reach, and that `:   :`
+  leaves safe rooms clear.
 - The keys, and that a held one stops at a creak, within the limit that's given above.
 - The layout of a mansion, the way out and the rival.
 
-The loads, with the salvager on each floor, and what a collapse spares are also compared with slow
-models on random ruins. That a new mansion is fully supported is checked each time one is built.
+The loads, with the salvager on each floor, what a collapse spares and the faint dust in every room
+are also compared with slow models on random ruins. That a new mansion is fully supported is checked
+each time one is built.
 
 ## The code
 
@@ -109,4 +117,5 @@ models on random ruins. That a new mansion is fully supported is checked each ti
 | mansion | The generator |
 | game | The rules of a turn |
 | route, forecast, rival | What can be worked out from a game |
+| waiting | What comes of waiting out a collapse, as the claims state it |
 | app, view, picture, words, main | The interface |

@@ -3,6 +3,8 @@ import ./game { Action, Game }
 import ./house { House, Place, Spot }
 import ./loads { Visitor }
 
+part waiting
+
 // What prying her target would do, as far as she knows.
 pub type Forecast =
   // She has to tap the target first.
@@ -98,24 +100,56 @@ pub fn dangerous_spots(state: Game) -> List<Spot> {
 // Whether a visitor who stays put is hit before the creaking stops, with `warned` creaking now.
 fn is_hit_in_the_end(building: House, visitor: Visitor, warned: [Place]) -> Bool {
   proved require building.has_floor(visitor.spot)
+  claim is_foreseen(result, building, visitor, warned)
 
   if warned.is_empty() { return false }
   ruined = game.give_way(building, visitor, warned)
-  game.is_struck(building, ruined, visitor.spot)
-    or is_hit_in_the_end(ruined, visitor, loads.overloaded(ruined, visitor))
+  if game.is_struck(building, ruined, visitor.spot) { return true }
+  is_hit = is_hit_in_the_end(ruined, visitor, loads.overloaded(ruined, visitor))
+  proof waiting_bears_out(is_hit, ruined, visitor)
+  is_hit
 }
 
 // Whether she'd be hurt if her next move put her in this room, and she then only waited until the
 // creaking stopped. Dusk plays no part in it.
 pub fn spreads_to(state: Game, spot: Spot) -> Bool {
   proved require state.house.has_floor(spot)
+  claim is_borne_out(result, state, spot)
 
-  is_hit_in_the_end(state.house, Visitor { ..state.visitor(), spot }, state.creaking())
+  visitor = Visitor { ..state.visitor(), spot }
+  is_hit = is_hit_in_the_end(state.house, visitor, state.creaking())
+  prove every next: Game, weight: Int, waits: Int {
+    if state.is_answered(spot, weight, next)
+        and (weight == visitor.weight or spot.level == 0)
+        and any place: Place { state.creaks(place) } {
+      fate(next, waits) != if is_hit { :spared } else { :hurt }
+    }
+  } by {
+    one_turn(is_hit, state, visitor, weight, next, waits)
+  }
+
+  is_hit
 }
 
 // Faint dust falls in each room that the collapse would spread to, unless it's dangerous already.
 pub fn threatened_spots(state: Game) -> List<Spot> {
-  if state.creaking().is_empty() { return [] }
+  // She can wait out the collapse in a room that has neither mark, and can't in faint dust.
+  claim every spot: Spot {
+    if game.can_stand(state.house, spot) and not dangerous_spots(state).has(spot) {
+      is_borne_out(result.has(spot), state, spot)
+    }
+  }
+
+  // There's none without a creak, or where she couldn't stand, and no room has both marks.
+  claim every spot in result {
+    game.can_stand(state.house, spot)
+      and not dangerous_spots(state).has(spot)
+      and any place: Place { state.creaks(place) }
+  }
+
+  creaking = state.creaking()
+  prove if creaking.size > 0 { state.creaks(creaking[0]) }
+  if creaking.is_empty() { return [] }
   dangerous = dangerous_spots(state)
   house.all_spots().filter(spot => {
     game.can_stand(state.house, spot) and not dangerous.has(spot) and spreads_to(state, spot)

@@ -85,13 +85,13 @@ pub fn Game.loads(self) -> Loads {
 
 // Whether a piece is overloaded, in the words that the claims use.
 pub spec fn Game.creaks(self, place: Place) -> Bool {
-  @house.piece(place) is some(piece)
-    and loads.load_on(@house, @spot, @salvager_weight(), place) > piece.strength
+  loads.is_overloaded(@house, @spot, @salvager_weight(), place)
 }
 
 // The overloaded pieces, which are the ones that the screen warns of.
 pub fn Game.creaking(self) -> List<Place> {
   claim every place: Place { result.has(place) == @creaks(place) }
+  claim result == loads.strained(@house, @spot, @salvager_weight())
 
   loads.overloaded(@house, @visitor())
 }
@@ -277,6 +277,13 @@ pub fn Game.after_move(self, action: Action) -> Game {
     result.spot == @spot or leads_to(@house, @spot, action, result.spot)
   }
 
+  // A step or a wait leaves the house alone, and she carries the same unless she comes to the cart.
+  claim if succeeds and action is :left | :right | :up | :down | :wait {
+    result.house == @house
+      and result.props == @props
+      and (result.haul == @haul or (action is not :wait and result.spot == yard))
+  }
+
   // She can always prop a ceiling over an empty bay, for as long as she has props.
   claim if @ending is none and action is :set_prop {
     succeeds
@@ -318,12 +325,29 @@ pub spec fn is_hit(before: House, after: House, spot: Spot) -> Bool {
   not after.has_floor(spot) or house.is_under_a_fall(before, after, spot)
 }
 
+// Whether `ruined` is what's left once the pieces that are both strained and warned have broken.
+pub spec fn is_left(ruined: House, building: House, strained: [Place], warned: [Place]) -> Bool {
+  broken = strained.filter(place => warned.has(place))
+  broken.size <= 1 << 48
+    and building.after_breaking(broken) returns _
+    and building.after_breaking(broken) == ruined
+}
+
 // The house's part of a turn: those of the `warned` pieces that are still overloaded break.
 pub fn give_way(building: House, visitor: Visitor, warned: [Place]) -> House {
   proved require building.has_floor(visitor.spot)
   claim every place in warned {
-    not loads.is_overloaded(building, visitor, place) or result.piece(place) is none
+    not loads.is_overloaded(building, visitor.spot, visitor.weight, place)
+      or result.piece(place) is none
   }
+
+  claim if every place in warned {
+    not loads.is_overloaded(building, visitor.spot, visitor.weight, place)
+  } {
+    result == building
+  }
+
+  claim is_left(result, building, loads.strained(building, visitor.spot, visitor.weight), warned)
 
   building.after_breaking(loads.overloaded(building, visitor).filter(place => warned.has(place)))
 }
@@ -346,7 +370,9 @@ fn Game.after_collapse(self, warned: [Place]) -> Game {
   }
 
   claim result.ending == if is_hit(@house, result.house, @spot) { :hurt } else { @ending }
-  claim result.cart == @cart and result.haul == @haul
+  claim is_left(result.house, @house, loads.strained(@house, @spot, @salvager_weight()), warned)
+  claim is_struck(@house, result.house, @spot) == is_hit(@house, result.house, @spot)
+  claim result.cart == @cart and result.haul == @haul and result.props == @props
   claim result.total_weight() == @total_weight()
   claim @spot != yard or result.spot == yard
   claim result.ending == :hurt or result.spot == @spot
@@ -359,6 +385,18 @@ fn Game.after_collapse(self, warned: [Place]) -> Game {
     spot: ruined.landing(@spot),
     ending: if is_struck(@house, ruined, @spot) { :hurt } else { @ending },
   }
+}
+
+// Whether `next` is how the house answers a move that leaves it alone, and her at `spot`.
+pub spec fn Game.is_answered(self, spot: Spot, weight: Int, next: Game) -> Bool {
+  is_left(
+    next.house,
+    @house,
+    loads.strained(@house, spot, weight),
+    loads.strained(@house, @spot, @salvager_weight()),
+  )
+    and (next.ending == :hurt) == is_struck(@house, next.house, spot)
+    and (next.ending == :hurt or (next.spot == spot and next.salvager_weight() == weight))
 }
 
 // The game after one turn: she moves, and then whatever was creaking and is still overloaded
@@ -416,6 +454,13 @@ pub fn Game.after(self, action: Action) -> Game uses nothing {
 
   // If she isn't, the collapse leaves her where her move did.
   claim if succeeds and result.ending != :hurt { result.spot == @after_move(action).spot }
+
+  // After a step or a wait, what falls depends only on the house, what creaked, and her room and
+  // weight. That's how the faint dust can foresee it.
+  claim if succeeds and action is :wait { @is_answered(@spot, @salvager_weight(), result) }
+  claim if succeeds and action is :left | :right | :up | :down {
+    @is_answered(@after_move(action).spot, @after_move(action).salvager_weight(), result)
+  }
 
   // No weight is lost or made up, whether it's pried, carried, set down or smashed.
   claim if succeeds { result.total_weight() == @total_weight() }

@@ -203,7 +203,11 @@ pub fn Loads.overloads(self, building: House, place: Place) -> Bool {
 // The pieces that carry more than they can take, with this visitor in the house.
 pub fn overloaded(building: House, visitor: Visitor) -> List<Place> {
   proved require building.has_floor(visitor.spot)
-  claim every place: Place { result.has(place) == is_overloaded(building, visitor, place) }
+  claim every place: Place {
+    result.has(place) == is_overloaded(building, visitor.spot, visitor.weight, place)
+  }
+
+  claim result == strained(building, visitor.spot, visitor.weight)
 
   carried = Loads.of(building, visitor)
   house.all_places().filter(place => carried.overloads(building, place))

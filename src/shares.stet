@@ -66,9 +66,13 @@ pub spec fn load_on(building: House, spot: Spot, weight: Int, place: Place) -> I
   }
 }
 
-pub spec fn is_overloaded(building: House, visitor: Visitor, place: Place) -> Bool {
-  building.piece(place) is some(piece)
-    and load_on(building, visitor.spot, visitor.weight, place) > piece.strength
+pub spec fn is_overloaded(building: House, spot: Spot, weight: Int, place: Place) -> Bool {
+  building.piece(place) is some(piece) and load_on(building, spot, weight, place) > piece.strength
+}
+
+// Those pieces in a list, since a collapse is only known to be the same if its list is.
+pub spec fn strained(building: House, spot: Spot, weight: Int) -> [Place] {
+  house.all_places().filter(place => is_overloaded(building, spot, weight, place))
 }
 
 // No more than two posts are nearest, so a crossing has no more than two terms.
@@ -188,4 +192,30 @@ proof fn crossing_less(a: Storey, b: Storey, bay: Int, span: Int, light: Int, he
 proof fn share_less(a: Storey, b: Storey, bay: Int, post: Int, light: Int, heavy: Int) {
   require has_same_rooms(a, b), light <= heavy
   claim share(a, bay, post, light) <= share(b, bay, post, heavy)
+}
+
+// Someone who stands on the ground loads no piece, whatever she weighs.
+pub proof fn ground_takes_any_weight(building: House, spot: Spot, a: Int, b: Int) {
+  require spot.level == 0
+  claim strained(building, spot, a) == strained(building, spot, b)
+
+  prove every place: Place {
+    is_overloaded(building, spot, a, place) == is_overloaded(building, spot, b, place)
+  } by {
+    floors_alike(building, spot, a, b, place.spot.level + 1)
+  }
+
+  filter_same(
+    house.all_places(),
+    place => is_overloaded(building, spot, a, place),
+    place => is_overloaded(building, spot, b, place),
+  )
+}
+
+proof fn floors_alike(building: House, spot: Spot, a: Int, b: Int, level: Int) {
+  require spot.level < level
+  decreases level_count - level
+  claim floor_loads(building, spot, a, level) == floor_loads(building, spot, b, level)
+
+  if level < level_count { floors_alike(building, spot, a, b, level + 1) }
 }

@@ -105,10 +105,8 @@ proof fn one_wait(is_hit: Bool, building: House, visitor: Visitor, day: Game, wa
   }
 
   prove if warned.size > 0 { day.creaks(warned[0]) }
-  prove every place: Place { warned.has(place) or not day.creaks(place) }
   if waits > 0 and warned.size > 0 and waited(day) is some(next) {
     one_turn(is_hit, day, visitor, weight, next, waits - 1)
-    prove fate(next, waits - 1) != if is_hit { :spared } else { :hurt }
   }
 }
 

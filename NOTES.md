@@ -6,9 +6,9 @@ None.
 ## Rules that must always hold
 1. Nothing floats: every standing piece has a chain of support to the ground.
 2. No weight is lost or made up: the loads that reach the ground add up to the weight of the
-   pieces, the rubble and the salvager with all that she carries.
-3. I always get a warning: a piece breaks only if it was creaking before my move, and nothing falls,
-   and I'm never hurt, in a turn that began with no creak.
+   pieces, the stacks, the rubble and the salvager with all that she carries.
+3. I always get a warning, whichever key I press: a piece breaks only if it was creaking before my
+   move, and nothing falls, and I'm never hurt, in a turn that began with no creak.
 4. A creak is no bluff: a creaking piece that's still overloaded after my move breaks. One that I
    eased in time doesn't.
 5. There's no luck in a collapse: the same house and the same moves give the same day.
@@ -19,6 +19,9 @@ None.
 9. If a step or a wait during a creak leaves me in a room that had neither `:   :` nor `.   .`, I
    can wait there until the creaking stops, and I'm not hurt.
 10. Faint dust is no bluff: if I step into `.   .` and only wait, I'm hurt, unless dusk comes first.
+11. Each piece that I pry is in just one place: my haul, one stack, the cart or the rubble.
+12. A stack stays as I left it, unless I add to it or gather from it, or a collapse hits its room.
+    Then it's smashed whole.
 
 ## Other rules
 - Every action is one turn, however many minutes it takes. A refused action isn't a turn.
@@ -36,6 +39,18 @@ None.
   weight, whatever else is removed.
 - Rubble adds a minute to a step for each 4 of its weight. It can't be cleared, so it pins the
   ceiling that it lies on. Roofs can't be walked on.
+- A stack weighs on its floor and pins it, as rubble does, but slows no step and blocks no prop. It
+  holds any number of pieces. Putting down and gathering change no load until she walks away.
+- A winched haul goes to the first floor that's left below her own, whether or not she can reach it.
+  Lowering it smashes nothing.
+- Gathering takes the dearest piece that fits, and the lighter of two at one price.
+- A stack is hit just when she would be, even in the turn that put it there. It becomes rubble of
+  the same weight. The crash adds its prices to the sum, but counts only pieces that were standing.
+- A stack that's left at the end earns nothing and costs nothing. "End the day?" gives their sum.
+- Putting down, winching and gathering each say what they did, and add that the creaking stops if it
+  does. A crash in that turn is told instead, as it is after any other action.
+- Each room with a stack shows one `#`, which nothing in the picture hides and which hides no other
+  mark. The stack in her own room is described on the strip of ground under the house.
 - A tapped piece's numbers stay up to date for the rest of the day. Creaks and dust show whether or
   not she has tapped, and so does "pinned" once she tries the pry.
 - A tapped ceiling has a number only if no bearing upright is under it. That's a fair clue that an
@@ -58,5 +73,5 @@ None.
   300 ms. The screen says so. Any other move is taken at once, and no creak asks for an extra key.
 - A prop that falls loses its deposit, and the crash counts it at that. So profit can be negative.
 - A gold piece carries its `£` for as long as it stands, and nothing hides it. No other has one.
-- The rival knows every load, sets no props and never lets anything creak.
+- The rival knows every load, sets no props, makes no stacks and never lets anything creak.
 - Nothing is saved, and `q` quits at once.

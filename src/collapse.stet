@@ -52,17 +52,17 @@ spec fn is_spared(after: Storeys, before: Storeys, level: Level, broken: [Place]
   }
 }
 
-pub spec fn pieces_weight(room: Room) -> Int { room_weight(room) - room.rubble }
+pub spec fn pieces_weight(room: Room) -> Int { room_weight(room) - loose_weight(room) }
 
 // The weight that drops to the bottom of this room: the pieces that it has lost, and if it has no
-// ceiling left, the rubble of the room above along with all that drops into that room.
+// ceiling left, what lay loose in the room above along with all that drops into that room.
 pub spec fn weight_dropped(before: Storeys, after: Storeys, level: Level, bay: Bay) -> Int {
   decreases level_count - level
 
   (was, now) = (before[level][bay], after[level][bay])
   lost = pieces_weight(was) - pieces_weight(now)
   if now.ceiling is not none or level + 1 == level_count { return lost }
-  lost + before[level + 1][bay].rubble + weight_dropped(before, after, level + 1, bay)
+  lost + loose_weight(before[level + 1][bay]) + weight_dropped(before, after, level + 1, bay)
 }
 
 // Whether a piece has gone from this room, or from one above with no ceiling left in between.
@@ -153,7 +153,8 @@ fn left_standing(before: Storeys, broken: [Place]) -> Storeys {
   standing
 }
 
-// One storey without its broken pieces, or the uprights and the rubble that have lost their floor.
+// One storey without its broken pieces, or the uprights, rubble and stacks that have lost their
+// floor.
 fn without_broken(storeys: Storeys, level: Level, broken: [Place]) -> Storey {
   claim is_cleared(result, storeys[level], level, broken)
   claim level == 0 or rests_on(result, storeys[level - 1])
@@ -209,7 +210,7 @@ fn with_rubble(standing: Storeys, before: Storeys) -> Storeys {
         == if level == level_count or has_floor(standing, Spot { level, bay }) {
           0
         } else {
-          before[level][bay].rubble + weight_dropped(before, standing, level, bay)
+          loose_weight(before[level][bay]) + weight_dropped(before, standing, level, bay)
         }
     }
 
@@ -232,7 +233,9 @@ fn with_rubble(standing: Storeys, before: Storeys) -> Storeys {
   storeys
 }
 
-fn Room.weight(self) -> Int { weight_of(@upright) + weight_of(@ceiling) + @rubble }
+fn Room.weight(self) -> Int {
+  weight_of(@upright) + weight_of(@ceiling) + @rubble + @stack_weight()
+}
 
 // One storey once its floors have caught what's `falling`, which goes on down where there's none.
 fn catch_rubble(standing: Storeys, before: Storey, level: Level, edit falling: Row) -> Storey {
@@ -250,7 +253,7 @@ fn catch_rubble(standing: Storeys, before: Storey, level: Level, edit falling: R
       and if has_floor(standing, Spot { level, bay }) {
         falling[bay] == 0
       } else {
-        result[bay].rubble == 0
+        loose_weight(result[bay]) == 0
       }
   }
 

@@ -59,7 +59,7 @@ pub spec fn Game.salvager_weight(self) -> Int {
   own_weight + @haul.sum(piece => piece.kind.weight) + @props * prop.kind.weight
 }
 
-// The weight of the house, its rubble, the salvager and all that's on the cart.
+// The weight of the house, its rubble and stacks, the salvager and all that's on the cart.
 pub spec fn Game.total_weight(self) -> Int {
   @house.weight() + @salvager_weight() + @cart.sum(piece => piece.kind.weight)
 }
@@ -72,7 +72,7 @@ pub fn Game.visitor(self) -> Visitor {
 }
 
 pub fn Game.loads(self) -> Loads {
-  // The ground carries the house, its rubble, and her with her haul and her props.
+  // The ground carries the house, its rubble and stacks, and her with her haul and her props.
   claim result.storeys[0].floors.sum() == @house.weight() + @salvager_weight()
 
   // All of her weight is on the floor of her own room, and is shared out from there.

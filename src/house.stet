@@ -26,6 +26,8 @@ pub data Room {
   ceiling: Piece? = none,
   // The weight of what has fallen on this room's floor.
   rubble: Size = 0,
+  // The salvage that has been put down on this room's floor.
+  stack: List<Piece> = [],
 }
 
 pub type Storey = [Room; bay_count]
@@ -40,6 +42,8 @@ pub type House { pub readonly storeys: Storeys }
 
 // A post is an upright that can hold a ceiling up.
 pub fn Room.has_post(self) -> Bool { @upright is some(piece) and not piece.is_hollow }
+
+pub fn Room.stack_weight(self) -> Int { @stack.sum(piece => piece.kind.weight) }
 
 pub spec fn hangs_from(storey: Storey, bay: Int, post: Int) -> Bool {
   0 <= bay < bay_count
@@ -59,7 +63,9 @@ pub spec fn has_hung_ceilings(storey: Storey) -> Bool {
 
 pub spec fn rests_on(storey: Storey, below: Storey) -> Bool {
   every bay in 0..bay_count {
-    if storey[bay].upright is not none or storey[bay].rubble > 0 { below[bay].ceiling is not none }
+    if storey[bay].upright is not none or storey[bay].rubble > 0 or storey[bay].stack.size > 0 {
+      below[bay].ceiling is not none
+    }
   }
 }
 
@@ -67,10 +73,15 @@ pub spec fn is_held_up(storeys: Storeys, level: Level) -> Bool {
   has_hung_ceilings(storeys[level]) and (level == 0 or rests_on(storeys[level], storeys[level - 1]))
 }
 
+pub spec fn stack_weight(room: Room) -> Int { room.stack.sum(piece => piece.kind.weight) }
+
+// The weight of what lies loose on a room's floor.
+pub spec fn loose_weight(room: Room) -> Int { room.rubble + stack_weight(room) }
+
 pub spec fn room_weight(room: Room) -> Int {
   upright = if room.upright is some(piece) { piece.kind.weight } else { 0 }
   ceiling = if room.ceiling is some(piece) { piece.kind.weight } else { 0 }
-  upright + ceiling + room.rubble
+  upright + ceiling + loose_weight(room)
 }
 
 pub spec fn storey_weight(storey: Storey) -> Int { storey.sum(room => room_weight(room)) }
@@ -143,7 +154,7 @@ fn is_storey_sound(storeys: Storeys, level: Level) -> Bool {
 
   for bay in 0..bay_count {
     room = storeys[level][bay]
-    needs_floor = room.upright is not none or room.rubble > 0
+    needs_floor = room.upright is not none or room.rubble > 0 or not room.stack.is_empty()
     if needs_floor and not has_floor(storeys, Spot { level, bay }) { return false }
     if room.ceiling is not none and not can_hang(storeys[level], bay) { return false }
   }
@@ -163,7 +174,7 @@ pub fn House.of(storeys: Storeys) -> House? {
   House { storeys }
 }
 
-pub fn House.room(self, spot: Spot) -> Room { @storeys[spot.level][spot.bay] }
+pub fn House.room(self, spot: Spot) -> read Room { @storeys[spot.level][spot.bay] }
 
 pub fn House.has_floor(self, spot: Spot) -> Bool { has_floor(@storeys, spot) }
 
@@ -197,7 +208,7 @@ pub fn House.with_piece(self, place: Place, piece: Piece?) -> House? {
     if @differs_by(other, place, piece) { result is not none }
   }
 
-  var storeys = @storeys
+  var storeys = copy @storeys
   edit room = storeys[place.spot.level][place.spot.bay]
   match place.part {
     :upright => room.upright = piece
@@ -205,6 +216,15 @@ pub fn House.with_piece(self, place: Place, piece: Piece?) -> House? {
   }
 
   House.of(storeys)
+}
+
+// The same house with another stack in one room.
+pub fn House.with_stack(self, spot: Spot, take stack: List<Piece>) -> House {
+  proved require @has_floor(spot)
+
+  var storeys = copy @storeys
+  storeys[spot.level][spot.bay].stack = stack
+  House { storeys }
 }
 
 // Every place, from the ground up.

@@ -1,4 +1,4 @@
-import ./sketch { house_of, ruin, storeys_of }
+import ./sketch { house_of, ruin, stacked, storeys_of }
 
 fn stands(rows: [Str]) -> Bool { House.of(storeys_of(rows)) is not none }
 
@@ -37,6 +37,13 @@ test "a piece can't be removed while it's the only support of another" {
   expect one_wall.with_piece(ceiling_at(0, 0), none) is not none
 }
 
+test "a stack needs a floor, and so pins the ceiling that it lies on" {
+  bare = house_of(["===", "W"])
+  expect bare.with_piece(ceiling_at(0, 2), none) is not none
+  expect stacked(bare, 1, 2, "G").with_piece(ceiling_at(0, 2), none) is none
+  expect stacked(bare, 0, 2, "G").with_piece(ceiling_at(0, 2), none) is not none
+}
+
 test "an upright that breaks leaves its load to the others" {
   after = house_of(["===", "W W"]).after_breaking([upright_at(0, 0)])
   var expected = storeys_of(["===", "  W"])
@@ -57,6 +64,13 @@ test "rubble lies on the first floor beneath, and falls again with that floor" {
   expect once.storeys[1][1].rubble == 8 and once.storeys[0][1].rubble == 0
   twice = once.after_breaking([ceiling_at(0, 1)])
   expect twice.storeys[1][1].rubble == 0 and twice.storeys[0][1].rubble == 12
+}
+
+test "a stack that loses its floor lands as rubble of the same weight" {
+  after = stacked(house_of(["===", "W"]), 1, 2, "GP").after_breaking([ceiling_at(0, 2)])
+  var expected = storeys_of(["==", "W"])
+  expected[0][2].rubble = 4 + 3 + 9
+  expect after.storeys == expected
 }
 
 // A slow model, which spreads support out from the ground until it reaches nothing new.

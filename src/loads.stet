@@ -4,7 +4,8 @@
 // run to the nearest post, and loads each ceiling on the way. Two posts that are equally near get
 // half each, and the left one gets the odd unit.
 import ./house {
-  Bay, House, Place, Row, Spot, Storey, bay_count, level_count, room_weight, storey_weight,
+  Bay, House, Place, Row, Spot, Storey, bay_count, level_count, loose_weight, room_weight,
+  storey_weight,
 }
 import ./piece { weight_of }
 
@@ -94,7 +95,7 @@ fn load_storey(storey: Storey, above: Row, visitors: Row) -> StoreyLoads {
   proved require every bay, room in storey { room.ceiling is not none or above[bay] == 0 }
   claim result.floors.sum() == above.sum() + storey_weight(storey) + visitors.sum()
   claim every bay, room in storey {
-    result.floors[bay] == result.uprights[bay] + room.rubble + visitors[bay]
+    result.floors[bay] == result.uprights[bay] + loose_weight(room) + visitors[bay]
   }
 
   claim every bay, room in storey { room.upright is not none or result.uprights[bay] == 0 }
@@ -105,7 +106,7 @@ fn load_storey(storey: Storey, above: Row, visitors: Row) -> StoreyLoads {
 
   var loads = StoreyLoads { ceilings: unloaded, uprights: unloaded, floors: unloaded }
   for bay, room in storey {
-    invariant loads.uprights.sum() + storey[..bay].sum(done => done.rubble)
+    invariant loads.uprights.sum() + storey[..bay].sum(done => loose_weight(done))
       == above[..bay].sum() + storey[..bay].sum(done => room_weight(done))
     invariant every post in 0..bay_count {
       loads.uprights[post]
@@ -127,10 +128,10 @@ fn load_storey(storey: Storey, above: Row, visitors: Row) -> StoreyLoads {
   for bay, room in storey {
     invariant loads.floors[..bay].sum()
       == loads.uprights[..bay].sum()
-        + storey[..bay].sum(done => done.rubble)
+        + storey[..bay].sum(done => loose_weight(done))
         + visitors[..bay].sum()
 
-    loads.floors[bay] = loads.uprights[bay] + room.rubble + visitors[bay]
+    loads.floors[bay] = loads.uprights[bay] + room.rubble + room.stack_weight() + visitors[bay]
   }
 
   loads
@@ -148,7 +149,7 @@ pub fn Loads.of(building: House, visitor: Visitor) -> Loads {
   claim every level in 0..level_count, bay in 0..bay_count {
     result.storeys[level].floors[bay]
       == result.storeys[level].uprights[bay]
-        + building.storeys[level][bay].rubble
+        + loose_weight(building.storeys[level][bay])
         + if visitor.spot == (Spot { level, bay }) { visitor.weight } else { 0 }
   }
 

@@ -1,5 +1,5 @@
 import ./house { ceiling_at, upright_at }
-import ./sketch { house_of, ruin, weakened }
+import ./sketch { house_of, ruin, stacked, stacked_ruin, weakened }
 
 const nobody = Visitor { spot: Spot { level: 0, bay: 0 }, weight: 0 }
 
@@ -45,6 +45,11 @@ test "a visitor loads each beam between her and the post" {
   expect ground_floor(["====", "W"], at_the_end).ceilings[..4] == [0, 22, 18, 14]
 }
 
+test "a stack loads each beam between it and the post" {
+  building = stacked(house_of(["====", "W"]), 1, 3, "WW")
+  expect Loads.of(building, nobody).storeys[0].ceilings[..4] == [0, 22, 18, 14]
+}
+
 test "a piece is overloaded only past its strength" {
   building = house_of(["==", "W"])
   loads = Loads.of(building, nobody)
@@ -81,6 +86,7 @@ fn model_loads(building: House, visitor: Visitor) -> Map<Place, Int> {
 
     for bay, room in rooms {
       above[bay] = room.rubble + (carried.get(upright_at(level, bay)) else 0)
+      for piece in room.stack { above[bay] += piece.kind.weight }
     }
 
     if visitor.spot.level == level { above[visitor.spot.bay] += visitor.weight }
@@ -101,7 +107,7 @@ fn nearest_posts(rooms: Storey, bay: Int) -> List<Int> {
 }
 
 test "the loads in any ruin match a slow model's, wherever she stands" (seed: Int, weight: u8) {
-  building = ruin(seed)
+  building = each(ruin(seed), stacked_ruin(seed))
   upstairs = house.all_spots().filter(spot => spot.level > 0 and building.has_floor(spot))
   for visitor in [nobody] + upstairs.map(spot => Visitor { spot, weight }) {
     loads = Loads.of(building, visitor)

@@ -52,7 +52,7 @@ pub spec fn floor_loads(building: House, spot: Spot, weight: Int, level: Int) ->
   range_list(0, bay_count).map(bay => {
     visiting = if spot.level == level and spot.bay == bay { weight } else { 0 }
     upright_load(building.storeys[level], above, bay)
-      + building.storeys[level][bay].rubble
+      + loose_weight(building.storeys[level][bay])
       + visiting
   })
 }
@@ -112,7 +112,7 @@ pub spec fn has_same_rooms(a: Storey, b: Storey) -> Bool {
     a[bay].upright?.kind == b[bay].upright?.kind
       and a[bay].upright?.is_hollow == b[bay].upright?.is_hollow
       and a[bay].ceiling?.kind == b[bay].ceiling?.kind
-      and a[bay].rubble == b[bay].rubble
+      and loose_weight(a[bay]) == loose_weight(b[bay])
   }
 }
 

@@ -1,6 +1,6 @@
 // Lets a test draw a house as rows of text, with a row of ceilings above each row of uprights.
 import random
-import ./house { House, Place, Room, Storeys, bay_count, ceiling_at, level_count, upright_at }
+import ./house { House, Place, Room, Spot, Storeys, bay_count, ceiling_at, level_count, upright_at }
 import ./piece { Kind, Piece }
 
 table kind_of(letter: u8) -> Kind? {
@@ -44,6 +44,12 @@ pub fn weakened(building: House, place: Place, strength: Size) -> House {
   building.with_piece(place, Piece { ..found, strength }) else panic("strength isn't support")
 }
 
+// The same house with a stack in one room, whose pieces are written as they are in a sketch.
+pub fn stacked(building: House, level: house.Level, bay: house.Bay, letters: Str) -> House {
+  stack = letters.bytes.map(letter => piece_of(letter) else panic("that letter isn't a piece"))
+  building.with_stack(Spot { level, bay }, stack)
+}
+
 // A house of any shape, with holes, overhangs, rubble and weak pieces.
 pub fn ruin(seed: Int) -> House {
   var rng = random.new(seed), building = house_of([])
@@ -72,6 +78,24 @@ pub fn ruin(seed: Int) -> House {
     var storeys = copy building.storeys
     storeys[level][rng.below(bay_count)].rubble = rng.below(20)
     if House.of(storeys) is some(littered) { building = littered }
+  }
+
+  building
+}
+
+// The same ruin, with a stack on about one floor in five.
+pub fn stacked_ruin(seed: Int) -> House {
+  var rng = random.new(seed), building = ruin(seed)
+  kinds = Kind.all.filter(kind => kind is not :prop)
+  for spot in house.all_spots() {
+    if not building.has_floor(spot) or rng.below(5) > 0 { continue }
+    stack = List.filled_by(rng.between(1, 3), _ => Piece {
+      kind: rng.choice(kinds) else panic("there are kinds"),
+      strength: 0,
+      price: 100 * rng.between(1, 4),
+    })
+
+    building = building.with_stack(spot, stack)
   }
 
   building

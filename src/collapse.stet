@@ -1,5 +1,5 @@
 // What comes down when pieces break. It all falls straight, and lies as rubble on the first floor
-// that's left standing beneath it.
+// that's left standing beneath it. So does any stack that falls with it, or that it lands on.
 part of house
 
 pub spec fn House.weight(self) -> Int { @storeys.sum(storey => storey_weight(storey)) }
@@ -65,6 +65,12 @@ pub spec fn weight_dropped(before: Storeys, after: Storeys, level: Level, bay: B
   lost + loose_weight(before[level + 1][bay]) + weight_dropped(before, after, level + 1, bay)
 }
 
+// Whether a floor has kept its rubble and caught what `dropped`, which smashes any stack there.
+pub spec fn has_caught(after: Room, before: Room, dropped: Int) -> Bool {
+  loose_weight(after) == loose_weight(before) + dropped
+    and if dropped > 0 { after.stack.size == 0 } else { after.stack == before.stack }
+}
+
 // Whether a piece has gone from this room, or from one above with no ceiling left in between.
 pub spec fn is_under_a_fall(before: House, after: House, spot: Spot) -> Bool {
   any level in spot.level..level_count {
@@ -95,11 +101,15 @@ pub fn House.after_breaking(self, broken: [Place]) -> House {
     if not broken.has(place) and result.could_hold(place) { result.piece(place) == @piece(place) }
   }
 
-  // Each floor that's left keeps its rubble, and catches all that drops straight onto it.
+  // Each floor that's left keeps its rubble, and catches all that drops straight onto it. Its stack
+  // is untouched unless something does, and then all of it is rubble too.
   claim every spot: Spot {
     if result.has_floor(spot) {
-      result.room(spot).rubble
-        == @room(spot).rubble + weight_dropped(@storeys, result.storeys, spot.level, spot.bay)
+      has_caught(
+        result.room(spot),
+        @room(spot),
+        weight_dropped(@storeys, result.storeys, spot.level, spot.bay),
+      )
     }
   }
 
@@ -195,8 +205,7 @@ fn with_rubble(standing: Storeys, before: Storeys) -> Storeys {
   claim result.sum(storey => storey_weight(storey)) == before.sum(storey => storey_weight(storey))
   claim every level in 0..level_count, bay in 0..bay_count {
     if has_floor(standing, Spot { level, bay }) {
-      result[level][bay].rubble
-        == before[level][bay].rubble + weight_dropped(before, result, level, bay)
+      has_caught(result[level][bay], before[level][bay], weight_dropped(before, result, level, bay))
     }
   }
 
@@ -216,8 +225,11 @@ fn with_rubble(standing: Storeys, before: Storeys) -> Storeys {
 
     invariant every done in level..level_count, bay in 0..bay_count {
       if has_floor(standing, Spot { level: done, bay }) {
-        storeys[done][bay].rubble
-          == before[done][bay].rubble + weight_dropped(before, standing, done, bay)
+        has_caught(
+          storeys[done][bay],
+          before[done][bay],
+          weight_dropped(before, standing, done, bay),
+        )
       }
     }
 
@@ -235,6 +247,13 @@ fn with_rubble(standing: Storeys, before: Storeys) -> Storeys {
 
 fn Room.weight(self) -> Int {
   weight_of(@upright) + weight_of(@ceiling) + @rubble + @stack_weight()
+}
+
+// Whatever lands in a room smashes the stack there.
+fn Room.catch_fall(edit self, weight: Int) {
+  if weight == 0 { return }
+  @rubble += weight + @stack_weight()
+  @stack.clear()
 }
 
 // One storey once its floors have caught what's `falling`, which goes on down where there's none.
@@ -264,7 +283,7 @@ fn catch_rubble(standing: Storeys, before: Storey, level: Level, edit falling: R
 
     falling[bay] += before[bay].weight() - storey[bay].weight()
     if has_floor(standing, Spot { level, bay }) {
-      storey[bay].rubble += replace(edit falling[bay], 0)
+      storey[bay].catch_fall(replace(edit falling[bay], 0))
     }
   }
 

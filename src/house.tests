@@ -1,4 +1,4 @@
-import ./sketch { house_of, ruin, stacked, storeys_of }
+import ./sketch { house_of, ruin, stacked, stacked_ruin, storeys_of }
 
 fn stands(rows: [Str]) -> Bool { House.of(storeys_of(rows)) is not none }
 
@@ -73,6 +73,19 @@ test "a stack that loses its floor lands as rubble of the same weight" {
   expect after.storeys == expected
 }
 
+test "a piece that comes down in a room smashes the whole stack there, and no other" {
+  building = stacked(stacked(house_of(["===", "W G"]), 0, 2, "GP"), 0, 1, "W")
+  (broken, weight) = each((ceiling_at(0, 2), 4), (upright_at(0, 2), 3))
+  after = building.after_breaking([broken])
+  expect after.storeys[0][2].stack.is_empty() and after.storeys[0][2].rubble == weight + 3 + 9
+  expect after.storeys[0][1] == building.storeys[0][1]
+}
+
+test "a ceiling shelters the stack under it" {
+  building = stacked(house_of(["^^", "G ", "==", "W "]), 0, 1, "P")
+  expect building.after_breaking([ceiling_at(1, 1)]).storeys[0] == building.storeys[0]
+}
+
 // A slow model, which spreads support out from the ground until it reaches nothing new.
 fn model_survivors(building: House, broken: [Place]) -> Set<Place> {
   var held = Set<Place>()
@@ -99,4 +112,39 @@ test "a collapse in any ruin spares just what's still supported" (seed: Int, bro
   building = ruin(seed)
   survivors = building.after_breaking(broken).pieces().map(((place, _)) => place)
   expect Set.of(survivors) == model_survivors(building, broken)
+}
+
+// A slow model, which drops each fallen piece and each floorless heap by itself, and then smashes
+// the stacks that they landed on.
+fn model_rooms(building: House, survivors: Set<Place>) -> Storeys {
+  var storeys = copy building.storeys, falls = List<(Spot, Int)>()
+  for (place, piece) in building.pieces() {
+    if survivors.has(place) { continue }
+    edit room = storeys[place.spot.level][place.spot.bay]
+    if place.part is :upright { room.upright = none } else { room.ceiling = none }
+    falls.push((place.spot, piece.kind.weight))
+  }
+
+  for spot in all_spots() {
+    if spot.level == 0 or survivors.has(ceiling_at(spot.level - 1, spot.bay)) { continue }
+    edit room = storeys[spot.level][spot.bay]
+    for piece in replace(edit room.stack, []) { falls.push((spot, piece.kind.weight)) }
+    if room.rubble > 0 { falls.push((spot, replace(edit room.rubble, 0))) }
+  }
+
+  for (spot, weight) in falls {
+    var level = spot.level
+    while level > 0 and not survivors.has(ceiling_at(level - 1, spot.bay)) { level -= 1 }
+    edit room = storeys[level][spot.bay]
+    room.rubble += weight
+    for piece in replace(edit room.stack, []) { room.rubble += piece.kind.weight }
+  }
+
+  storeys
+}
+
+test "a collapse in any ruin smashes just the stacks that it hits" (seed: Int, broken: [Place]) {
+  building = stacked_ruin(seed)
+  expect building.after_breaking(broken).storeys
+    == model_rooms(building, model_survivors(building, broken))
 }

@@ -17,7 +17,7 @@ pub const prop = Piece { kind: :prop, strength: 55 }
 
 pub const heaviest_salvager = own_weight + max_haul + prop_count * prop.kind.weight
 
-pub type Action = left | right | up | down | tap | pry | set_prop | wait | leave
+pub type Action = left | right | up | down | tap | pry | set_prop | put_down | wait | leave
 
 pub type Ending = drove_off | caught_indoors | hurt
 
@@ -35,6 +35,7 @@ pub table Refusal | message: Str {
   no_room         | "A prop needs an empty bay."
   no_ceiling      | "There's nothing overhead to prop up."
   nothing_to_tap  | "There's nothing new to learn by tapping here."
+  no_haul         | "You have no haul."
 }
 
 pub type Game {
@@ -185,6 +186,7 @@ pub fn step_minutes(building: House, from: Spot, to: Spot, is_hauling: Bool) -> 
 const tap_minutes = 4
 pub const pry_minutes = 15
 const prop_minutes = 5
+const put_down_minutes = 1
 const wait_minutes = 1
 
 fn Game.walk(edit self, action: Action) {
@@ -235,6 +237,19 @@ fn Game.set_prop(edit self) {
   @minutes += prop_minutes
 }
 
+// Moves her whole haul onto the stack in a room.
+fn Game.stack_haul(edit self, spot: Spot) {
+  proved require @house.has_floor(spot)
+
+  @house = @house.with_stack(spot, @house.room(spot).stack + replace(edit @haul, []))
+}
+
+fn Game.put_down(edit self) {
+  if @haul.is_empty() { fail Refusal.no_haul }
+  @stack_haul(@spot)
+  @minutes += put_down_minutes
+}
+
 fn Game.end_day(edit self) {
   @ending = if @spot == yard { :drove_off } else { :caught_indoors }
 }
@@ -246,6 +261,11 @@ pub spec fn Game.leaves_standing(self, action: Action, later: House) -> Bool {
       or (action is :pry and place == @target())
       or later.piece(place) == @house.piece(place)
   }
+}
+
+// Whether this action would add to the stack in this room, or take from it.
+pub spec fn Game.handles_stack(self, action: Action, spot: Spot) -> Bool {
+  action is :put_down and spot == @spot
 }
 
 // The game after her part of a turn, and before the house has answered it.
@@ -267,6 +287,24 @@ pub fn Game.after_move(self, action: Action) -> Game {
   claim if succeeds {
     every spot: Spot { result.house.room(spot).rubble == @house.room(spot).rubble }
   }
+
+  // She leaves every stack as it is, but for the one that she handles.
+  claim if succeeds {
+    every spot: Spot {
+      @handles_stack(action, spot) or result.house.room(spot).stack == @house.room(spot).stack
+    }
+  }
+
+  // Her whole haul joins that stack, and her props stay with her.
+  claim if succeeds and action is :put_down {
+    result.haul.size == 0 and result.cart == @cart and result.props == @props and every spot: Spot {
+      if @handles_stack(action, spot) {
+        result.house.room(spot).stack == @house.room(spot).stack + @haul
+      }
+    }
+  }
+
+  claim if @ending is none and action is :put_down { succeeds == (@haul.size > 0) }
 
   // She can always take a step that's there to take, and nothing else moves her.
   claim every to: Spot {
@@ -308,6 +346,7 @@ pub fn Game.after_move(self, action: Action) -> Game {
     :tap => next.tap()
     :pry => next.pry()
     :set_prop => next.set_prop()
+    :put_down => next.put_down()
     :wait => next.minutes += wait_minutes
     :leave => next.end_day()
   }
@@ -473,8 +512,13 @@ pub fn Game.after(self, action: Action) -> Game uses nothing {
           == @cart + @haul + if piece.kind is :prop { [] } else { [piece] }
         and result.house.piece(@target()) is none
     } else {
-      result.cart + result.haul == @cart + @haul
+      action is :put_down or result.cart + result.haul == @cart + @haul
     }
+  }
+
+  // Otherwise a piece only passes between her haul and a stack, as `after_move` says.
+  claim if succeeds {
+    result.haul == @after_move(action).haul and result.cart == @after_move(action).cart
   }
 
   // It's paid for only when she brings it to the cart.

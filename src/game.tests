@@ -2,6 +2,7 @@ import random
 import ./forecast
 import ./house { ceiling_at, upright_at }
 import ./moves { played, waited_out }
+import ./piece { Kind }
 import ./sketch { house_of, ruin, storeys_of, weakened }
 
 fn cottage() -> Game {
@@ -225,6 +226,39 @@ test "a prop frees a pinned piece, and is then pinned itself" {
   expect played(hall, ">p") fails :pinned
   expect played(hall, ">>b<p").haul.size == 1
   expect played(hall, ">>b<p>p") fails :pinned
+}
+
+fn stack_in(state: Game, level: Level, bay: Bay) -> List<Kind> {
+  state.house.storeys[level][bay].stack.map(piece => piece.kind)
+}
+
+test "she puts down her whole haul in a minute, on a stack of any size, and keeps her props" {
+  laden = played(cottage(), ">p>>p")
+  light = played(laden, "d")
+  expect light.haul.is_empty() and light.props == 3 and light.minutes == laden.minutes + 1
+  expect stack_in(light, 0, 3) == [:wall, :wall]
+  expect stack_in(played(light, "pd"), 0, 3) == [:wall, :wall, :beam]
+  expect played(light, "d") fails :no_haul
+}
+
+test "putting down changes no load until she walks away" {
+  laden = played(cottage(), ">>^<p")
+  expect played(laden, "d").loads() == laden.loads()
+  expect played(laden, "d>").loads().on(upright_at(0, 1))
+    == played(laden, ">").loads().on(upright_at(0, 1)) + 3
+}
+
+test "a stack slows no step, blocks no prop, and neither earns nor costs anything" {
+  light = played(cottage(), ">p>>pd")
+  expect played(light, "<>").minutes == light.minutes + 2
+  expect played(light, "b").house.room(light.spot).upright == prop
+  expect played(light, "<<<e").ending == :drove_off and played(light, "<<<e").profit() == 0
+}
+
+test "a haul that's put down under a creak is smashed in the same turn" {
+  hit = played(gallery(ceiling_at(0, 3), 3), ">>>pd")
+  expect hit.ending == :hurt and hit.haul.is_empty() and hit.house.stacked().is_empty()
+  expect hit.house.storeys[0][3].rubble == 4 + 3
 }
 
 // Prying and walking inward come up more often, so that a short day still does some damage.

@@ -259,6 +259,9 @@ pub fn House.pieces(self) -> List<(Place, Piece)> {
   all_places().filter_map(place => @piece(place).map(piece => (place, piece)))
 }
 
+// The pieces in all of the stacks.
+pub fn House.stacked(self) -> List<Piece> { all_spots().flat_map(spot => @room(spot).stack) }
+
 pub fn upright_at(level: Level, bay: Bay) -> Place {
   Place { spot: Spot { level, bay }, part: :upright }
 }

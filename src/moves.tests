@@ -9,6 +9,7 @@ table action_of(letter: u8) -> Action {
   't'  => :tap
   'p'  => :pry
   'b'  => :set_prop
+  'd'  => :put_down
   'e'  => :leave
   else => :wait
 }

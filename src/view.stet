@@ -28,6 +28,7 @@ const action_keys: List<(Key, Action)> = [
   (:char('t'), :tap),
   (:char('p'), :pry),
   (:char('b'), :set_prop),
+  (:char('d'), :put_down),
   (:char(' '), :wait),
 ]
 

@@ -202,6 +202,30 @@ test "the reckoning shows the cart, the forfeit, the deposits and what's left" {
   expect screen_after("lphllbhhey").contains("Cart £60, less £40 for props. Your profit is £20.")
 }
 
+test "d puts her haul down, and says so" {
+  text = screen_after("lpd", mansion: 68)
+  expect text.starts_with("8:17 of 18:00  Haul 0/10 £0")
+    and text.contains("You put down your haul.")
+
+  refused = screen_after("d", mansion: 68)
+  expect refused.starts_with("8:00") and refused.contains("You have no haul.")
+}
+
+test "a crash includes the stack that's landed on, or that loses its floor" {
+  expect screen_after("lpd", mansion: 8)
+    .contains("CRASH! The marble pillar comes down, and £130 is smashed.")
+  expect screen_after("lpdh", mansion: 8)
+    .contains("CRASH! 10 pieces come down, and £1,025 is smashed.")
+  expect screen_after("llkpdjpl", mansion: 134)
+    .contains("CRASH! 5 pieces come down, and £235 is smashed.")
+}
+
+test "a stack pins the ceiling that it lies on" {
+  expect screen_after("llklpdhjl", mansion: 159).starts_with("8:27")
+  text = screen_after("llklpdhjlp", mansion: 159)
+  expect text.starts_with("8:27") and text.contains("It's pinned")
+}
+
 test "a crash counts a fallen prop at its deposit, which she's charged just once" {
   expect screen_after("lpbh", mansion: 16)
     .contains("CRASH! The prop comes down, and £40 is smashed.")

@@ -1,7 +1,7 @@
 // What the game says about a turn, a piece and a day.
 import ./forecast
 import ./game { Action, Ending, Game }
-import ./house { Place }
+import ./house { House, Place }
 import ./mansion { prize_count, prize_price }
 import ./piece { Piece }
 
@@ -58,11 +58,18 @@ pub fn describe_forecast(state: Game) -> Text {
   }
 }
 
-// The pieces that fell in a turn.
-pub fn fallen(before: Game, action: Action, after: Game) -> List<(Place, Piece)> {
+// The house after her part of a turn, and before anything fell.
+fn before_the_fall(before: Game, action: Action) -> House {
   moved = before.after_move(action) catch _ { panic("a turn that was taken wasn't refused") }
-  moved.house.pieces().filter(((place, _)) => after.house.piece(place) is none)
+  moved.house
 }
+
+// The standing pieces that fell in a turn.
+pub fn fallen(before: Game, action: Action, after: Game) -> List<(Place, Piece)> {
+  before_the_fall(before, action).pieces().filter(((place, _)) => after.house.piece(place) is none)
+}
+
+fn price_of(pieces: [Piece]) -> Int { pieces.sum(piece => piece.price) }
 
 // What she loses by a piece that's smashed.
 fn cost_of(smashed: Piece) -> Int {
@@ -72,7 +79,9 @@ fn cost_of(smashed: Piece) -> Int {
 pub fn narrate(before: Game, action: Action, after: Game) -> Text {
   down = fallen(before, action, after)
   if not down.is_empty() {
-    lost = pounds(down.sum(((_, each)) => cost_of(each)))
+    in_stacks =
+      price_of(before_the_fall(before, action).stacked()) - price_of(after.house.stacked())
+    lost = pounds(down.sum(((_, each)) => cost_of(each)) + in_stacks)
     what = if down is [(_, only)] {
       "The {only.kind.title} comes"
     } else {
@@ -96,6 +105,7 @@ pub fn narrate(before: Game, action: Action, after: Game) -> Text {
       "The {after.haul[before.haul.size].kind.title} comes free."
     :pry => "You take the prop back."
     :set_prop => "You wedge a prop under the ceiling."
+    :put_down => "You put down your haul."
     :wait => "You stand and listen."
     :left | :right | :up | :down | :leave => ""
   }

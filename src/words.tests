@@ -2,7 +2,7 @@ import random
 import ./house { House, Spot, ceiling_at, upright_at }
 import ./moves { played, waited_out }
 import ./route
-import ./sketch { house_of, ruin, weakened }
+import ./sketch { house_of, ruin, stacked_ruin, weakened }
 
 // The wall in bay 5 carries 15, or 19 without the window.
 fn gallery(weak: Place, strength: Size) -> Game {
@@ -68,12 +68,21 @@ test "a prop that falls as soon as it's set is counted in the crash" {
     == "CRASH! 2 pieces come down, and £140 is smashed."
 }
 
+test "a crash adds a stack's prices to its sum, and counts only what was standing" {
+  under = played(gallery(ceiling_at(0, 3), 3), ">>>p")
+  expect narrate(under, :put_down, played(under, "d"))
+    == "CRASH! The oak beam comes down, and £200 is smashed."
+}
+
 fn rubble(state: Game) -> Int { house.all_spots().sum(spot => state.house.room(spot).rubble) }
+
+fn stacked_weight(state: Game) -> Int { state.house.stacked().sum(each => each.kind.weight) }
 
 fn expect_each_fall_told(state: Game) {
   for action in Action.all {
     next = state.after(action) catch _ { continue }
-    expect fallen(state, action, next).sum(((_, each)) => each.kind.weight)
+    smashed_stacks = stacked_weight(state.after_move(action)) - stacked_weight(next)
+    expect fallen(state, action, next).sum(((_, each)) => each.kind.weight) + smashed_stacks
       == rubble(next) - rubble(state)
   }
 }
@@ -104,17 +113,19 @@ test "all that falls is told when her own floor gives way, in any room" (number:
   expect_each_fall_told(walked(weakened(building, floor, load - 1), way.steps) catch _ { return })
 }
 
-// Her profit if she could still sell all that's standing or in her arms, and return every prop.
+// Her profit if she could still sell all that's standing, stacked or in her arms, and return every
+// prop.
 fn prospects(state: Game) -> Int {
   standing = state.house.pieces().map(((_, each)) => each)
   props_on_site = state.props + standing.count(each => each.kind is :prop)
-  goods = standing.filter(each => each.kind is not :prop) + state.haul + state.cart
+  stacks = state.house.storeys.flat_map(storey => storey.flat_map(room => room.stack))
+  goods = standing.filter(each => each.kind is not :prop) + stacks + state.haul + state.cart
   goods.sum(each => each.price) - (game.prop_count - props_on_site) * game.prop_deposit
 }
 
 test "in any ruin, a crash names just the sum that the turn has cost her" (seed: Int) {
-  menu: List<Action> = [:right, :right, :up, :left, :pry, :set_prop]
-  var current = Game.new(ruin(seed)), rng = random.new(seed)
+  menu: List<Action> = [:right, :right, :up, :left, :pry, :set_prop, :put_down]
+  var current = Game.new(each(ruin(seed), stacked_ruin(seed))), rng = random.new(seed)
   for _ in 0..20 {
     action = menu[rng.below(menu.size)]
     next = current.after(action) catch _ { continue }

@@ -17,7 +17,7 @@ pub const prop = Piece { kind: :prop, strength: 55 }
 
 pub const heaviest_salvager = own_weight + max_haul + prop_count * prop.kind.weight
 
-pub type Action = left | right | up | down | tap | pry | set_prop | put_down | wait | leave
+pub type Action = left | right | up | down | tap | pry | set_prop | put_down | gather | wait | leave
 
 pub type Ending = drove_off | caught_indoors | hurt
 
@@ -36,6 +36,7 @@ pub table Refusal | message: Str {
   no_ceiling      | "There's nothing overhead to prop up."
   nothing_to_tap  | "There's nothing new to learn by tapping here."
   no_haul         | "You have no haul."
+  no_stack        | "There's no stack here."
 }
 
 pub type Game {
@@ -187,6 +188,7 @@ const tap_minutes = 4
 pub const pry_minutes = 15
 const prop_minutes = 5
 const put_down_minutes = 1
+const gather_minutes = 1
 const wait_minutes = 1
 
 fn Game.walk(edit self, action: Action) {
@@ -250,6 +252,18 @@ fn Game.put_down(edit self) {
   @minutes += put_down_minutes
 }
 
+// She takes the dearest piece that she can carry, and the lighter of two at one price.
+fn Game.gather(edit self) {
+  var stack = copy @house.room(@spot).stack
+  spare = max_haul - @haul_weight()
+  at = stack.find_max_by(piece => (piece.kind.weight <= spare, piece.price, -piece.kind.weight))
+    else fail Refusal.no_stack
+  if stack[at].kind.weight > spare { fail Refusal.too_heavy }
+  @haul.push(stack.remove(at))
+  @house = @house.with_stack(@spot, stack)
+  @minutes += gather_minutes
+}
+
 fn Game.end_day(edit self) {
   @ending = if @spot == yard { :drove_off } else { :caught_indoors }
 }
@@ -265,7 +279,21 @@ pub spec fn Game.leaves_standing(self, action: Action, later: House) -> Bool {
 
 // Whether this action would add to the stack in this room, or take from it.
 pub spec fn Game.handles_stack(self, action: Action, spot: Spot) -> Bool {
-  action is :put_down and spot == @spot
+  action is :put_down | :gather and spot == @spot
+}
+
+pub spec fn Game.can_carry(self, piece: Piece) -> Bool {
+  @haul.sum(carried => carried.kind.weight) + piece.kind.weight <= max_haul
+}
+
+// Whether she can carry this piece, and none in her stack that's dearer, or as dear and lighter.
+pub spec fn Game.prefers(self, piece: Piece) -> Bool {
+  @can_carry(piece) and every other in @house.room(@spot).stack {
+    if @can_carry(other) {
+      other.price < piece.price
+        or (other.price == piece.price and piece.kind.weight <= other.kind.weight)
+    }
+  }
 }
 
 // The game after her part of a turn, and before the house has answered it.
@@ -305,6 +333,19 @@ pub fn Game.after_move(self, action: Action) -> Game {
   }
 
   claim if @ending is none and action is :put_down { succeeds == (@haul.size > 0) }
+
+  // Gathering moves one piece from her stack to her haul, and is refused only if none fits.
+  claim if succeeds and action is :gather {
+    result.cart == @cart and result.props == @props and any at, piece in @house.room(@spot).stack {
+      @prefers(piece)
+        and result.haul == @haul + [piece]
+        and result.house.room(@spot).stack == @house.room(@spot).stack.without(at)
+    }
+  }
+
+  claim if @ending is none and action is :gather {
+    succeeds == any piece in @house.room(@spot).stack { @can_carry(piece) }
+  }
 
   // She can always take a step that's there to take, and nothing else moves her.
   claim every to: Spot {
@@ -347,6 +388,7 @@ pub fn Game.after_move(self, action: Action) -> Game {
     :pry => next.pry()
     :set_prop => next.set_prop()
     :put_down => next.put_down()
+    :gather => next.gather()
     :wait => next.minutes += wait_minutes
     :leave => next.end_day()
   }
@@ -512,7 +554,7 @@ pub fn Game.after(self, action: Action) -> Game uses nothing {
           == @cart + @haul + if piece.kind is :prop { [] } else { [piece] }
         and result.house.piece(@target()) is none
     } else {
-      action is :put_down or result.cart + result.haul == @cart + @haul
+      action is :put_down | :gather or result.cart + result.haul == @cart + @haul
     }
   }
 

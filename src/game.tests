@@ -261,6 +261,41 @@ test "a haul that's put down under a creak is smashed in the same turn" {
   expect hit.house.storeys[0][3].rubble == 4 + 3
 }
 
+// She's in bay 1 of an empty plot, with a stack of these kinds and prices.
+fn at_a_stack(goods: [(Kind, Size)]) -> Game {
+  stack = goods.map(((kind, price)) => Piece { kind, strength: 0, price })
+  played(Game.new(house_of([]).with_stack(Spot { level: 0, bay: 1 }, stack)), ">")
+}
+
+fn hauled(state: Game) -> List<Kind> { state.haul.map(piece => piece.kind) }
+
+test "she gathers the dearest piece that fits, a minute at a time" {
+  start = at_a_stack([(:window, 10), (:stairs, 60), (:wall, 70), (:beam, 20)])
+  expect hauled(played(start, "g")) == [:wall] and played(start, "g").minutes == start.minutes + 1
+  expect hauled(played(start, "gg")) == [:wall, :beam]
+  expect stack_in(played(start, "gg"), 0, 1) == [:window, :stairs]
+  expect played(start, "ggg") fails :too_heavy
+  expect played(start, "gg<").takings() == 90
+}
+
+test "she gathers the lighter of two at one price, whichever was put down first" {
+  goods: List<(Kind, Size)> = [(:wall, 30), (:beam, 30)]
+  expect hauled(played(at_a_stack(each(goods, goods.reversed())), "g")) == [:beam]
+}
+
+test "she can gather up to the limit, and two pieces that are alike are still two" {
+  laden = played(at_a_stack([(:wall, 30), (:wall, 30)]), "gg")
+  expect laden.haul_weight() == max_haul
+  expect played(laden, "g") fails :no_stack
+}
+
+test "gathering changes no load, and frees the ceiling that the stack had pinned" {
+  light = played(Game.new(house_of(["  G", " ==", " S"])), ">^>pd")
+  expect played(light, "g").loads() == light.loads()
+  expect played(light, "<v>p") fails :pinned
+  expect hauled(played(light, "g<v>p")) == [:window, :beam]
+}
+
 // Prying and walking inward come up more often, so that a short day still does some damage.
 fn busy_day(choices: [u8]) -> List<Action> {
   menu: List<Action> = [

@@ -29,6 +29,7 @@ const action_keys: List<(Key, Action)> = [
   (:char('p'), :pry),
   (:char('b'), :set_prop),
   (:char('d'), :put_down),
+  (:char('g'), :gather),
   (:char(' '), :wait),
 ]
 

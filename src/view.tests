@@ -211,6 +211,21 @@ test "d puts her haul down, and says so" {
   expect refused.starts_with("8:00") and refused.contains("You have no haul.")
 }
 
+test "g gathers a piece at a time, and the cart pays for each once" {
+  for (keys, shown) in [
+    ("", "8:58"),
+    ("g", "Haul 9/10 £185"),
+    ("g", "You gather the marble pillar from the stack."),
+    ("gg", "You can't carry that as well. Take your haul to the cart."),
+    ("gghlg", "Haul 5/10 £50"),
+    ("gghlgg", "Haul 10/10 £80"),
+    ("gghlggg", "There's no stack here."),
+    ("gghlgggh", "9:06 of 18:00  Haul 0/10 £0  Props 3  Cart £265"),
+  ] {
+    expect screen_after("lpdlphdllphhd{keys}", mansion: 68).contains(shown)
+  }
+}
+
 test "a crash includes the stack that's landed on, or that loses its floor" {
   expect screen_after("lpd", mansion: 8)
     .contains("CRASH! The marble pillar comes down, and £130 is smashed.")

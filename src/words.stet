@@ -106,6 +106,7 @@ pub fn narrate(before: Game, action: Action, after: Game) -> Text {
     :pry => "You take the prop back."
     :set_prop => "You wedge a prop under the ceiling."
     :put_down => "You put down your haul."
+    :gather => "You gather the {after.haul[before.haul.size].kind.title} from the stack."
     :wait => "You stand and listen."
     :left | :right | :up | :down | :leave => ""
   }

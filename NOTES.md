@@ -47,8 +47,8 @@ None.
 - A stack is hit just when she would be, even in the turn that put it there. It becomes rubble of
   the same weight. The crash adds its prices to the sum, but counts only pieces that were standing.
 - A stack that's left at the end earns nothing and costs nothing. "End the day?" gives their sum.
-- Putting down, winching and gathering each say what they did, and add that the creaking stops if it
-  does. A crash in that turn is told instead, as it is after any other action.
+- Putting down, winching and gathering each say what they did, even a winch that stops the creaking.
+  A crash in that turn is told instead, as it is after any other action.
 - Each room with a stack shows one `#`, which nothing in the picture hides and which hides no other
   mark. The stack in her own room is described on the strip of ground under the house.
 - A tapped piece's numbers stay up to date for the rest of the day. Creaks and dust show whether or

@@ -17,7 +17,19 @@ pub const prop = Piece { kind: :prop, strength: 55 }
 
 pub const heaviest_salvager = own_weight + max_haul + prop_count * prop.kind.weight
 
-pub type Action = left | right | up | down | tap | pry | set_prop | put_down | gather | wait | leave
+pub type Action =
+  | left
+  | right
+  | up
+  | down
+  | tap
+  | pry
+  | set_prop
+  | put_down
+  | winch
+  | gather
+  | wait
+  | leave
 
 pub type Ending = drove_off | caught_indoors | hurt
 
@@ -36,6 +48,7 @@ pub table Refusal | message: Str {
   no_ceiling      | "There's nothing overhead to prop up."
   nothing_to_tap  | "There's nothing new to learn by tapping here."
   no_haul         | "You have no haul."
+  nowhere_lower   | "There's nowhere lower than this."
   no_stack        | "There's no stack here."
 }
 
@@ -188,6 +201,7 @@ const tap_minutes = 4
 pub const pry_minutes = 15
 const prop_minutes = 5
 const put_down_minutes = 1
+const winch_minutes = 4
 const gather_minutes = 1
 const wait_minutes = 1
 
@@ -252,6 +266,14 @@ fn Game.put_down(edit self) {
   @minutes += put_down_minutes
 }
 
+// The rope goes through her own floor, and on down to the first one that's left.
+fn Game.winch(edit self) {
+  if @haul.is_empty() { fail Refusal.no_haul }
+  level = Level.of(@spot.level - 1) else fail Refusal.nowhere_lower
+  @stack_haul(@house.landing(Spot { ..@spot, level }))
+  @minutes += winch_minutes
+}
+
 // She takes the dearest piece that she can carry, and the lighter of two at one price.
 fn Game.gather(edit self) {
   var stack = copy @house.room(@spot).stack
@@ -279,7 +301,16 @@ pub spec fn Game.leaves_standing(self, action: Action, later: House) -> Bool {
 
 // Whether this action would add to the stack in this room, or take from it.
 pub spec fn Game.handles_stack(self, action: Action, spot: Spot) -> Bool {
-  action is :put_down | :gather and spot == @spot
+  match action {
+    :put_down | :gather => spot == @spot
+    :winch => spot.bay == @spot.bay
+      and spot.level < @spot.level
+      and @house.has_floor(spot)
+      and every level in spot.level + 1..@spot.level {
+        not @house.has_floor(Spot { ..spot, level })
+      }
+    else => false
+  }
 }
 
 pub spec fn Game.can_carry(self, piece: Piece) -> Bool {
@@ -324,7 +355,7 @@ pub fn Game.after_move(self, action: Action) -> Game {
   }
 
   // Her whole haul joins that stack, and her props stay with her.
-  claim if succeeds and action is :put_down {
+  claim if succeeds and action is :put_down | :winch {
     result.haul.size == 0 and result.cart == @cart and result.props == @props and every spot: Spot {
       if @handles_stack(action, spot) {
         result.house.room(spot).stack == @house.room(spot).stack + @haul
@@ -333,6 +364,7 @@ pub fn Game.after_move(self, action: Action) -> Game {
   }
 
   claim if @ending is none and action is :put_down { succeeds == (@haul.size > 0) }
+  claim if @ending is none and action is :winch { succeeds == (@haul.size > 0 and @spot.level > 0) }
 
   // Gathering moves one piece from her stack to her haul, and is refused only if none fits.
   claim if succeeds and action is :gather {
@@ -388,6 +420,7 @@ pub fn Game.after_move(self, action: Action) -> Game {
     :pry => next.pry()
     :set_prop => next.set_prop()
     :put_down => next.put_down()
+    :winch => next.winch()
     :gather => next.gather()
     :wait => next.minutes += wait_minutes
     :leave => next.end_day()
@@ -554,7 +587,7 @@ pub fn Game.after(self, action: Action) -> Game uses nothing {
           == @cart + @haul + if piece.kind is :prop { [] } else { [piece] }
         and result.house.piece(@target()) is none
     } else {
-      action is :put_down | :gather or result.cart + result.haul == @cart + @haul
+      action is :put_down | :winch | :gather or result.cart + result.haul == @cart + @haul
     }
   }
 

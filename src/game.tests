@@ -1,9 +1,10 @@
 import random
 import ./forecast
 import ./house { ceiling_at, upright_at }
+import ./mansion
 import ./moves { played, waited_out }
 import ./piece { Kind }
-import ./sketch { house_of, ruin, storeys_of, weakened }
+import ./sketch { house_of, ruin, stacked, storeys_of, weakened }
 
 fn cottage() -> Game {
   Game.new(house_of([
@@ -294,6 +295,81 @@ test "gathering changes no load, and frees the ceiling that the stack had pinned
   expect played(light, "g").loads() == light.loads()
   expect played(light, "<v>p") fails :pinned
   expect hauled(played(light, "g<v>p")) == [:window, :beam]
+}
+
+test "she winches her haul onto the stack below in 4 minutes, and stays put" {
+  laden = played(Game.new(stacked(cottage().house, 0, 1, "P")), ">>^<p")
+  light = played(laden, "w")
+  expect light.spot == laden.spot and light.minutes == laden.minutes + 4
+  expect light.haul.is_empty() and light.props == 3 and stack_in(light, 0, 1) == [:pillar, :window]
+  expect played(light, "w") fails :no_haul
+  expect played(cottage(), ">w") fails :no_haul
+  expect played(cottage(), ">pw") fails :nowhere_lower
+}
+
+test "a haul that's winched onto a creaking floor is smashed with it, in the same turn" {
+  tower = house_of(["   G", " ===", " WS ", " ===", " S  "])
+  laden = Game {
+    ..Game.new(weakened(tower, ceiling_at(0, 3), 3)),
+    spot: Spot { level: 2, bay: 3 },
+    haul: [Piece { kind: :wall, strength: 0 }],
+  }
+
+  later = played(laden, "w")
+  expect later.ending is none and later.house.stacked().is_empty()
+  expect later.house.storeys[0][3].rubble == 4 + 5
+}
+
+fn in_mansion(number: Int, letters: Str) -> Game {
+  played(Game.new(mansion.build(number, heaviest_salvager)), letters)
+}
+
+fn stack_rooms(state: Game) -> List<(Int, Int)> {
+  spots = house.all_spots().filter(spot => not state.house.room(spot).stack.is_empty())
+  spots.map(spot => (Int(spot.level), Int(spot.bay)))
+}
+
+test "winching eases a creak that putting down doesn't" {
+  warned = in_mansion(291, ">>>^<<p>")
+  expect warned.creaking().map(place => warned.house.piece(place)?.kind) == [:stairs]
+
+  winched = played(warned, "w")
+  expect winched.creaking().is_empty() and winched.house.pieces() == warned.house.pieces()
+  expect stack_rooms(winched) == [(0, 2)]
+  expect played(winched, ">v<g<<").house.pieces() == warned.house.pieces()
+
+  put_down = played(warned, "d")
+  expect put_down.house.piece(warned.creaking()[0]) is none and put_down.ending is none
+  expect stack_rooms(put_down) == [(1, 2)] and put_down.house.stacked() == warned.haul
+}
+
+test "a winched haul goes on past a room that has lost its floor" {
+  state = in_mansion(35, ">>pd>^>>>^<<<<pw")
+  expect state.spot == Spot { level: 2, bay: 2 } and state.minutes == 51
+  expect not state.house.has_floor(Spot { level: 1, bay: 2 }) and state.creaking().is_empty()
+  expect stack_rooms(state) == [(0, 2)]
+  expect state.house.stacked().map(piece => (piece.kind, piece.price)) == [(:beam, 25), (:wall, 30)]
+}
+
+test "winching can start a creak, which gives the usual warning" {
+  laden = in_mansion(129, ">>>>^>>>^<<<<p")
+  winched = played(laden, "w")
+  expect laden.creaking().is_empty() and winched.house.pieces() == laden.house.pieces()
+  expect stack_rooms(winched) == [(1, 3)] and winched.creaking() == [upright_at(0, 4)]
+
+  later = played(winched, ".")
+  gone = winched.house.pieces().filter(((place, _)) => later.house.piece(place) is none)
+  expect gone.map(((_, piece)) => (piece.kind, piece.price)) == [(:stairs, 195)]
+  expect stack_rooms(later) == [(1, 3)] and later.house.stacked() == laden.haul
+}
+
+test "a stack outlasts one crash, and is rubble after the one that hits its room" {
+  spared = in_mansion(8, ">pd")
+  expect stack_rooms(spared) == [(0, 1)]
+    and spared.house.stacked().map(piece => piece.price) == [70]
+
+  hit = played(spared, "<")
+  expect stack_rooms(hit).is_empty() and hit.house.storeys[0][1].rubble == 13
 }
 
 // Prying and walking inward come up more often, so that a short day still does some damage.

@@ -10,6 +10,7 @@ table action_of(letter: u8) -> Action {
   'p'  => :pry
   'b'  => :set_prop
   'd'  => :put_down
+  'w'  => :winch
   'g'  => :gather
   'e'  => :leave
   else => :wait

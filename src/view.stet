@@ -29,6 +29,7 @@ const action_keys: List<(Key, Action)> = [
   (:char('p'), :pry),
   (:char('b'), :set_prop),
   (:char('d'), :put_down),
+  (:char('w'), :winch),
   (:char('g'), :gather),
   (:char(' '), :wait),
 ]

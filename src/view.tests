@@ -211,6 +211,31 @@ test "d puts her haul down, and says so" {
   expect refused.starts_with("8:00") and refused.contains("You have no haul.")
 }
 
+test "w winches her haul down, and says so even when that stops a creak" {
+  expect screen_after("lllkhhpl", mansion: 291).contains("CREAK! The staircase")
+  eased = screen_after("lllkhhplw", mansion: 291)
+  expect eased.starts_with("8:29 of 18:00  Haul 0/10") and not eased.contains("CREAK!")
+  expect eased.contains("You winch your haul down by rope. The creaking stops.")
+  expect screen_after("lllkhhplwljhghh", mansion: 291)
+    .starts_with("8:39 of 18:00  Haul 0/10 £0  Props 3  Cart £55")
+
+  put_down = screen_after("lllkhhpld", mansion: 291)
+  expect put_down.starts_with("8:26")
+  expect put_down.contains("CRASH! The staircase comes down, and £245 is smashed.")
+
+  strained = screen_after("llllklllkhhhhpw", mansion: 129)
+  expect strained.contains("You winch your haul down by rope.")
+  expect strained.contains("CREAK! The staircase")
+}
+
+test "w is refused with no haul, and otherwise on the ground floor" {
+  (keys, time, said) =
+    each(("w", "8:00", "You have no haul."), ("lpw", "8:16", "There's nowhere lower than this."))
+
+  text = screen_after(keys, mansion: 68)
+  expect text.starts_with(time) and text.contains(said)
+}
+
 test "g gathers a piece at a time, and the cart pays for each once" {
   for (keys, shown) in [
     ("", "8:58"),

@@ -76,6 +76,8 @@ fn cost_of(smashed: Piece) -> Int {
   if smashed.kind is :prop { game.prop_deposit } else { smashed.price }
 }
 
+const winched = "You winch your haul down by rope."
+
 pub fn narrate(before: Game, action: Action, after: Game) -> Text {
   down = fallen(before, action, after)
   if not down.is_empty() {
@@ -96,7 +98,7 @@ pub fn narrate(before: Game, action: Action, after: Game) -> Text {
   }
 
   if not before.creaking().is_empty() and after.creaking().is_empty() {
-    return "The creaking stops."
+    return if action is :winch { "{winched} The creaking stops." } else { "The creaking stops." }
   }
 
   match action {
@@ -106,6 +108,7 @@ pub fn narrate(before: Game, action: Action, after: Game) -> Text {
     :pry => "You take the prop back."
     :set_prop => "You wedge a prop under the ceiling."
     :put_down => "You put down your haul."
+    :winch => winched
     :gather => "You gather the {after.haul[before.haul.size].kind.title} from the stack."
     :wait => "You stand and listen."
     :left | :right | :up | :down | :leave => ""

@@ -124,7 +124,7 @@ fn prospects(state: Game) -> Int {
 }
 
 test "in any ruin, a crash names just the sum that the turn has cost her" (seed: Int) {
-  menu: List<Action> = [:right, :right, :up, :left, :pry, :set_prop, :put_down, :gather]
+  menu: List<Action> = [:right, :right, :up, :left, :pry, :set_prop, :put_down, :winch, :gather]
   var current = Game.new(each(ruin(seed), stacked_ruin(seed))), rng = random.new(seed)
   for _ in 0..20 {
     action = menu[rng.below(menu.size)]

@@ -31,6 +31,14 @@ test "--mansion chooses the mansion, and has to be a number in range" {
   expect main() == 0 and Stdout.out.contains("No. 4294967295")
 }
 
+// The game's screen, just before the terminal was put back.
+fn last_screen() -> tui.Frame {
+  (drawn, _) = Stdout.out.cut_bytes("\x1b[?1049l")
+  var screen = tui.Pane.new(80, 24, 0)
+  _ = screen.push(drawn)
+  screen.frame(0)
+}
+
 test "with NO_COLOR set, the picture still shows the three gold pieces" {
   run_as_written()
   Env.vars["NO_COLOR"] = "1"
@@ -39,12 +47,18 @@ test "with NO_COLOR set, the picture still shows the three gold pieces" {
   Stdin.after(2s, "q")
   expect main() == 0
 
-  // The game's screen is gone once the terminal has been put back.
-  (drawn, _) = Stdout.out.cut_bytes("\x1b[?1049l")
-  var screen = tui.Pane.new(80, 24, 0)
-  _ = screen.push(drawn)
-  expect screen.frame(0).runs().all(row => row.all(run => run.style.color == :usual))
-  expect screen.frame(0).text().lines()[1..19].sum(line => line.count("£")) == 3
+  expect last_screen().runs().all(row => row.all(run => run.style.color == :usual))
+  expect last_screen().text().lines()[1..19].sum(line => line.count("£")) == 3
+}
+
+test "with NO_COLOR set, the picture still shows a stack" {
+  run_as_written()
+  Env.vars["NO_COLOR"] = "1"
+  Env.arguments = ["--mansion", "68"]
+  Stdin.after(1s, "\r")
+  Stdin.after(2s, "lpd")
+  Stdin.after(3s, "q")
+  expect main() == 0 and last_screen().text().count("#") == 1
 }
 
 test "Ctrl-C isn't a success" {

@@ -206,6 +206,13 @@ fn Canvas.draw_pound_sign(edit self, place: Place, piece: Piece) {
   @frame.put(left_of(place.spot), row, "£", Style { color: ink, background: gold, bold: true })
 }
 
+// This goes in the other bottom corner, which no other mark uses.
+fn Canvas.draw_stack(edit self, spot: Spot) {
+  if @state.house.room(spot).stack.is_empty() { return }
+  column = left_of(spot) + bay_columns - 1
+  @frame.put(column, bottom_of(spot), "#", Style { color: ink, background: chalk, bold: true })
+}
+
 fn Canvas.draw_salvager(edit self) {
   (column, row) = (left_of(@state.spot) + 1, bottom_of(@state.spot))
   if @state.ending == :hurt { return @put(column, row, "x─<", alarm) }
@@ -250,6 +257,7 @@ pub fn draw(state: Game, tumble: Tumble = Tumble {}) -> Frame {
     if piece.price >= prize_price { canvas.draw_pound_sign(place, piece) }
   }
 
+  for spot in house.all_spots() { canvas.draw_stack(spot) }
   if state.ending is none { canvas.draw_omens() }
   canvas.draw_salvager()
   canvas.frame

@@ -2,7 +2,7 @@ import random
 import ./game { Action }
 import ./house { House, ceiling_at, upright_at }
 import ./moves { played, waited_out }
-import ./sketch { house_of, ruin, storeys_of, weakened }
+import ./sketch { house_of, ruin, stacked, stacked_ruin, storeys_of, weakened }
 import ./words
 
 // The ground floor's first five bays, from its ceiling down.
@@ -106,12 +106,12 @@ test "the forecast's words count the ? marks that are drawn, creak or no creak" 
   }
 }
 
-// The room of each £ in a picture, from the ground up.
-fn pound_signs(frame: Frame) -> List<(Int, Int)> {
+// The room of each such sign in a picture, from the ground up.
+fn signs(frame: Frame, sign: Char) -> List<(Int, Int)> {
   var rooms = List<(Int, Int)>()
   for row, line in frame.text().lines() {
     for column, char in line.char_list() {
-      if char != '£' { continue }
+      if char != sign { continue }
       level = (ground_row - 1 - row) / (room_rows + 1)
       rooms.push((level, (column - first_bay_column) / bay_columns))
     }
@@ -119,6 +119,8 @@ fn pound_signs(frame: Frame) -> List<(Int, Int)> {
 
   rooms.sorted()
 }
+
+fn pound_signs(frame: Frame) -> List<(Int, Int)> { signs(frame, '£') }
 
 test "each gold piece carries a £, until it's pried" {
   start = Game.new(mansion.build(7, game.heaviest_salvager))
@@ -146,8 +148,37 @@ test "nothing hides a £: not the salvager, rubble, chalk, dust, a creak or a fa
 }
 
 test "in any ruin, each standing gold piece has one £, and no other piece has any" (seed: Int) {
-  state = played(Game.new(ruin(seed)), ">".repeat(seed.floor_mod(4))) catch _ { return }
+  start = Game.new(each(ruin(seed), stacked_ruin(seed)))
+  state = played(start, ">".repeat(seed.floor_mod(4))) catch _ { return }
   expect pound_signs(draw(state)) == gold_rooms(state.house)
+}
+
+test "nothing hides a #, and it hides no £, chalk, dust, creak or salvager" {
+  is_weak = each(true, false)
+  var storeys = storeys_of(["==", "PW"])
+  storeys[0][0].upright = Piece {
+    kind: :pillar,
+    strength: if is_weak { 1 } else { 9999 },
+    price: prize_price,
+  }
+
+  storeys[0][0].rubble = each(0, 5, 30)
+  storeys[1][0].rubble = each(0, 1000)
+  bare = House.of(storeys) else panic("both floors hold rubble")
+
+  tumble = Tumble { pieces: [(upright_at(0, 0), Piece { kind: :window, strength: 0 })] }
+  letters = if is_weak { "" } else { "t" }
+  with_stack = draw(played(Game.new(stacked(bare, 0, 0, "WW")), letters), tumble)
+  expect signs(with_stack, '#') == [(0, 0)]
+
+  without = draw(played(Game.new(bare), letters), tumble)
+  for sign in "£!:↓+0123456789●/\\".chars { expect signs(with_stack, sign) == signs(without, sign) }
+}
+
+test "in any ruin, each room with a stack has one #, and no other has any" (seed: Int) {
+  state = played(Game.new(stacked_ruin(seed)), ">".repeat(seed.floor_mod(4))) catch _ { return }
+  rooms = house.all_spots().filter(spot => not state.house.room(spot).stack.is_empty())
+  expect signs(draw(state), '#') == rooms.map(spot => (Int(spot.level), Int(spot.bay)))
 }
 
 // The rooms that show this mark on both sides, from the ground up.
@@ -217,6 +248,13 @@ test "she can wait out a long collapse in a room with no mark, and then the mark
   expect later.spot == Spot { level: 0, bay: 2 } and later.ending is none
   expect later.creaking().is_empty()
   expect rooms_marked(later, ':').is_empty() and rooms_marked(later, '.').is_empty()
+}
+
+test "the # is drawn where the haul lands, until it's gathered or smashed" {
+  expect signs(draw(in_mansion(291, ">>>^<<p>w")), '#') == [(0, 2)]
+  expect signs(draw(in_mansion(291, ">>>^<<p>w>v<g<<")), '#').is_empty()
+  expect signs(draw(in_mansion(8, ">pd")), '#') == [(0, 1)]
+  expect signs(draw(in_mansion(8, ">pd<")), '#').is_empty()
 }
 
 test "a collapse that won't spread has no faint dust" {

@@ -113,6 +113,7 @@ fn leaving_dialog(edit state: App) {
         "You aren't at the cart. The crew will fetch you out, for your haul and half of the cart."
       }
     )
+    if words.describe_stacks_left(state.game) is some(line) { ui.text(line) }
     ui.label("y yes   n no", style: Style { color: gold }, align: :right)
     if ui.is_pressed(:char('y')) {
       state.dialog = none
@@ -129,6 +130,12 @@ fn screen(state: App) -> Frame {
   draw_header(edit frame, state.game)
   frame.put_frame(0, 1, picture.draw(state.game, state.tumble))
   frame.put(0, picture.rows, " No. {state.number} ", Style { reverse: true })
+
+  // The lines under the picture are all taken, so this goes on the ground.
+  if words.describe_stack(state.game) is some(line) {
+    frame.put(columns - line.char_count() - 2, picture.rows, " {line} ", Style { reverse: true })
+  }
+
   lines = if state.game.ending is some(ending) { reckoning(state, ending) } else { advice(state) }
   for index, (text, style) in lines { frame.put(0, 1 + picture.rows + index, text, style) }
   frame

@@ -251,6 +251,22 @@ test "g gathers a piece at a time, and the cart pays for each once" {
   }
 }
 
+test "the stack in her room is described, and all else is still said" {
+  text = screen_after("lllkhhplwljh", mansion: 291)
+  expect text.contains("Stack: 1 piece, £55, weighs 5.") and text.count("#") == 1
+  expect text.contains(" No. 291 ") and text.contains("Not tapped yet.")
+  expect not screen_after("lllkhhplwlj", mansion: 291).contains("Stack:")
+  expect screen_after("lpdlphdllphhd", mansion: 68).contains("Stack: 3 pieces, £265, weighs 19.")
+}
+
+test "ending the day says what's left in stacks, which earns nothing" {
+  expect screen_after("lpdlphdllphhdhe", mansion: 68).contains("You'll leave £265 in stacks.")
+  expect screen_after("lpdlphdllphhdgldhhe", mansion: 68).contains("You'll leave £265 in stacks.")
+  expect screen_after("lpdlphdllphhdhey", mansion: 68).contains("Your profit is £0.")
+  expect not screen_after("lpdge", mansion: 68).contains("in stacks")
+  expect not screen_after("lpdlphdllphhdheyr", mansion: 68).contains("#")
+}
+
 test "a crash includes the stack that's landed on, or that loses its floor" {
   expect screen_after("lpd", mansion: 8)
     .contains("CRASH! The marble pillar comes down, and £130 is smashed.")

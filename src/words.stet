@@ -34,6 +34,21 @@ fn describe_load(state: Game, place: Place, found: Piece) -> Text {
   "It carries {state.loads().on(place)}, and can take {found.strength}."
 }
 
+fn price_of(pieces: [Piece]) -> Int { pieces.sum(piece => piece.price) }
+
+// The stack in her own room, if there is one.
+pub fn describe_stack(state: Game) -> Text? {
+  room = state.house.room(state.spot)
+  if room.stack.is_empty() { return none }
+  count = room.stack.size.with_noun("piece", "pieces")
+  "Stack: {count}, {pounds(price_of(room.stack))}, weighs {room.stack_weight()}."
+}
+
+pub fn describe_stacks_left(state: Game) -> Text? {
+  left = state.house.stacked()
+  if left.is_empty() { none } else { "You'll leave {pounds(price_of(left))} in stacks." }
+}
+
 pub fn describe_forecast(state: Game) -> Text {
   // The dust alone wouldn't tell her whether she may stay where she is.
   if forecast.injury(state, :pry) is not none and forecast.injury(state, :wait) is none {
@@ -68,8 +83,6 @@ fn before_the_fall(before: Game, action: Action) -> House {
 pub fn fallen(before: Game, action: Action, after: Game) -> List<(Place, Piece)> {
   before_the_fall(before, action).pieces().filter(((place, _)) => after.house.piece(place) is none)
 }
-
-fn price_of(pieces: [Piece]) -> Int { pieces.sum(piece => piece.price) }
 
 // What she loses by a piece that's smashed.
 fn cost_of(smashed: Piece) -> Int {

@@ -19,6 +19,9 @@ It needs a UTF-8 terminal of at least 80 by 24.
 | `t` | Tap the upright beside you, and the timbers around you | 4 |
 | `p` | Pry out the upright beside you, or else the ceiling | 15, or 5 for a prop |
 | `b` | Brace an empty bay with one of your three props | 5 |
+| `d` | Put your whole haul down, on this room's stack | 1 |
+| `w` | Winch your whole haul down, onto the stack on the first floor that's left below you | 4 |
+| `g` | Gather the dearest piece that you can carry from this room's stack | 1 |
 | Space | Wait | 1 |
 | `e`, `?`, `q` | End the day, show the help, quit | |
 
@@ -29,19 +32,23 @@ You can haul a weight of 10, and you're paid when you bring it to the cart.
   you've tapped a piece, `?` marks the tapped pieces that prying it would overload, and the forecast
   says if it would also load untapped ones.
 - **Loads shift.** A ceiling passes its load along to the nearest upright that bears weight. You,
-  your haul and any rubble count too.
+  your haul, the stacks and any rubble count too.
 - **Heed the creak.** An overloaded piece shows `!`, and you have one move to prop it, step off it
   or get out of the rooms marked `:   :`. What falls is smashed, and may overload the floor below.
 - **Read the dust.** `:   :` is where your next move could get you hurt. The faint dust `.   .` is
   where the collapse will spread: you'd be hurt if you went there next and then only waited. In a
   room with neither, you can wait until the creaking stops. The marks suppose that you wait, so a
-  prop or a pry can change them, and they don't promise that a safe room is in reach.
+  prop, a pry or a winch can change them, and they don't promise that a safe room is in reach.
 - **Let go of the key.** During a creak, a key that may still be held down is ignored, so you may
   have to press the same one twice. That's told only by its timing. So a held key still spends the
   warning if your keyboard waits 2 s or more before it repeats, or 300 ms or more between repeats,
   or if you press the key again after the creak and then hold it.
 - **Borrow support.** Pry a pillar and set a prop in its place as your next move. A prop takes only
   55, so you may have to lighten the floors above first. Each one left behind costs £40.
+- **Mind your stacks.** A room with a stack shows `#`. It weighs on its floor and pins it, so
+  putting a haul down eases nothing until you walk away, and winching can ease a creak or start one.
+  A stack is smashed whole if its floor goes or a piece comes down in its room. One that's left at
+  the end of the day earns nothing.
 
 If you're hit, or indoors at dusk, you lose your haul and half of the cart.
 

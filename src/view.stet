@@ -44,11 +44,14 @@ const help = """
   p        Pry what's beside you, or else the ceiling, 15 min.
   b        Brace an empty bay with a prop, 5 min. p takes it back.
            A prop can take {game.prop.strength}, and costs {pounds(game.prop_deposit)} if it's left behind.
+  d        Drop your haul on this room's stack, marked #, 1 min.
+  w        Winch your haul down to the stack below you, 4 min.
+  g        Gather the dearest piece that fits from the stack, 1 min.
   space    Wait.       e  End the day.       q  Quit.
 
   A ceiling passes its load to the nearest upright that bears weight.
-  You and your haul count too. An overloaded piece creaks and shows !
-  for one move: prop it, step off it or get out of the dust.
+  You, your haul and stacks count too. An overloaded piece creaks and
+  shows ! for one move: prop it, step off it or get out of the dust.
   :   :    Dust. Your next move could get you hurt in this room.
   .   .    Faint dust. The collapse will spread here if you only wait.
   If you're hit, or indoors at dusk, you lose half of the cart.
@@ -183,7 +186,7 @@ fn key_hint(state: App) -> (Text, Style) {
   }
 
   (
-    "←↑↓→ move  t tap  p pry  b brace  space wait  e end the day  ? help  q quit",
+    "←↑↓→ t tap p pry b brace d drop w winch g gather space wait e end ? help q quit",
     Style { dim: true },
   )
 }

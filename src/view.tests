@@ -86,6 +86,17 @@ test "the help is shown whole, and explains both kinds of dust and the gold" {
   for mark in [":   :", ".   .", "marked £"] { expect help.contains(mark) }
 }
 
+test "the help and the line of keys each give every key" {
+  key_line = screen_after("").lines()[rows - 1]
+  for key in ["t", "p", "b", "d", "w", "g", "space", "e", "q"] {
+    expect key_line.contains(" {key} ")
+    expect help.contains("\n{key}  ") or help.contains("  {key}  ")
+  }
+
+  expect key_line.starts_with("←↑↓→") and key_line.contains("? help q quit")
+  expect help.contains("marked #")
+}
+
 test "ending the day is confirmed, and then she can play again" {
   expect screen_after("le").contains("You aren't at the cart")
   expect screen_after("enl").contains("8:01")
@@ -327,7 +338,7 @@ test "a collapse tumbles down, and then the screen is still" {
 }
 
 test "whatever is typed, each line fits and each creak is announced" (number: u32) {
-  keys = "lllllhhhkkjttpppb ".char_list()
+  keys = "lllllhhhkkjttpppbdwg ".char_list()
   var state = App.new(number), session = ui.Session.new((80, 24)), rng = random.new(number)
   for _ in 0..40 {
     session.advance(1s)

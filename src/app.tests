@@ -63,6 +63,13 @@ test "a held key of any kind stops, and at each creak of a chain" {
   expect state.game.creaking() == [ceiling_at(0, 2)] and state.game.ending is none
 }
 
+test "a held d stops at a creak too" {
+  var state = at_the_window()
+  state.act(:pry, 0s)
+  for repeat in 1..10 { state.act(:put_down, 30ms * repeat) }
+  expect state.game.creaking() == [ceiling_at(0, 2)] and state.has_ignored_key
+}
+
 test "playing again forgets the last day" {
   var state = upstairs()
   for _ in 0..3 { state.act(:right, 0s) }

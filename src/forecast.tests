@@ -2,7 +2,7 @@ import random
 import ./house { Bay, ceiling_at, upright_at }
 import ./mansion
 import ./moves { played }
-import ./sketch { house_of, ruin, weakened }
+import ./sketch { house_of, ruin, stacked_ruin, weakened }
 
 // The wall in bay 5 carries 15, or 19 without the window.
 fn gallery(weak: Place, strength: Size) -> Game {
@@ -28,7 +28,7 @@ test "during a creak, a pry is forecast as usual only if it eases all that's cre
 
 test "in any ruin, a pry that's called safe sets off no new creak" (seed: Int) {
   menu: List<Action> = [:right, :right, :up, :left, :tap, :tap, :tap, :pry]
-  var current = Game.new(ruin(seed)), rng = random.new(seed)
+  var current = Game.new(each(ruin(seed), stacked_ruin(seed))), rng = random.new(seed)
   for _ in 0..40 {
     known = of_prying(current) catch _ { none }
     if known is some(:shift([], false)) {

@@ -4,7 +4,7 @@ import ./house { ceiling_at, upright_at }
 import ./mansion
 import ./moves { played, waited_out }
 import ./piece { Kind }
-import ./sketch { house_of, ruin, stacked, storeys_of, weakened }
+import ./sketch { house_of, ruin, stacked, stacked_ruin, storeys_of, weakened }
 
 fn cottage() -> Game {
   Game.new(house_of([
@@ -432,7 +432,7 @@ test "in any ruin, faint dust falls where she'd be hurt, with any haul and at an
   is_hauling: Bool,
   is_late: Bool,
 ) {
-  building = ruin(seed)
+  building = each(ruin(seed), stacked_ruin(seed))
   state = Game {
     house: building,
     spot: building.landing(spot),
@@ -442,4 +442,92 @@ test "in any ruin, faint dust falls where she'd be hurt, with any haul and at an
   }
 
   expect forecast.threatened_spots(state) == faint_dust_by_playing(state)
+}
+
+// A slow model of where her pieces are, from the rules for each key.
+type Ledger { haul: List<Piece>, cart: List<Piece>, stacks: Map<Spot, List<Piece>> }
+
+fn ledger_of(state: Game) -> Ledger {
+  stacks = Map.of(house.all_spots(), spot => (spot, copy state.house.room(spot).stack))
+  Ledger { haul: state.haul, cart: state.cart, stacks }
+}
+
+fn Ledger.record_move(edit self, before: Game, action: Action, after: Game) {
+  var spot = before.spot
+  match action {
+    :pry => if before.house.piece(before.target()) is some(piece) and piece.kind is not :prop {
+      @haul.push(piece)
+    }
+    :put_down => @stacks.get_or_insert(spot, []).append(replace(edit @haul, []))
+    :winch => {
+      spot.level -= 1
+      while not before.house.has_floor(spot) { spot.level -= 1 }
+      @stacks.get_or_insert(spot, []).append(replace(edit @haul, []))
+    }
+    :gather => {
+      edit stack = @stacks.get_or_insert(spot, [])
+      fitting = stack.filter(piece => before.haul_weight() + piece.kind.weight <= 10)
+      @haul.push(fitting.sorted_by(piece => (-piece.price, piece.kind.weight))[0])
+      stack.remove(stack.find(@haul[@haul.size - 1]) else panic("it came from that stack"))
+    }
+    :left | :right | :up | :down => if before.after_move(action).spot == yard {
+      @cart.append(replace(edit @haul, []))
+    }
+    :tap | :set_prop | :wait | :leave => {}
+  }
+
+  // Each piece that falls clears its own room, and those below it down to a floor that's left.
+  for (place, _) in before.after_move(action).house.pieces() {
+    if after.house.piece(place) is not none { continue }
+    var hit = copy place.spot
+    if place.part is :ceiling and hit.level + 1 < house.level_count {
+      @stacks[Spot { ..hit, level: hit.level + 1 }] = []
+    }
+
+    while not after.house.has_floor(hit) { hit.level -= 1 }
+    @stacks[hit] = []
+  }
+}
+
+// Tries every key at each turn of a day that's spent among stacks.
+fn expect_stacks_to_be_safe(start: Game, seed: Int) {
+  menu: List<Action> = [:left, :right, :up, :down, :pry, :pry, :put_down, :winch, :gather, :gather]
+  var current = start, rng = random.new(seed)
+  for _ in 0..15 {
+    dusty = forecast.dangerous_spots(current)
+    for action in Action.all {
+      next = current.after(action) catch _ { continue }
+      var expected = ledger_of(current)
+      expected.record_move(current, action, next)
+      expect ledger_of(next) == expected
+      expect weight_on_site(next) == weight_on_site(current)
+
+      moved = current.after_move(action)
+      if current.creaking().is_empty() { expect next.house == moved.house }
+      if next.ending == :hurt { expect dusty.has(moved.spot) }
+    }
+
+    current = current.after(menu[rng.below(menu.size)]) catch _ { continue }
+  }
+}
+
+fn weight_on_site(state: Game) -> Int {
+  state.loads().storeys[0].floors.sum() + state.cart.sum(piece => piece.kind.weight)
+}
+
+test "in any ruin, each piece goes where the model says, with a warning and no lost weight" (
+  seed: Int,
+  spot: Spot,
+) {
+  building = stacked_ruin(seed)
+  haul: List<Piece> = [Piece { kind: :wall, strength: 0, price: 50 }]
+  expect_stacks_to_be_safe(Game { house: building, spot: building.landing(spot), haul }, seed)
+}
+
+test "in any mansion, each piece goes where the model says, with a warning and no lost weight" (
+  number: u32,
+  spot: Spot,
+) {
+  building = mansion.build(number, heaviest_salvager)
+  expect_stacks_to_be_safe(Game { house: building, spot: building.landing(spot) }, number)
 }

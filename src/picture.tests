@@ -205,20 +205,21 @@ test "faint dust marks the rooms that a collapse will spread to" {
   expect rooms_marked(state, '.') == others and others.size == 34 and others.has(state.spot)
 }
 
-const steps_and_wait: List<Action> = [:left, :right, :up, :down, :wait]
+// Putting down and gathering change no load, so the marks hold after those too.
+const foreseen: List<Action> = [:left, :right, :up, :down, :wait, :put_down, :gather]
 
 // Wanders through a collapse, and at each turn tries waiting it out in each room within reach.
 fn expect_marks_to_come_true(start: Game, seed: Int) {
   var state = start, rng = random.new(seed)
   while state.ending is none and not state.creaking().is_empty() {
     (dusty, faint) = (rooms_marked(state, ':'), rooms_marked(state, '.'))
-    for action in steps_and_wait {
+    for action in foreseen {
       moved = state.after_move(action) catch _ { continue }
       if dusty.has(moved.spot) { continue }
       expect (waited_out(state.after(action)).ending == :hurt) == faint.has(moved.spot)
     }
 
-    state = state.after(steps_and_wait[rng.below(steps_and_wait.size)]) catch _ { continue }
+    state = state.after(foreseen[rng.below(foreseen.size)]) catch _ { continue }
   }
 }
 
@@ -232,7 +233,7 @@ test "in any mansion, she can wait in a room with no mark, and is hurt in faint 
 }
 
 test "in any ruin, she can wait in a room with no mark, and is hurt in faint dust" (seed: Int) {
-  expect_marks_to_come_true(Game.new(ruin(seed)), seed)
+  expect_marks_to_come_true(Game.new(each(ruin(seed), stacked_ruin(seed))), seed)
 }
 
 fn bays_on(level: Level, spots: [Spot]) -> List<Int> {

@@ -52,6 +52,15 @@ spec fn is_spared(after: Storeys, before: Storeys, level: Level, broken: [Place]
   }
 }
 
+// Whether each floor that's left on this level still has its rubble and its stack.
+spec fn is_undisturbed(after: Storeys, before: Storey, level: Level) -> Bool {
+  every bay, room in before {
+    if has_floor(after, Spot { level, bay }) {
+      after[level][bay].rubble == room.rubble and after[level][bay].stack == room.stack
+    }
+  }
+}
+
 pub spec fn pieces_weight(room: Room) -> Int { room_weight(room) - loose_weight(room) }
 
 // The weight that drops to the bottom of this room: the pieces that it has lost, and if it has no
@@ -68,7 +77,7 @@ pub spec fn weight_dropped(before: Storeys, after: Storeys, level: Level, bay: B
 // Whether a floor has kept its rubble and caught what `dropped`, which smashes any stack there.
 pub spec fn has_caught(after: Room, before: Room, dropped: Int) -> Bool {
   loose_weight(after) == loose_weight(before) + dropped
-    and if dropped > 0 { after.stack.size == 0 } else { after.stack == before.stack }
+    and if dropped == 0 { after.stack == before.stack } else { after.stack.size == 0 }
 }
 
 // Whether a piece has gone from this room, or from one above with no ceiling left in between.
@@ -152,10 +161,12 @@ fn left_standing(before: Storeys, broken: [Place]) -> Storeys {
   claim every level in 0..level_count { is_held_up(result, level) }
   claim every level in 0..level_count { is_cleared(result[level], before[level], level, broken) }
   claim every level in 0..level_count { is_spared(result, before, level, broken) }
+  claim every level in 0..level_count { is_undisturbed(result, before[level], level) }
 
   var standing = before
   for level in 0..level_count {
     invariant every done in 0..level { is_spared(standing, before, done, broken) }
+    invariant every done in 0..level { is_undisturbed(standing, before[done], done) }
 
     standing[level] = without_unhung_ceilings(without_broken(standing, level, broken))
   }
@@ -168,6 +179,18 @@ fn left_standing(before: Storeys, broken: [Place]) -> Storeys {
 fn without_broken(storeys: Storeys, level: Level, broken: [Place]) -> Storey {
   claim is_cleared(result, storeys[level], level, broken)
   claim level == 0 or rests_on(result, storeys[level - 1])
+  claim every bay, room in storeys[level] {
+    (result[bay].ceiling == room.ceiling or broken.has(ceiling_at(level, bay)))
+      and (result[bay].upright == room.upright
+        or broken.has(upright_at(level, bay))
+        or not has_floor(storeys, Spot { level, bay }))
+  }
+
+  claim every bay, room in storeys[level] {
+    if has_floor(storeys, Spot { level, bay }) {
+      result[bay].rubble == room.rubble and result[bay].stack == room.stack
+    }
+  }
 
   var storey = storeys[level]
   for bay in 0..bay_count {
@@ -200,6 +223,7 @@ fn without_unhung_ceilings(storey: Storey) -> Storey {
 // Turns all that `standing` has lost since `before` into rubble.
 fn with_rubble(standing: Storeys, before: Storeys) -> Storeys {
   proved require every level in 0..level_count { is_held_up(standing, level) }
+  proved require every level in 0..level_count { is_undisturbed(standing, before[level], level) }
   claim every level in 0..level_count { has_same_pieces(result[level], standing[level]) }
   claim every level in 0..level_count { is_held_up(result, level) }
   claim result.sum(storey => storey_weight(storey)) == before.sum(storey => storey_weight(storey))
@@ -258,7 +282,7 @@ fn Room.catch_fall(edit self, weight: Int) {
 
 // One storey once its floors have caught what's `falling`, which goes on down where there's none.
 fn catch_rubble(standing: Storeys, before: Storey, level: Level, edit falling: Row) -> Storey {
-  proved require is_held_up(standing, level)
+  proved require is_held_up(standing, level) and is_undisturbed(standing, before, level)
   claim has_same_pieces(result, standing[level])
   claim if level == 0 {
     every weight in falling { weight == 0 }
@@ -274,6 +298,16 @@ fn catch_rubble(standing: Storeys, before: Storey, level: Level, edit falling: R
       } else {
         loose_weight(result[bay]) == 0
       }
+  }
+
+  claim every bay, room in before {
+    if has_floor(standing, Spot { level, bay }) {
+      has_caught(
+        result[bay],
+        room,
+        (old falling)[bay] + pieces_weight(room) - pieces_weight(result[bay]),
+      )
+    }
   }
 
   var storey = standing[level]

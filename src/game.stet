@@ -486,6 +486,11 @@ fn Game.after_collapse(self, warned: [Place]) -> Game {
   claim result.ending == if is_hit(@house, result.house, @spot) { :hurt } else { @ending }
   claim is_left(result.house, @house, loads.strained(@house, @spot, @salvager_weight()), warned)
   claim is_struck(@house, result.house, @spot) == is_hit(@house, result.house, @spot)
+  claim every spot: Spot {
+    result.house.room(spot).stack
+      == if is_hit(@house, result.house, spot) { [] } else { @house.room(spot).stack }
+  }
+
   claim result.cart == @cart and result.haul == @haul and result.props == @props
   claim result.total_weight() == @total_weight()
   claim @spot != yard or result.spot == yard
@@ -493,6 +498,13 @@ fn Game.after_collapse(self, warned: [Place]) -> Game {
 
   ruined = give_way(@house, @visitor(), warned)
   proof house.every_fall_has_weight(@house, ruined, @spot.level, @spot.bay)
+  prove every spot: Spot {
+    ruined.room(spot).stack
+      == if is_hit(@house, ruined, spot) { [] } else { @house.room(spot).stack }
+  } by {
+    house.every_fall_has_weight(@house, ruined, spot.level, spot.bay)
+  }
+
   Game {
     ..self,
     house: ruined,
@@ -594,6 +606,18 @@ pub fn Game.after(self, action: Action) -> Game uses nothing {
   // Otherwise a piece only passes between her haul and a stack, as `after_move` says.
   claim if succeeds {
     result.haul == @after_move(action).haul and result.cart == @after_move(action).cart
+  }
+
+  // A stack is smashed whole if the collapse hits its room, and is otherwise as her move left it.
+  claim if succeeds {
+    every spot: Spot {
+      result.house.room(spot).stack
+        == if is_hit(@after_move(action).house, result.house, spot) {
+          []
+        } else {
+          @after_move(action).house.room(spot).stack
+        }
+    }
   }
 
   // It's paid for only when she brings it to the cart.

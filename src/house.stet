@@ -221,6 +221,17 @@ pub fn House.with_piece(self, place: Place, piece: Piece?) -> House? {
 // The same house with another stack in one room.
 pub fn House.with_stack(self, spot: Spot, take stack: List<Piece>) -> House {
   proved require @has_floor(spot)
+  claim every level in 0..level_count, bay in 0..bay_count {
+    result.storeys[level][bay]
+      == if spot == (Spot { level, bay }) {
+        Room { ..@room(spot), stack }
+      } else {
+        @storeys[level][bay]
+      }
+  }
+
+  claim result.weight()
+    == @weight() - stack_weight(@room(spot)) + stack.sum(piece => piece.kind.weight)
 
   var storeys = copy @storeys
   storeys[spot.level][spot.bay].stack = stack

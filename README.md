@@ -56,8 +56,8 @@ If you're hit, or indoors at dusk, you lose your haul and half of the cart.
 
 **The house**
 - Every standing piece has a chain of support to the ground.
-- The loads that reach the ground add up to the weight of the pieces, the rubble and the salvager
-  with what she carries. No turn changes the total weight of those and the cart.
+- The loads that reach the ground add up to the weight of the pieces, the stacks, the rubble and the
+  salvager with what she carries. No turn changes the total weight of those and the cart.
 - Each piece carries just its share: a ceiling passes its own weight and all that's on it, you
   included, to the nearest bearing upright, or half to each of two, and loads the ceilings on the
   way. A piece creaks just when that's more than its strength.
@@ -70,8 +70,8 @@ If you're hit, or indoors at dusk, you lose your haul and half of the cart.
 - A creaking piece that's still overloaded after your move comes down.
 - What falls lands straight below, on the first floor that's left, as rubble of the same weight.
 - You're hurt if your floor goes or a piece comes down in your room, and never otherwise.
-- No move hurts you, not even a pry, if it leaves you in a room that had no `:   :`. That looks one
-  move ahead. There's no dust of either kind without a creak, and no room has both.
+- No move hurts you, not even a pry or a winch, if it leaves you in a room that had no `:   :`. That
+  looks one move ahead. There's no dust of either kind without a creak, and no room has both.
 - If a step or a wait during a creak leaves you on a floor, other than a roof, that had neither
   mark, no amount of waiting there hurts you.
 - If it leaves you in faint dust and you only wait, the creaking never stops with you unhurt. Only
@@ -82,13 +82,23 @@ If you're hit, or indoors at dusk, you lose your haul and half of the cart.
 - There's no luck: neither a turn nor the building of a mansion from its number can reach the
   system's random numbers, its clock or anything else outside the game.
 
+**Stacks**
+- Until the day ends, you can put down any haul, winch it from any upper floor, and gather whenever
+  a piece of your room's stack fits.
+- Putting down adds your whole haul to your room's stack, and winching adds it to the one on the
+  first floor that's left below you. Gathering takes one piece: the dearest that fits, and the
+  lighter of two at one price. You keep your props, and no move changes any other stack.
+- Putting down and gathering change no piece's load.
+- If a stack's floor goes or a piece comes down in its room, all of it becomes rubble, even in the
+  turn that put it there. Otherwise a collapse leaves it just as it was.
+
 **The day**
 - Until the day ends, you can always wait, leave, step onto a floor beside you that isn't a roof,
   take a staircase, and set a prop that you have in an empty bay with a ceiling. Only a step moves
   you, unless you fall. A pry is refused only if its piece is too heavy or something would float.
-- Your haul and cart gain a piece only when you pry it out of the house, and your haul never weighs
-  more than the limit. The cart changes only when you're at it, and then takes all that you
-  brought.
+- Between them, your haul, the stacks and the cart gain a piece only when you pry it out of the
+  house, and lose one only when a stack is smashed. Your haul never weighs more than the limit. The
+  cart changes only when you're at it, and then takes all that you brought.
 - Your profit is what's on the cart, or after a bad ending half of it rounded up, less a deposit
   for each prop that you don't have.
 - Unless you're hurt, the day ends just when you leave or dusk comes, and ends well just when
@@ -102,18 +112,19 @@ table of weights, the game's constants, and the few lines that look up a room's 
 - Which piece a pry takes, how many minutes each action takes, when a tap is refused and what it
   reveals. Also that you never have more than three props.
 - The screen: that it draws the creaks, both kinds of dust, the forecast, the sums that the game
-  works out and a `£` on each gold piece, and that a hollow upright looks like any other until you
-  tap it or the ceiling over it.
+  works out, a `£` on each gold piece and a `#` on each stack, and that a hollow upright looks like
+  any other until you tap it or the ceiling over it.
 - The words: when a forecast adds that untapped pieces may be overloaded too, when you're told that
-  you can stand where you are, and that a crash names just the sum that it cost you.
+  you can stand where you are, what's said of stacks, which reason a refusal gives, and that a crash
+  names just the sum that it cost you.
 - Where both kinds of dust fall beyond the rooms that your next move can reach, and that `:   :`
-  leaves safe rooms clear.
+  leaves safe rooms clear. Also that the faint dust still holds after you put down or gather.
 - The keys, and that a held one stops at a creak, within the limit that's given above.
 - The layout of a mansion, the way out and the rival.
 
-The loads, with the salvager on each floor, what a collapse spares and the faint dust in every room
-are also compared with slow models on random ruins. That a new mansion is fully supported is checked
-each time one is built.
+The loads, with the salvager on each floor, what a collapse spares and smashes, where each key
+leaves your pieces and the faint dust in every room are also compared with slow models on random
+ruins. That a new mansion is fully supported is checked each time one is built.
 
 ## The code
 

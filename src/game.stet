@@ -79,6 +79,11 @@ pub spec fn Game.total_weight(self) -> Int {
   @house.weight() + @salvager_weight() + @cart.sum(piece => piece.kind.weight)
 }
 
+// How many pieces just like this one are in her haul, in the stacks or on the cart.
+pub spec fn Game.count_salvaged(self, piece: Piece) -> Int {
+  @haul.count_of(piece) + @house.count_stacked(piece) + @cart.count_of(piece)
+}
+
 // The salvager as the house feels her, with her haul and her props.
 pub fn Game.visitor(self) -> Visitor {
   claim result.spot == @spot and result.weight == @salvager_weight()
@@ -347,6 +352,14 @@ pub fn Game.after_move(self, action: Action) -> Game {
     every spot: Spot { result.house.room(spot).rubble == @house.room(spot).rubble }
   }
 
+  // No move loses a piece that she has salvaged, and only a pry adds one.
+  claim if succeeds {
+    every piece: Piece {
+      is_pried = action is :pry and @house.piece(@target()) == piece and piece.kind is not :prop
+      result.count_salvaged(piece) == @count_salvaged(piece) + if is_pried { 1 } else { 0 }
+    }
+  }
+
   // She leaves every stack as it is, but for the one that she handles.
   claim if succeeds {
     every spot: Spot {
@@ -377,6 +390,23 @@ pub fn Game.after_move(self, action: Action) -> Game {
 
   claim if @ending is none and action is :gather {
     succeeds == any piece in @house.room(@spot).stack { @can_carry(piece) }
+  }
+
+  // Neither putting down nor gathering changes any load.
+  claim every place: Place {
+    if succeeds and action is :put_down | :gather {
+      loads.load_on(result.house, result.spot, result.salvager_weight(), place)
+        == loads.load_on(@house, @spot, @salvager_weight(), place)
+    }
+  } by {
+    loads.at_her_feet(
+      @house,
+      result.house,
+      @spot,
+      @salvager_weight(),
+      result.salvager_weight(),
+      place,
+    )
   }
 
   // She can always take a step that's there to take, and nothing else moves her.

@@ -203,6 +203,10 @@ pub fn House.with_piece(self, place: Place, piece: Piece?) -> House? {
     changed.weight() == @weight() - weight_of(@piece(place)) + weight_of(piece)
   }
 
+  claim if result is some(changed) {
+    every other: Piece { changed.count_stacked(other) == @count_stacked(other) }
+  }
+
   // Nothing floats in any House, so this is refused only if there's no such house.
   claim every other: House {
     if @differs_by(other, place, piece) { result is not none }
@@ -216,6 +220,11 @@ pub fn House.with_piece(self, place: Place, piece: Piece?) -> House? {
   }
 
   House.of(storeys)
+}
+
+// How many pieces just like this one are in the stacks.
+pub spec fn House.count_stacked(self, piece: Piece) -> Int {
+  @storeys.sum(storey => storey.sum(room => room.stack.count_of(piece)))
 }
 
 // The same house with another stack in one room.
@@ -232,6 +241,10 @@ pub fn House.with_stack(self, spot: Spot, take stack: List<Piece>) -> House {
 
   claim result.weight()
     == @weight() - stack_weight(@room(spot)) + stack.sum(piece => piece.kind.weight)
+  claim every piece: Piece {
+    result.count_stacked(piece)
+      == @count_stacked(piece) - @room(spot).stack.count_of(piece) + stack.count_of(piece)
+  }
 
   var storeys = copy @storeys
   storeys[spot.level][spot.bay].stack = stack

@@ -108,15 +108,19 @@ pub spec fn has_same_shape(a: House, b: House) -> Bool {
 }
 
 pub spec fn has_same_rooms(a: Storey, b: Storey) -> Bool {
+  has_same_frame(a, b)
+    and every bay in 0..bay_count { loose_weight(a[bay]) == loose_weight(b[bay]) }
+}
+
+spec fn has_same_frame(a: Storey, b: Storey) -> Bool {
   every bay in 0..bay_count {
     a[bay].upright?.kind == b[bay].upright?.kind
       and a[bay].upright?.is_hollow == b[bay].upright?.is_hollow
       and a[bay].ceiling?.kind == b[bay].ceiling?.kind
-      and loose_weight(a[bay]) == loose_weight(b[bay])
   }
 }
 
-// Putting something down never adds to a load, and strengths have no say in one.
+// Carrying less never adds to a load, and strengths have no say in one.
 pub proof fn lighter_loads_less(
   a: House,
   b: House,
@@ -163,7 +167,7 @@ proof fn floors_less(a: House, b: House, spot: Spot, light: Int, heavy: Int, lev
 }
 
 proof fn storey_less(a: Storey, b: Storey, on_a: [Int], on_b: [Int], at: Bay) {
-  require has_same_rooms(a, b), is_no_heavier(on_a, on_b)
+  require has_same_frame(a, b), is_no_heavier(on_a, on_b)
   claim upright_load(a, on_a, at) <= upright_load(b, on_b, at)
   claim ceiling_load(a, on_a, at) <= ceiling_load(b, on_b, at)
 
@@ -179,7 +183,7 @@ proof fn storey_less(a: Storey, b: Storey, on_a: [Int], on_b: [Int], at: Bay) {
 }
 
 proof fn crossing_less(a: Storey, b: Storey, bay: Int, span: Int, light: Int, heavy: Int) {
-  require has_same_rooms(a, b), light <= heavy
+  require has_same_frame(a, b), light <= heavy
   claim crossing(a, bay, span, light) <= crossing(b, bay, span, heavy)
 
   prove every post in 0..bay_count {
@@ -190,8 +194,59 @@ proof fn crossing_less(a: Storey, b: Storey, bay: Int, span: Int, light: Int, he
 }
 
 proof fn share_less(a: Storey, b: Storey, bay: Int, post: Int, light: Int, heavy: Int) {
-  require has_same_rooms(a, b), light <= heavy
+  require has_same_frame(a, b), light <= heavy
   claim share(a, bay, post, light) <= share(b, bay, post, heavy)
+}
+
+// Whether two houses differ only in what lies loose at `spot`, where `b` has `moved` more.
+pub spec fn has_more_at(b: House, a: House, spot: Spot, moved: Int) -> Bool {
+  every level in 0..level_count, bay in 0..bay_count {
+    b.storeys[level][bay].upright == a.storeys[level][bay].upright
+      and b.storeys[level][bay].ceiling == a.storeys[level][bay].ceiling
+      and loose_weight(b.storeys[level][bay])
+        == loose_weight(a.storeys[level][bay])
+          + if spot == (Spot { level, bay }) { moved } else { 0 }
+  }
+}
+
+// It's all one to a house whether she holds a weight, or it lies at her feet.
+pub proof fn at_her_feet(a: House, b: House, spot: Spot, on_a: Int, on_b: Int, place: Place) {
+  require has_more_at(b, a, spot, on_a - on_b)
+  claim load_on(a, spot, on_a, place) == load_on(b, spot, on_b, place)
+
+  spec level = place.spot.level
+  floors_at_her_feet(a, b, spot, on_a, on_b, level + 1)
+  storey_alike(
+    a.storeys[level],
+    b.storeys[level],
+    floor_loads(a, spot, on_a, level + 1),
+    place.spot.bay,
+  )
+}
+
+proof fn floors_at_her_feet(a: House, b: House, spot: Spot, on_a: Int, on_b: Int, level: Int) {
+  require has_more_at(b, a, spot, on_a - on_b), level >= 0
+  decreases level_count - level
+  claim floor_loads(a, spot, on_a, level) == floor_loads(b, spot, on_b, level)
+
+  if level < level_count {
+    floors_at_her_feet(a, b, spot, on_a, on_b, level + 1)
+    spec above = floor_loads(a, spot, on_a, level + 1)
+    prove every bay in 0..bay_count {
+      upright_load(a.storeys[level], above, bay) == upright_load(b.storeys[level], above, bay)
+    } by {
+      storey_alike(a.storeys[level], b.storeys[level], above, bay)
+    }
+  }
+}
+
+proof fn storey_alike(a: Storey, b: Storey, above: [Int], at: Bay) {
+  require has_same_frame(a, b), above.size == bay_count
+  claim upright_load(a, above, at) == upright_load(b, above, at)
+  claim ceiling_load(a, above, at) == ceiling_load(b, above, at)
+
+  storey_less(a, b, above, above, at)
+  storey_less(b, a, above, above, at)
 }
 
 // Someone who stands on the ground loads no piece, whatever she weighs.

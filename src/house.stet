@@ -256,6 +256,7 @@ pub fn all_places() -> List<Place> {
   claim every place: Place { result.has(place) }
 
   var places = List<Place>()
+  places.reserve(2 * level_count * bay_count)
   for level in 0..level_count {
     for bay in 0..bay_count {
       places.push(upright_at(level, bay))

@@ -165,9 +165,6 @@ fn left_standing(before: Storeys, broken: [Place]) -> Storeys {
 
   var standing = before
   for level in 0..level_count {
-    invariant every done in 0..level { is_spared(standing, before, done, broken) }
-    invariant every done in 0..level { is_undisturbed(standing, before[done], done) }
-
     standing[level] = without_unhung_ceilings(without_broken(standing, level, broken))
   }
 

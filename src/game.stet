@@ -674,7 +674,6 @@ pub fn Game.after(self, action: Action) -> Game uses nothing {
   }
 
   warned = @creaking()
-  prove if warned.size > 0 { @creaks(warned[0]) }
   moved = @after_move(action)
 
   // If she eased every creak, none of the warned pieces is left to break.

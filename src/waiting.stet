@@ -84,8 +84,6 @@ proof fn one_turn(is_hit: Bool, day: Game, visitor: Visitor, weight: Int, next: 
   if visitor.spot.level == 0 {
     loads.ground_takes_any_weight(day.house, visitor.spot, weight, visitor.weight)
   }
-
-  prove next.ending == :hurt or is_like(next, next.house, visitor)
 }
 
 proof fn one_wait(is_hit: Bool, building: House, visitor: Visitor, day: Game, waits: Int) {

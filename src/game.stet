@@ -527,7 +527,12 @@ fn Game.after_collapse(self, warned: [Place]) -> Game {
   claim result.ending == :hurt or result.spot == @spot
 
   ruined = give_way(@house, @visitor(), warned)
-  proof house.every_fall_has_weight(@house, ruined, @spot.level, @spot.bay)
+
+  // A smashed stack only adds to a heap that a piece has landed on.
+  prove is_struck(@house, ruined, @spot) == is_hit(@house, ruined, @spot) by {
+    house.every_fall_has_weight(@house, ruined, @spot.level, @spot.bay)
+  }
+
   prove every spot: Spot {
     ruined.room(spot).stack
       == if is_hit(@house, ruined, spot) { [] } else { @house.room(spot).stack }

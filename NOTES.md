@@ -1,7 +1,10 @@
 # Notes
 
 ## Open questions
-None.
+- Should `c` stop at a creak? Its ticket has her walk all the way, and doesn't speak of creaks. But
+  her own weight can start one, and the next step would spend a warning that was never shown,
+  against rule 3. So she stops, even where that step would have eased it: to know that, `c` would
+  have to look ahead, and it's meant to save keys and nothing else.
 
 ## Rules that must always hold
 1. Nothing floats: every standing piece has a chain of support to the ground.
@@ -22,10 +25,17 @@ None.
 11. Each piece that I pry is in just one place: my haul, one stack, the cart or the rubble.
 12. A stack stays as I left it, unless I add to it or gather from it, or a collapse hits its room.
     Then it's smashed whole.
+13. `c` saves me keys and nothing else: any day that I play with it, I could have played with the
+    arrows, for the same minutes and the same money.
 
 ## Other rules
 - Every action is one turn, however many minutes it takes. A refused action isn't a turn.
 - An action that's begun before dusk is finished, so a last step to the cart still counts.
+- `c` walks the way that "Exit" measures, and each step is an ordinary turn. She stops short only if
+  a step leaves something creaking, cuts her off or ends the day. It's refused at the cart, and when
+  there's no way out.
+- During a creak, the first step of `c` is her one move, even if it leads into the dust. If that
+  step brings a crash, the crash is told in place of her arrival.
 - Prying the only support of something is refused as "pinned", since that would fall with no
   warning. It stays pinned until a prop or another piece shares the job.
 - A bad ending costs the haul and half of the cart. She keeps the odd pound, and any lost deposits
@@ -71,6 +81,7 @@ None.
 - A key that's held down stops at the warning. While something creaks, the key that took the last
   turn is ignored if it comes again within 2 s, and then for as long as it keeps coming within
   300 ms. The screen says so. Any other move is taken at once, and no creak asks for an extra key.
+  `c` counts as a key of its own, whichever way its steps go.
 - A prop that falls loses its deposit, and the crash counts it at that. So profit can be negative.
 - A gold piece carries its `£` for as long as it stands, and nothing hides it. No other has one.
 - The rival knows every load, sets no props, makes no stacks and never lets anything creak.

@@ -50,6 +50,8 @@ pub table Refusal | message: Str {
   no_haul         | "You have no haul."
   nowhere_lower   | "There's nowhere lower than this."
   no_stack        | "There's no stack here."
+  at_cart         | "You're already at the cart."
+  no_way_out      | "There's no way to the cart from here."
 }
 
 pub type Game {

@@ -1,0 +1,92 @@
+import random
+import ./house { Spot }
+import ./mansion
+import ./moves { played }
+
+fn in_mansion(number: Int, letters: Str) -> Game {
+  played(Game.new(mansion.build(number, game.heaviest_salvager)), letters)
+}
+
+test "she takes the steps that the arrows would, with a haul or without" {
+  start = in_mansion(62, each(">>^>>>^<p", ">>^>>>^<"))
+  walk = to_cart(start)
+  expect walk.steps == [:right, :down, :left, :left, :left, :down, :left, :left]
+  expect walk.end == played(start, ">v<<<v<<")
+}
+
+test "it's refused at the cart, with no way out, and once the day is over" {
+  expect to_cart(in_mansion(62, "")) fails :at_cart
+  expect to_cart(in_mansion(204, ">>^p<...")) fails :no_way_out
+  expect to_cart(in_mansion(each(62, 204), each("e", ">e", ">>^e"))) fails :day_over
+}
+
+test "she stops at a creak that her own weight starts, where one more step would hurt her" {
+  start = in_mansion(45, ">>>>>^<<<<p")
+  stopped = to_cart(start).end
+  expect start.creaking().is_empty() and not stopped.creaking().is_empty()
+  expect stopped.house == start.house and stopped.ending is none
+  expect to_cart(stopped).end.ending == :hurt
+}
+
+test "she stops even at a creak that her next step would ease, and then walks on" {
+  start = in_mansion(53, ">>^<p")
+  stopped = to_cart(start).end
+  expect stopped == played(start, ">") and not stopped.creaking().is_empty()
+  expect to_cart(stopped).end == played(start, ">v<<")
+}
+
+test "she walks on after a crash that leaves all quiet" {
+  start = in_mansion(58, ">>p")
+  expect to_cart(start).end == played(start, "<<") and played(start, "<").house != start.house
+}
+
+test "she stops after a crash that starts another creak, or that cuts her off" {
+  expect to_cart(in_mansion(2, ">>pb")).end == in_mansion(2, ">>pb<")
+
+  cut_off = to_cart(in_mansion(231, ">>^>pb")).end
+  expect cut_off == in_mansion(231, ">>^>pb<") and route.way_out(cut_off) is none
+  expect cut_off.creaking().is_empty() and cut_off.ending is none
+}
+
+// A slow model: a player who takes one arrow at a time, and looks at the screen afresh after each.
+fn by_arrows(start: Game) -> Game {
+  var current = start
+  while current.ending is none and route.way_out(current)?.steps is some([step, ..]) {
+    current = current.after(step)
+    if not current.creaking().is_empty() { break }
+  }
+
+  current
+}
+
+fn expect_an_ordinary_walk(start: Game) {
+  expected = by_arrows(start)
+  walk = to_cart(start) catch _ {
+    expect expected == start
+    return
+  }
+
+  expect walk.end == expected
+  if start.creaking().is_empty() {
+    expect walk.end.house == start.house and walk.end.ending != :hurt
+  }
+
+  if walk.end.spot == game.yard and walk.end.house == start.house {
+    expect route.way_out(start)?.minutes == walk.end.minutes - start.minutes
+  }
+}
+
+test "in any mansion, early or late, the walk goes as the model's does" (
+  number: u32,
+  spot: Spot,
+  is_late: Bool,
+) {
+  menu: List<Action> = [:left, :right, :up, :down, :pry, :pry, :set_prop, :put_down, :wait]
+  var current = in_mansion(number, if is_late { ".".repeat(545) } else { "" })
+  var rng = random.new(number)
+  inward = route.routes(current.house, game.yard, false).get(current.house.landing(spot))?.steps
+  for action in (inward else []) + List.filled_by(15, _ => menu[rng.below(menu.size)]) {
+    current = current.after(action) catch _ { continue }
+    expect_an_ordinary_walk(current)
+  }
+}

@@ -5,6 +5,7 @@ import ./loads
 import ./mansion
 import ./picture { Tumble }
 import ./rival
+import ./walk
 import ./words
 
 pub type MansionNumber = u32
@@ -16,7 +17,10 @@ pub type Dialog = help | leaving
 const first_repeat_time = 2s
 const repeat_time = 300ms
 
-type Press { action: Action, time: Duration, is_repeat: Bool = false }
+// What a key asks for: one turn, or the whole walk back to the cart.
+type Command = turn(Action) | walk_back
+
+type Press { command: Command, time: Duration, is_repeat: Bool = false }
 
 pub type App {
   pub readonly number: MansionNumber,
@@ -59,21 +63,29 @@ pub fn App.new(number: MansionNumber) -> App uses nothing {
 }
 
 // Whether this could be the key that set off a creak, still held down.
-fn App.could_be_held(self, action: Action, now: Duration) -> Bool {
+fn App.could_be_held(self, command: Command, now: Duration) -> Bool {
   press = @held else return false
-  press.action == action
+  press.command == command
     and now - press.time < if press.is_repeat { repeat_time } else { first_repeat_time }
+}
+
+// A key that's held down would spend the warning turn before she had seen it.
+fn App.ignores(edit self, command: Command, now: Duration) -> Bool {
+  @has_ignored_key = @could_be_held(command, now)
+  if @has_ignored_key { @held = Press { command, time: now, is_repeat: true } }
+  @has_ignored_key
 }
 
 // `now` is how long the program has been running.
 pub fn App.act(edit self, action: Action, now: Duration) uses nothing {
   // Unless it's ignored, a key takes exactly one turn by the game's rules, whenever it's pressed.
-  claim if not (old self).could_be_held(action, now) and (old @game).after(action) returns next {
+  claim if not (old self).could_be_held(:turn(action), now)
+      and (old @game).after(action) returns next {
     identical(@game, next)
   }
 
   // A key is said to be ignored just when it is, and then it leaves the game alone.
-  claim @has_ignored_key == (old self).could_be_held(action, now)
+  claim @has_ignored_key == (old self).could_be_held(:turn(action), now)
   claim if @has_ignored_key { identical(@game, old @game) }
 
   // No key is ignored unless something is creaking.
@@ -81,20 +93,32 @@ pub fn App.act(edit self, action: Action, now: Duration) uses nothing {
     any place: Place { @game.creaks(place) }
   }
 
-  // A key that's held down would spend the warning turn before she had seen it.
-  @has_ignored_key = @could_be_held(action, now)
-  if @has_ignored_key {
-    @held = Press { action, time: now, is_repeat: true }
-    return
-  }
-
+  if @ignores(:turn(action), now) { return }
   next = @game.after(action) catch refusal {
     @message = refusal.message
     return
   }
 
   @message = words.narrate(@game, action, next)
-  @held = if next.creaking().is_empty() { none } else { Press { action, time: now } }
+  @move_on(Press { command: :turn(action), time: now }, action, next)
+}
+
+pub fn App.walk_back(edit self, now: Duration) uses nothing {
+  if @ignores(:walk_back, now) { return }
+  walked = walk.to_cart(@game) catch refusal {
+    @message = refusal.message
+    return
+  }
+
+  // Nothing can fall after the first step, since she stops at a creak.
+  first = walked.steps[0]
+  @message = words.narrate_walk(@game, first, walked.end)
+  @move_on(Press { command: :walk_back, time: now }, first, walked.end)
+}
+
+// Goes on to the game that a key has led to, and shows what fell in `action`.
+fn App.move_on(edit self, press: Press, action: Action, next: Game) {
+  @held = if next.creaking().is_empty() { none } else { press }
   @tumble = Tumble { pieces: words.fallen(@game, action, next) }
   @game = next
 }

@@ -70,6 +70,22 @@ test "a held d stops at a creak too" {
   expect state.game.creaking() == [ceiling_at(0, 2)] and state.has_ignored_key
 }
 
+test "c is a key of its own, and isn't taken for the arrow that goes the same way" {
+  var state = App.new(53)
+  for action in [Action.right, :right, :up, :left, :pry] { state.act(action, 0s) }
+  if each(true, false) {
+    state.act(:right, 0s)
+    expect not state.game.creaking().is_empty()
+    state.walk_back(30ms)
+    expect state.game.spot == game.yard
+  } else {
+    state.walk_back(0s)
+    expect not state.game.creaking().is_empty()
+    state.act(:down, 30ms)
+    expect state.game.spot.level == 0
+  }
+}
+
 test "playing again forgets the last day" {
   var state = upstairs()
   for _ in 0..3 { state.act(:right, 0s) }

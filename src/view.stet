@@ -89,6 +89,7 @@ fn handle_keys(edit state: App) {
   }
 
   if ui.is_pressed(:char('e')) { state.dialog = :leaving }
+  if ui.is_pressed(:char('c')) { state.walk_back(ui.elapsed()) }
   for (key, action) in action_keys {
     if ui.is_pressed(key) { state.act(action, ui.elapsed()) }
   }

@@ -1,11 +1,22 @@
 // A Session runs the view with no terminal.
 import random
-import ./house { upright_at }
+import ./house { Spot, upright_at }
 import ./moves { played }
 import ./sketch { house_of, weakened }
 
 fn render(edit session: ui.Session, edit state: App) -> Text {
   session.render((edit provider) => with ui.View = edit provider { show(edit state) }).text()
+}
+
+// Types these keys, with a pause before each, and returns the text on the screen.
+fn type_keys(edit session: ui.Session, edit state: App, keys: Str, pause: Duration = 3s) -> Text {
+  for key in keys.chars {
+    session.advance(pause)
+    session.send_keys("{key}")
+    _ = render(edit session, edit state)
+  }
+
+  render(edit session, edit state)
 }
 
 // The text on the screen after these keys are typed in a mansion, with a pause before each.
@@ -16,13 +27,14 @@ fn screen_after(
   pause: Duration = 1s,
 ) -> Text {
   var state = App.new(mansion), session = ui.Session.new(size)
-  for key in keys.chars {
-    session.advance(pause)
-    session.send_keys("{key}")
-    _ = render(edit session, edit state)
-  }
+  type_keys(edit session, edit state, keys, pause)
+}
 
-  render(edit session, edit state)
+// The game and the screen after these keys, which are typed so slowly that none is ignored.
+fn day_after(keys: Str, mansion: u32) -> (Game, Text) {
+  var state = App.new(mansion), session = ui.Session.new((80, 24))
+  text = type_keys(edit session, edit state, keys)
+  (state.game, text)
 }
 
 test "walking and tapping take time, and tell her about the wall" {
@@ -302,6 +314,95 @@ test "a crash counts a fallen prop at its deposit, which she's charged just once
   expect text.contains("Your profit is -£40.")
 }
 
+test "c walks her to the cart in the time that was shown, and loads her haul" {
+  (upstairs, before) = day_after("llklllkhp", 62)
+  expect upstairs.spot.level == 2 and before.starts_with("8:27") and before.contains("Exit 24 min")
+
+  (day, text) = day_after("llklllkhpc", 62)
+  expect day.spot == game.yard and day.ending is none
+  expect text.starts_with("8:51 of 18:00  Haul 0/10")
+  expect text.contains("You load £70 onto the cart.")
+}
+
+test "with no haul c says that she walks back, and at the cart it's refused" {
+  (keys, said) = each(("c", "You walk back to the cart."), ("cc", "You're already at the cart."))
+  text = screen_after("llklllkh{keys}", mansion: 62)
+  expect text.starts_with("8:24") and text.contains(said)
+}
+
+test "c passes a stack and a prop, and leaves them there" {
+  (day, text) = day_after("llpdblpc", 9)
+  expect text.starts_with("8:45") and text.contains("Props 2  Cart £30")
+
+  passed = day.house.storeys[0][2]
+  expect passed.upright == game.prop and passed.stack.sum(piece => piece.price) == 130
+}
+
+test "rubble slows c as it does the arrows" {
+  (day, before) = day_after("llpl", 58)
+  expect day.house.storeys[0][2].rubble == 12 and day.creaking().is_empty()
+  expect before.starts_with("8:19")
+
+  (_, text) = day_after("llplc", 58)
+  expect text.starts_with("8:28") and text.contains("Cart £605")
+}
+
+test "c is refused when there's no way out" {
+  (cut_off, before) = day_after("llkph   ", 204)
+  expect cut_off.creaking().is_empty() and before.contains("NO WAY OUT")
+
+  (day, text) = day_after("llkph   c", 204)
+  expect day == cut_off and text.starts_with("8:25")
+  expect text.contains("There's no way to the cart from here.")
+}
+
+test "a last step of c that's begun before dusk counts" {
+  var state = App.new(62), session = ui.Session.new((80, 24))
+  expect type_keys(edit session, edit state, "llklllkhp" + " ".repeat(550)).starts_with("17:37")
+
+  text = type_keys(edit session, edit state, "c")
+  expect text.starts_with("18:01") and text.contains("You drive off")
+  expect text.contains("You load £70 onto the cart.") and text.contains("Your profit is £70.")
+}
+
+test "dusk catches her on the way, and then c does nothing" {
+  var state = App.new(62), session = ui.Session.new((80, 24))
+  text = type_keys(edit session, edit state, "llklllkhp" + " ".repeat(551) + "c")
+  expect text.starts_with("18:00") and state.game.spot == Spot { level: 0, bay: 1 }
+  expect text.contains("The crew hauls you out") and text.contains("Your profit is £0.")
+  expect state.message == ""
+
+  ended = copy state
+  expect type_keys(edit session, edit state, "c") == text and state == ended
+}
+
+test "c does nothing while a dialog is open" {
+  (day, text) = day_after("llklllkhp" + each("?c\r", "ecn"), 62)
+  expect (day, text) == day_after("llklllkhp", 62) and text.starts_with("8:27")
+}
+
+test "c stops at a creak and says why, and holding it down doesn't spend the warning" {
+  var state = App.new(45), session = ui.Session.new((80, 24))
+  expect not type_keys(edit session, edit state, "lllllkhhhhp").contains("CREAK!")
+
+  text = type_keys(edit session, edit state, "c")
+  expect text.contains("A creak stops you on your way to the cart.") and text.contains("CREAK!")
+
+  warned = copy state.game
+  expect type_keys(edit session, edit state, "c", 500ms).contains("may have been held down")
+  expect type_keys(edit session, edit state, "c".repeat(100), 30ms).contains("CREAK!")
+  expect state.game == warned
+  expect type_keys(edit session, edit state, "c", 1s).contains("You're dug out")
+}
+
+test "c tells of a crash in its first step, though she walks on to the cart" {
+  var state = App.new(58), session = ui.Session.new((80, 24))
+  text = type_keys(edit session, edit state, "llpc")
+  crash = screen_after("llph", mansion: 58).lines()[21]
+  expect crash.starts_with("CRASH!") and text.contains(crash)
+  expect text.contains("Cart £605") and not state.tumble.pieces.is_empty()
+}
+
 fn header(day: Game) -> Frame {
   var frame = Frame.new((columns, 1))
   draw_header(edit frame, day)
@@ -338,7 +439,7 @@ test "a collapse tumbles down, and then the screen is still" {
 }
 
 test "whatever is typed, each line fits and each creak is announced" (number: u32) {
-  keys = "lllllhhhkkjttpppbdwg ".char_list()
+  keys = "lllllhhhkkjttpppbdwgc ".char_list()
   var state = App.new(number), session = ui.Session.new((80, 24)), rng = random.new(number)
   for _ in 0..40 {
     session.advance(1s)

@@ -128,6 +128,16 @@ pub fn narrate(before: Game, action: Action, after: Game) -> Text {
   }
 }
 
+// What's said of a walk back that began with this step. A crash or a load is told as usual.
+pub fn narrate_walk(before: Game, first: Action, after: Game) -> Text {
+  if fallen(before, first, after).is_empty() and after.takings() == before.takings() {
+    if after.spot == game.yard { return "You walk back to the cart." }
+    return if after.ending is none { "A creak stops you on your way to the cart." } else { "" }
+  }
+
+  narrate(before, first, after)
+}
+
 fn sound(state: Game) -> Text {
   match state.house.room(state.spot).upright {
     some(upright) if upright.is_hollow => "Tok, tok. It rings hollow."

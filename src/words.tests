@@ -3,6 +3,7 @@ import ./house { House, Spot, ceiling_at, upright_at }
 import ./moves { played, waited_out }
 import ./route
 import ./sketch { house_of, ruin, stacked_ruin, weakened }
+import ./walk
 
 // The wall in bay 5 carries 15, or 19 without the window.
 fn gallery(weak: Place, strength: Size) -> Game {
@@ -49,6 +50,11 @@ test "the creaking is said to stop only when it has" {
   expect both.creaking() == [upright_at(0, 5)]
   expect played(both, "<").creaking() == [ceiling_at(0, 4)]
   expect narrate(both, :left, played(both, "<")) == ""
+}
+
+test "a walk whose first step eases a creak tells of her arrival" {
+  upstairs = played(gallery(upright_at(0, 5), 17), ">^>>>>")
+  expect narrate_walk(upstairs, :left, walk.to_cart(upstairs).end) == "You walk back to the cart."
 }
 
 test "the verdict goes by her profit, and not by her takings" {

@@ -16,6 +16,7 @@ It needs a UTF-8 terminal of at least 80 by 24.
 | Key | Action | Minutes |
 |-|-|-|
 | Arrows, or `h` `j` `k` `l` | Walk, or take a staircase | 1, or 3 on stairs. Twice that with a haul |
+| `c` | Walk back to the cart, by the way that "Exit" measures | Those of its steps |
 | `t` | Tap the upright beside you, and the timbers around you | 4 |
 | `p` | Pry out the upright beside you, or else the ceiling | 15, or 5 for a prop |
 | `b` | Brace an empty bay with one of your three props | 5 |
@@ -39,6 +40,9 @@ You can haul a weight of 10, and you're paid when you bring it to the cart.
   where the collapse will spread: you'd be hurt if you went there next and then only waited. In a
   room with neither, you can wait until the creaking stops. The marks suppose that you wait, so a
   prop, a pry or a winch can change them, and they don't promise that a safe room is in reach.
+- **Walk back with `c`.** It takes the steps that the arrows would, and gathers nothing on the way.
+  It stops as soon as a step leaves something creaking, so that you get your warning, or if a crash
+  cuts you off. If you press it during a creak, its first step is your one move, dust or no dust.
 - **Let go of the key.** During a creak, a key that may still be held down is ignored, so you may
   have to press the same one twice. That's told only by its timing. So a held key still spends the
   warning if your keyboard waits 2 s or more before it repeats, or 300 ms or more between repeats,
@@ -134,6 +138,7 @@ ruins. That a new mansion is fully supported is checked each time one is built.
 | shares | Which piece carries what, as the claims state it |
 | mansion | The generator |
 | game | The rules of a turn |
+| walk | The walk back to the cart, a turn at a time |
 | route, forecast, rival | What can be worked out from a game |
 | waiting | What comes of waiting out a collapse, as the claims state it |
 | app, view, picture, words, main | The interface |

@@ -39,14 +39,15 @@ const help = """
   The gold ones, marked £, are worth most, and are holding the house up.
 
   ← → ↑ ↓  Walk, and take the stairs (or h l k j). A haul slows you.
+  c        Walk back to the cart. You stop if anything creaks.
   t        Tap, 4 min. ↓30 is what a piece carries. The +9 above it is
            how much more it can take. A "free" one holds nothing up.
   p        Pry what's beside you, or else the ceiling, 15 min.
   b        Brace an empty bay with a prop, 5 min. p takes it back.
            A prop can take {game.prop.strength}, and costs {pounds(game.prop_deposit)} if it's left behind.
-  d        Drop your haul on this room's stack, marked #, 1 min.
-  w        Winch your haul down to the stack below you, 4 min.
-  g        Gather the dearest piece that fits from the stack, 1 min.
+  d        Put your haul down on this room's stack, marked #, 1 min.
+  w        Winch your haul by rope to the stack below you, 4 min.
+  g        Get the dearest piece that fits from the stack, 1 min.
   space    Wait.       e  End the day.       q  Quit.
 
   A ceiling passes its load to the nearest upright that bears weight.
@@ -98,7 +99,6 @@ fn handle_keys(edit state: App) {
 fn help_dialog(edit state: App) {
   ui.dialog("help", "Before the Wrecking Ball", width: :fixed(76), () => {
     for line in help.lines() { ui.label(line) }
-    ui.label("")
     ui.label("Press Enter to play.", style: Style { color: gold }, align: :right)
     if ui.is_pressed(:enter) or ui.is_pressed(:escape) or ui.is_pressed(:char('?')) {
       state.dialog = none
@@ -187,7 +187,7 @@ fn key_hint(state: App) -> (Text, Style) {
   }
 
   (
-    "←↑↓→ t tap p pry b brace d drop w winch g gather space wait e end ? help q quit",
+    "←↑↓→ c cart t tap p pry b prop d put w rope g get space wait e end ? help q quit",
     Style { dim: true },
   )
 }

@@ -100,7 +100,7 @@ test "the help is shown whole, and explains both kinds of dust and the gold" {
 
 test "the help and the line of keys each give every key" {
   key_line = screen_after("").lines()[rows - 1]
-  for key in ["t", "p", "b", "d", "w", "g", "space", "e", "q"] {
+  for key in ["c", "t", "p", "b", "d", "w", "g", "space", "e", "q"] {
     expect key_line.contains(" {key} ")
     expect help.contains("\n{key}  ") or help.contains("  {key}  ")
   }

@@ -33,7 +33,10 @@ fn main() {
   wait_for(terminal, edit screen, "8:00 of 18:00")
   terminal.add("\x1b[Ct".bytes)
   wait_for(terminal, edit screen, "Thud.")
-  terminal.add("\x1b[Dey".bytes)
+  terminal.add("\x1b[D\x1b[Cc".bytes)
+  wait_for(terminal, edit screen, "You walk back to the cart.")
+  wait_for(terminal, edit screen, "? help q quit")
+  terminal.add("ey".bytes)
   wait_for(terminal, edit screen, "Your profit is £0.")
   terminal.add("q".bytes)
 

@@ -96,6 +96,14 @@ If you're hit, or indoors at dusk, you lose your haul and half of the cart.
 - If a stack's floor goes or a piece comes down in its room, all of it becomes rubble, even in the
   turn that put it there. Otherwise a collapse leaves it just as it was.
 
+**Walking back**
+- `c` leaves the game just as some run of arrow keys would, with the same minutes and money. If it's
+  refused or ignored, the game stays as it was.
+- It follows the way out that the game has found, and stops short only if something is creaking,
+  that search no longer finds a way, or the day is over.
+- If nothing was creaking, nothing falls and you aren't hurt, however far you walk. During a creak,
+  only the first step can bring anything down or hurt you.
+
 **The day**
 - Until the day ends, you can always wait, leave, step onto a floor beside you that isn't a roof,
   take a staircase, and set a prop that you have in an empty bay with a ceiling. Only a step moves
@@ -124,11 +132,13 @@ table of weights, the game's constants, and the few lines that look up a room's 
 - Where both kinds of dust fall beyond the rooms that your next move can reach, and that `:   :`
   leaves safe rooms clear. Also that the faint dust still holds after you put down or gather.
 - The keys, and that a held one stops at a creak, within the limit that's given above.
-- The layout of a mansion, the way out and the rival.
+- The layout of a mansion, the way out and the rival. So it's only tested that `c` ends at the cart,
+  and when it's refused. So is its stopping at a creak that the next step would have eased.
 
 The loads, with the salvager on each floor, what a collapse spares and smashes, where each key
 leaves your pieces and the faint dust in every room are also compared with slow models on random
-ruins. That a new mansion is fully supported is checked each time one is built.
+ruins, and the walk back with one in random mansions. That a new mansion is fully supported is
+checked each time one is built.
 
 ## The code
 

@@ -104,6 +104,18 @@ pub fn App.act(edit self, action: Action, now: Duration) uses nothing {
 }
 
 pub fn App.walk_back(edit self, now: Duration) uses nothing {
+  // Unless it's ignored, the key takes just that walk. Otherwise it leaves the game alone.
+  claim if not @has_ignored_key and walk.to_cart(old @game) returns walked {
+    identical(@game, walked.end)
+  } else {
+    identical(@game, old @game)
+  }
+
+  claim @has_ignored_key == (old self).could_be_held(:walk_back, now)
+  claim if @has_ignored_key {
+    any place: Place { @game.creaks(place) }
+  }
+
   if @ignores(:walk_back, now) { return }
   walked = walk.to_cart(@game) catch refusal {
     @message = refusal.message

@@ -6,8 +6,14 @@ pub data Route { steps: List<Action>, minutes: Int }
 
 const directions: [Action; 4] = [:left, :right, :up, :down]
 
+pub spec fn is_step(action: Action) -> Bool { action is :left | :right | :up | :down }
+
 // The route to each room that can be reached. A storey has one staircase, so there's only one.
 pub fn routes(building: House, from: Spot, is_hauling: Bool) -> Map<Spot, Route> {
+  claim every _, way in result {
+    every action in way.steps { is_step(action) }
+  }
+
   var found = Map.of_pairs([(from, Route { steps: [], minutes: 0 })])
   var unexplored: List<Spot> = [from]
   while unexplored.pop() is some(spot) {

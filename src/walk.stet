@@ -1,25 +1,102 @@
 // The walk back to the cart, which one key takes. Each of its steps is an ordinary turn.
 import ./game { Action, Game, Refusal }
+import ./house { Place }
 import ./route
 
 // The steps that she took, and the game after the last of them.
 pub data Walk { steps: List<Action>, end: Game }
 
+// The game after these keys are pressed one at a time, or none if one of them is refused.
+pub spec fn replayed(start: Game, steps: [Action]) -> Game? {
+  decreases steps.size
+
+  last = steps.last() else return start
+  turn(try replayed(start, steps[..steps.size - 1]), last)
+}
+
+fn turn(day: Game, action: Action) -> Game? {
+  day.after(action) catch _ { none }
+}
+
+// A step that begins with no creak leaves the house alone.
+proof fn quiet_step(day: Game, step: Action) {
+  claim if route.is_step(step)
+      and day.after(step) returns next
+      and every place: Place { not day.creaks(place) } {
+    next.house == day.house and next.ending != :hurt
+  }
+}
+
 // A creak is her only warning, so she has to see it before she takes another step.
 fn must_stop(state: Game) -> Bool {
-  state.ending is not none or not state.creaking().is_empty() or route.way_out(state) is none
+  claim result
+    == (state.ending is not none
+      or route.way_out(state) is none
+      or any place: Place { state.creaks(place) })
+
+  creaking = state.creaking()
+  prove if creaking.size > 0 { state.creaks(creaking[0]) }
+  state.ending is not none or not creaking.is_empty() or route.way_out(state) is none
 }
 
 // A storey has one staircase, so a crash can cut her way out but can't change it for another.
 pub fn to_cart(start: Game) -> Walk uses nothing {
+  // She could have taken the same steps with the arrows, and all would be just the same.
+  claim if succeeds {
+    every step in result.steps { route.is_step(step) }
+  }
+
+  claim if succeeds {
+    replayed(start, result.steps) is some(day) and identical(day, result.end)
+  }
+
+  // She goes by the way out, and leaves off only for a creak, a lost way or the end of the day.
+  claim if succeeds {
+    route.way_out(start) is some(way)
+      and result.steps.is_prefix_of(way.steps)
+      and (result.steps == way.steps
+        or result.end.ending is not none
+        or route.way_out(result.end) is none
+        or any place: Place { result.end.creaks(place) })
+  }
+
+  // With no creak to warn her, nothing falls and she isn't hurt, however far she walks.
+  claim if succeeds and every place: Place { not start.creaks(place) } {
+    result.end.house == start.house and result.end.ending != :hurt
+  }
+
+  // During a creak, only her first step can bring anything down, or hurt her.
+  claim if succeeds and result.steps.size > 0 {
+    turn(start, result.steps[0]) is some(first)
+      and result.end.house == first.house
+      and (result.end.ending == :hurt) == (first.ending == :hurt)
+  }
+
   if start.ending is not none { fail Refusal.day_over }
   if start.spot == game.yard { fail Refusal.at_cart }
   way = route.way_out(start) else fail Refusal.no_way_out
 
   var walk = Walk { steps: [], end: start }
-  for step in way.steps {
+  for at, step in way.steps {
+    invariant walk.steps == way.steps[..at]
+    invariant replayed(start, walk.steps) is some(day) and identical(day, walk.end)
+    invariant at == 0 or every place: Place { not walk.end.creaks(place) }
+    invariant walk.end.ending is none
+    invariant if every place: Place { not start.creaks(place) } { walk.end.house == start.house }
+    invariant at == 0
+      or (turn(start, way.steps[0]) is some(first)
+        and walk.end.house == first.house
+        and first.ending != :hurt)
+
+    proof quiet_step(walk.end, step)
     walk.end = walk.end.after(step)
     walk.steps.push(step)
+    prove turn(start, way.steps[0]) is some(first)
+        and walk.end.house == first.house
+        and (walk.end.ending == :hurt) == (first.ending == :hurt) by {
+      cases at == 0
+    }
+
     if must_stop(walk.end) { break }
   }
 

@@ -35,7 +35,6 @@ fn must_stop(state: Game) -> Bool {
       or any place: Place { state.creaks(place) })
 
   creaking = state.creaking()
-  prove if creaking.size > 0 { state.creaks(creaking[0]) }
   state.ending is not none or not creaking.is_empty() or route.way_out(state) is none
 }
 

@@ -58,6 +58,8 @@ If you're hit, or indoors at dusk, you lose your haul and half of the cart.
 
 ## What's proved
 
+A move here is one turn. Each step that `c` takes is a move of its own.
+
 **The house**
 - Every standing piece has a chain of support to the ground.
 - The loads that reach the ground add up to the weight of the pieces, the stacks, the rubble and the
@@ -76,12 +78,13 @@ If you're hit, or indoors at dusk, you lose your haul and half of the cart.
 - You're hurt if your floor goes or a piece comes down in your room, and never otherwise.
 - No move hurts you, not even a pry or a winch, if it leaves you in a room that had no `:   :`. That
   looks one move ahead. There's no dust of either kind without a creak, and no room has both.
-- If a step or a wait during a creak leaves you on a floor, other than a roof, that had neither
-  mark, no amount of waiting there hurts you.
-- If it leaves you in faint dust and you only wait, the creaking never stops with you unhurt. Only
-  dusk can end the day before you're hit.
-- The forecast of a pry comes true. If it foretells a collapse, something falls. Otherwise nothing
-  does, and it marks just the tapped pieces that will creak. After "overload nothing", none will.
+- If a step or a wait during a creak leaves you in a room that had neither kind of dust, no amount
+  of waiting there hurts you.
+- If a step or a wait leaves you in a room that had faint dust, and you then only wait, you're hit
+  unless dusk comes first.
+- When you're given a forecast for prying a tapped piece, it comes true for that move. If it
+  foretells a collapse, something falls. Otherwise nothing falls yet, and it marks just the tapped
+  pieces that will creak. After "overload nothing", no piece will creak, tapped or not.
 - No key is ignored as held down unless something is creaking.
 - There's no luck: neither a turn nor the building of a mansion from its number can reach the
   system's random numbers, its clock or anything else outside the game.
@@ -99,8 +102,8 @@ If you're hit, or indoors at dusk, you lose your haul and half of the cart.
 **Walking back**
 - `c` leaves the game just as some run of arrow keys would, with the same minutes and money. If it's
   refused or ignored, the game stays as it was.
-- It follows the way out that the game has found, and stops short only if something is creaking,
-  that search no longer finds a way, or the day is over.
+- It follows the way that "Exit" measures. It stops short only if something is creaking, the game
+  finds no way out any more, or the day is over.
 - If nothing was creaking, nothing falls and you aren't hurt, however far you walk. During a creak,
   only the first step can bring anything down or hurt you.
 
@@ -122,7 +125,7 @@ table of weights, the game's constants, and the few lines that look up a room's 
 ## What's only tested
 
 - Which piece a pry takes, how many minutes each action takes, when a tap is refused and what it
-  reveals. Also that you never have more than three props.
+  reveals. Also that a tapped piece gets a forecast, and that you never have more than three props.
 - The screen: that it draws the creaks, both kinds of dust, the forecast, the sums that the game
   works out, a `£` on each gold piece and a `#` on each stack, and that a hollow upright looks like
   any other until you tap it or the ceiling over it.
@@ -132,8 +135,9 @@ table of weights, the game's constants, and the few lines that look up a room's 
 - Where both kinds of dust fall beyond the rooms that your next move can reach, and that `:   :`
   leaves safe rooms clear. Also that the faint dust still holds after you put down or gather.
 - The keys, and that a held one stops at a creak, within the limit that's given above.
-- The layout of a mansion, the way out and the rival. So it's only tested that `c` ends at the cart,
-  and when it's refused. So is its stopping at a creak that the next step would have eased.
+- The layout of a mansion, the way out and the rival.
+- That `c` ends at the cart, when it's refused, and that it stops even at a creak that its next step
+  would have eased.
 
 The loads, with the salvager on each floor, what a collapse spares and smashes, where each key
 leaves your pieces and the faint dust in every room are also compared with slow models on random

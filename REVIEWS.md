@@ -1,5 +1,47 @@
 # Reviews
 
+## 2027-01-09, second review, at 7326c3a
+
+**One bug, in the picture. None found in the rules or the money.**
+
+### Bug: on a 16-colour terminal, the roofs can't be seen
+- **Input:** `env -u COLORTERM TERM=xterm tmp/main --mansion 62`, and Enter. `TERM=screen` and
+  `TERM=linux` do the same.
+- **Right answer:** every standing piece can be seen, as it can with 256 colours, true colour or
+  `NO_COLOR`. README.md asks only for a UTF-8 terminal of 80 by 24. A roof is salvage, and at a
+  weight of 8 it's twice as heavy as a beam, so she has to see it to choose her order of removal.
+- **What it did:** all 12 roofs are blue on blue, which is also the colour of the sky around them.
+  So each looks like open sky, and shows only by the dark room under it. Every wall and beam is red
+  on red, so they merge into solid blocks with no outline. After 540 waits (17:00) the lower sky is
+  that red too, and the body of the cart and the lower floors' outer walls vanish into it. The
+  marks, the dust, the numbers and the salvager can still be seen.
+
+### What I tried
+- 3,000 days (449,000 keys), half of them in mansions drawn from the whole range of numbers, against
+  a second model of the rules. Its player taps, props, stacks, winches and dodges collapses: 550
+  days ran to dusk, there were 2,964 crashes, and the best cart was £2,825. After each key, the
+  clock, the sums, "Exit", every chalked number, each message, refusal and forecast, and the final
+  reckoning all matched. It left `c` and the dust to the last review.
+- 60,000 mansions above 99,999. None panics, each has three gold pieces that bear weight, and the
+  rival is always back before dusk, with £65 to £2,840.
+- The built game under seven values of `TERM`, with the other encoding of the arrows, at sizes from
+  1 by 1 to 1,000 by 500, and with its input or output redirected. A hang-up ends it, and four kinds
+  of signal each put the terminal back. It's idle after a crash, and stays under 4 MB over 1,800
+  mansions in a row.
+
+### More known gaps, for the owner to decide
+These follow the five below. README.md or NOTES.md allows each, so none counts as a bug.
+
+6. **"End the day?" warns of stacks, but not of props.** Mansion 9, `llpdblpce`: it says "You'll
+   drive off with what's on the cart", which is £30, and names the £130 stack. After `y` her profit
+   is -£10, for a prop that's two steps away. Should it give the deposits too?
+7. **A winch can put a haul out of reach for good, with no warning.** Mansion 38,
+   `llpllklllkhhhhhhpw`: £80 lands beyond a hole in the first floor, and the screen says only "You
+   winch your haul down by rope." The hole is in the picture, but one key loses the haul.
+8. **Pressing again and then holding defeats the held-key guard,** even on a steady connection.
+   Mansion 45, `lllllkhhhhpc`, then `c` again 0.8 s later, held, with its first repeat after 500 ms:
+   the press is ignored, but the repeat steps into the dust, and she's hurt.
+
 ## 2027-01-09, at 7df5483
 
 **No bug found.**

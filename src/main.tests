@@ -61,6 +61,23 @@ test "with NO_COLOR set, the picture still shows a stack" {
   expect main() == 0 and last_screen().text().count("#") == 1
 }
 
+test "with 16 or 256 colors, the roofs, the walls and the cart can be seen, early and late" {
+  run_as_written()
+  (waits, time) = each((0, "8:00"), (540, "17:00"))
+  Env.vars["TERM"] = each("xterm", "screen", "linux", "xterm-256color")
+  Env.arguments = ["--mansion", "62"]
+  Stdin.after(1s, "\r" + " ".repeat(waits))
+  Stdin.after(2s, "\x03")
+  _ = main()
+
+  expect last_screen().text().starts_with(time) and last_screen().text().count("▒▒▒▒▒") == 12
+  for row in last_screen().runs()[1..18] {
+    for run in row {
+      expect run.text.is_blank() or run.style.color != run.style.background
+    }
+  }
+}
+
 test "Ctrl-C isn't a success" {
   run_as_written()
   Stdin.after(1s, "\x03")

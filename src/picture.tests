@@ -1,7 +1,10 @@
+import colors { ColorSupport }
 import random
+import extra/tui { Display, Modes, Pane }
 import ./game { Action }
 import ./house { House, ceiling_at, upright_at }
 import ./moves { played, waited_out }
+import ./rival
 import ./sketch { house_of, ruin, stacked, stacked_ruin, storeys_of, weakened }
 import ./words
 
@@ -272,4 +275,51 @@ test "faint dust counts her own weight in the room" {
   // With her out in the yard, the same house never touches that room.
   without_her = waited_out(Game.new(state.house))
   expect not game.is_struck(state.house, without_her.house, state.spot)
+}
+
+// What a terminal with these colors shows when it's sent this frame.
+fn on_terminal(frame: Frame, palette: ColorSupport) -> Frame {
+  var display = Display.new(Modes { palette }), terminal = Pane.new(columns, rows, 0)
+  _ = terminal.push(display.draw(frame))
+  terminal.frame(0)
+}
+
+fn expect_all_to_be_seen(state: Game, tumble: Tumble = Tumble {}) {
+  for palette in [ColorSupport.ansi16, :ansi256, :true_color] {
+    shown = on_terminal(draw(state, tumble), palette)
+    expect shown.text() == draw(state, tumble).text()
+
+    runs = shown.runs().flat_map(row => row.filter(run => not run.text.is_blank()))
+    expect runs.filter(run => run.style.color == run.style.background) == []
+  }
+}
+
+test "at every minute of the day, no character has its background's color on any terminal" {
+  set_time_limit(120s)
+  var state = in_mansion(62, "")
+  while state.ending is none {
+    expect_all_to_be_seen(state)
+    state = played(state, ".")
+  }
+}
+
+type Minute = Int where 0 <= it < day_minutes
+
+test "nor in any mansion or ruin, with a load on the cart, chalk, dust or falling pieces" (
+  number: u32,
+  minute: Minute,
+) {
+  menu: List<Action> = [:right, :right, :up, :left, :tap, :pry, :set_prop, :put_down]
+  untouched = in_mansion(number, "")
+  var state = each(untouched, rival.day(untouched), Game.new(stacked_ruin(number)))
+  while state.ending is none and state.minutes < minute { state = played(state, ".") }
+
+  var rng = random.new(number)
+  for _ in 0..10 {
+    action = menu[rng.below(menu.size)]
+    next = state.after(action) catch _ { continue }
+    tumble = Tumble { pieces: words.fallen(state, action, next), rows: rng.below(4) }
+    expect_all_to_be_seen(next, tumble)
+    state = next
+  }
 }

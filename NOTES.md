@@ -27,6 +27,7 @@
     Then it's smashed whole.
 13. `c` saves me keys and nothing else: any day that I play with it, I could have played with the
     arrows, for the same minutes and the same money.
+14. Whatever colours my terminal has, I can see every standing piece all day.
 
 ## Other rules
 - Every action is one turn, however many minutes it takes. A refused action isn't a turn.
@@ -84,5 +85,7 @@
   `c` counts as a key of its own, whichever way its steps go.
 - A prop that falls loses its deposit, and the crash counts it at that. So profit can be negative.
 - A gold piece carries its `£` for as long as it stands, and nothing hides it. No other has one.
+- No character in the picture has its background's colour. Where 16 or 256 colours would make the
+  two the same, it's drawn in white, or in black on white.
 - The rival knows every load, sets no props, makes no stacks and never lets anything creak.
 - Nothing is saved, and `q` quits at once.

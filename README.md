@@ -9,7 +9,7 @@ beat.
     tmp/main                 # a random mansion
     tmp/main --mansion 7     # the same one each time
 
-It needs a UTF-8 terminal of at least 80 by 24.
+It needs a UTF-8 terminal of at least 80 by 24, with 16 colours, 256, true colour or `NO_COLOR`.
 
 ## Playing
 
@@ -128,7 +128,8 @@ table of weights, the game's constants, and the few lines that look up a room's 
   reveals. Also that a tapped piece gets a forecast, and that you never have more than three props.
 - The screen: that it draws the creaks, both kinds of dust, the forecast, the sums that the game
   works out, a `£` on each gold piece and a `#` on each stack, and that a hollow upright looks like
-  any other until you tap it or the ceiling over it.
+  any other until you tap it or the ceiling over it. Also that no character in the picture has its
+  background's colour, at any hour, with 16 colours, 256 or true colour.
 - The words: when a forecast adds that untapped pieces may be overloaded too, when you're told that
   you can stand where you are, what's said of stacks, which reason a refusal gives, and that a crash
   names just the sum that it cost you.

@@ -1,5 +1,6 @@
 // Draws the mansion from the side, with the salvager, her cart and the wrecking crew's crane.
-import extra/tui { Color, Frame, Style }
+import colors { ColorSupport }
+import extra/tui { Color, Frame, Run, Style }
 import ./forecast
 import ./game { Game, day_minutes }
 import ./house { Bay, Level, Place, Spot }
@@ -234,7 +235,29 @@ fn Canvas.draw_tumble(edit self, tumble: Tumble) {
   }
 }
 
-pub fn draw(state: Game, tumble: Tumble = Tumble {}) -> Frame {
+// A terminal shows the nearest color that it has, so it may be sent the same code for two of ours.
+fn look_alike(one: Color, other: Color, palette: ColorSupport) -> Bool {
+  tui.format_runs([Run { text: "#", style: Style { color: one } }], palette)
+    == tui.format_runs([Run { text: "#", style: Style { color: other } }], palette)
+}
+
+// Redraws in chalk, or in ink on a chalky ground, whatever would vanish into its background.
+fn Canvas.bring_out(edit self, palette: ColorSupport) {
+  for row, runs in @frame.runs() {
+    var column = 0
+    for run in runs {
+      Style { color, background, .. } = run.style
+      if not run.text.is_blank() and look_alike(color, background, palette) {
+        contrast = if look_alike(chalk, background, palette) { ink } else { chalk }
+        @frame.put(column, row, run.text, Style { ..run.style, color: contrast })
+      }
+
+      column += run.text.char_count()
+    }
+  }
+}
+
+pub fn draw(state: Game, tumble: Tumble = Tumble {}, palette: ColorSupport = :true_color) -> Frame {
   var canvas = Canvas { frame: Frame.new((columns, rows)), state }
   canvas.draw_grounds()
   canvas.draw_crane()
@@ -260,5 +283,6 @@ pub fn draw(state: Game, tumble: Tumble = Tumble {}) -> Frame {
   for spot in house.all_spots() { canvas.draw_stack(spot) }
   if state.ending is none { canvas.draw_omens() }
   canvas.draw_salvager()
+  if palette is :ansi16 | :ansi256 { canvas.bring_out(palette) }
   canvas.frame
 }

@@ -1,4 +1,3 @@
-import colors { ColorSupport }
 import random
 import extra/tui { Display, Modes, Pane }
 import ./game { Action }
@@ -286,7 +285,7 @@ fn on_terminal(frame: Frame, palette: ColorSupport) -> Frame {
 
 fn expect_all_to_be_seen(state: Game, tumble: Tumble = Tumble {}) {
   for palette in [ColorSupport.ansi16, :ansi256, :true_color] {
-    shown = on_terminal(draw(state, tumble), palette)
+    shown = on_terminal(draw(state, tumble, palette), palette)
     expect shown.text() == draw(state, tumble).text()
 
     runs = shown.runs().flat_map(row => row.filter(run => not run.text.is_blank()))

@@ -1,4 +1,5 @@
 // What the screen shows, and what each key does.
+import colors { ColorSupport }
 import extra/term_ui as ui
 import extra/tui { Frame, Key, Style }
 import ./app { App }
@@ -59,7 +60,7 @@ const help = """
   """
 
 // This runs again after every key or timer, so change the state only inside a handler.
-pub fn show(edit state: App) {
+pub fn show(edit state: App, palette: ColorSupport) {
   if ui.is_pressed(:char('q')) { ui.quit() }
   if not state.tumble.pieces.is_empty() and ui.every("tumble", tumble_beat) {
     state.advance_tumble()
@@ -70,9 +71,10 @@ pub fn show(edit state: App) {
       return ui.text("Please make the terminal at least {columns} by {rows}, or press q to quit.")
     }
 
-    ui.canvas(
-      (edit frame) => frame.put_frame((width - columns) / 2, (height - rows) / 2, screen(state))
-    )
+    ui.canvas((edit frame) => {
+      frame.put_frame((width - columns) / 2, (height - rows) / 2, screen(state, palette))
+    })
+
     match state.dialog {
       some(:help) => help_dialog(edit state)
       some(:leaving) => leaving_dialog(edit state)
@@ -129,10 +131,10 @@ fn leaving_dialog(edit state: App) {
   })
 }
 
-fn screen(state: App) -> Frame {
+fn screen(state: App, palette: ColorSupport) -> Frame {
   var frame = Frame.new((columns, rows))
   draw_header(edit frame, state.game)
-  frame.put_frame(0, 1, picture.draw(state.game, state.tumble))
+  frame.put_frame(0, 1, picture.draw(state.game, state.tumble, palette))
   frame.put(0, picture.rows, " No. {state.number} ", Style { reverse: true })
 
   // The lines under the picture are all taken, so this goes on the ground.

@@ -5,7 +5,9 @@ import ./moves { played }
 import ./sketch { house_of, weakened }
 
 fn render(edit session: ui.Session, edit state: App) -> Text {
-  session.render((edit provider) => with ui.View = edit provider { show(edit state) }).text()
+  session
+    .render((edit provider) => with ui.View = edit provider { show(edit state, :true_color) })
+    .text()
 }
 
 // Types these keys, with a pause before each, and returns the text on the screen.

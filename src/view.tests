@@ -397,6 +397,23 @@ test "c stops at a creak and says why, and holding it down doesn't spend the war
   expect type_keys(edit session, edit state, "c", 1s).contains("You're dug out")
 }
 
+test "c is refused when its first step is into the dust, though an arrow still goes there" {
+  (warned, before) = day_after("lllp", 0)
+  expect before.starts_with("8:18") and warned.creaking().size == 3 and warned.spot.bay == 3
+
+  (day, text) = day_after("lllpc", 0)
+  expect text.contains("The way to the cart leads into the dust.") and day == warned
+
+  (hurt, last) = day_after("lllpch", 0)
+  expect hurt.ending == :hurt and last.starts_with("8:20")
+}
+
+test "c takes a first step into faint dust" {
+  (day, text) = day_after("lllpc", 3)
+  expect text.starts_with("8:20") and day.ending is none and day.spot == Spot { level: 0, bay: 2 }
+  expect text.contains("CRASH! The panelled wall comes down, and £50 is smashed.")
+}
+
 test "c tells of a crash in its first step, though she walks on to the cart" {
   var state = App.new(58), session = ui.Session.new((80, 24))
   text = type_keys(edit session, edit state, "llpc")

@@ -111,6 +111,9 @@ pub fn App.walk_back(edit self, now: Duration) uses nothing {
     identical(@game, old @game)
   }
 
+  // However it's pressed or held, it never gets her hurt.
+  claim @game.ending != :hurt or (old @game).ending == :hurt
+
   claim @has_ignored_key == (old self).could_be_held(:walk_back, now)
   claim if @has_ignored_key {
     any place: Place { @game.creaks(place) }

@@ -59,6 +59,9 @@ pub fn to_cart(start: Game) -> Walk uses nothing {
         or any place: Place { result.end.creaks(place) })
   }
 
+  // She doesn't choose these steps, so none of them may get her hurt.
+  claim if succeeds { result.end.ending != :hurt }
+
   // With no creak to warn her, nothing falls and she isn't hurt, however far she walks.
   claim if succeeds and every place: Place { not start.creaks(place) } {
     result.end.house == start.house and result.end.ending != :hurt

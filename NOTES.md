@@ -1,10 +1,7 @@
 # Notes
 
 ## Open questions
-- Should `c` stop at a creak? Its ticket has her walk all the way, and doesn't speak of creaks. But
-  her own weight can start one, and the next step would spend a warning that was never shown,
-  against rule 3. So she stops, even where that step would have eased it: to know that, `c` would
-  have to look ahead, and it's meant to save keys and nothing else.
+None.
 
 ## Rules that must always hold
 1. Nothing floats: every standing piece has a chain of support to the ground.
@@ -28,15 +25,19 @@
 13. `c` saves me keys and nothing else: any day that I play with it, I could have played with the
     arrows, for the same minutes and the same money.
 14. Whatever colours my terminal has, I can see every standing piece all day.
+15. `c` never gets me hurt.
 
 ## Other rules
 - Every action is one turn, however many minutes it takes. A refused action isn't a turn.
 - An action that's begun before dusk is finished, so a last step to the cart still counts.
 - `c` walks the way that "Exit" measures, and each step is an ordinary turn. She stops short only if
-  a step leaves something creaking, cuts her off or ends the day. It's refused at the cart, and when
-  there's no way out.
-- During a creak, the first step of `c` is her one move, even if it leads into the dust. If that
-  step brings a crash, the crash is told in place of her arrival.
+  a step leaves something creaking, cuts her off or ends the day. She stops at a creak even where
+  the next step would have eased it.
+- `c` is refused at the cart, when there's no way out, and otherwise when its first step would enter
+  a room marked `:   :`, even if that step would ease the creak. Faint dust doesn't refuse it.
+- During a creak, the first step of `c` is her one move. If that step brings a crash, the crash is
+  told in place of her arrival.
+- A creak doesn't promise that she has a way to escape.
 - Prying the only support of something is refused as "pinned", since that would fall with no
   warning. It stays pinned until a prop or another piece shares the job.
 - A bad ending costs the haul and half of the cart. She keeps the odd pound, and any lost deposits

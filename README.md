@@ -42,7 +42,8 @@ You can haul a weight of 10, and you're paid when you bring it to the cart.
   prop, a pry or a winch can change them, and they don't promise that a safe room is in reach.
 - **Walk back with `c`.** It takes the steps that the arrows would, and gathers nothing on the way.
   It stops as soon as a step leaves something creaking, so that you get your warning, or if a crash
-  cuts you off. If you press it during a creak, its first step is your one move, dust or no dust.
+  cuts you off. If you press it during a creak, its first step is your one move. It's refused if
+  that step would enter `:   :`, but not for faint dust. The arrows still take you into either.
 - **Let go of the key.** During a creak, a key that may still be held down is ignored, so you may
   have to press the same one twice. That's told only by its timing. So a held key still spends the
   warning if your keyboard waits 2 s or more before it repeats, or 300 ms or more between repeats,
@@ -104,8 +105,9 @@ A move here is one turn. Each step that `c` takes is a move of its own.
   refused or ignored, the game stays as it was.
 - It follows the way that "Exit" measures. It stops short only if something is creaking, the game
   finds no way out any more, or the day is over.
-- If nothing was creaking, nothing falls and you aren't hurt, however far you walk. During a creak,
-  only the first step can bring anything down or hurt you.
+- None of its steps gets you hurt, however you press or hold it.
+- If nothing was creaking, nothing falls, however far you walk. During a creak, only the first step
+  can bring anything down.
 
 **The day**
 - Until the day ends, you can always wait, leave, step onto a floor beside you that isn't a roof,

@@ -71,18 +71,22 @@ test "a held d stops at a creak too" {
 }
 
 test "c is a key of its own, and isn't taken for the arrow that goes the same way" {
-  var state = App.new(53)
-  for action in [Action.right, :right, :up, :left, :pry] { state.act(action, 0s) }
+  var state = App.new(4)
+  for action in List.filled(4, Action.right) + [:up] + List.filled(5, Action.right) + [:pry] {
+    state.act(action, 0s)
+  }
+
   if each(true, false) {
-    state.act(:right, 0s)
+    state.act(:left, 0s)
     expect not state.game.creaking().is_empty()
     state.walk_back(30ms)
     expect state.game.spot == game.yard
   } else {
     state.walk_back(0s)
     expect not state.game.creaking().is_empty()
-    state.act(:down, 30ms)
-    expect state.game.spot.level == 0
+    expect state.game.spot.bay == 8
+    state.act(:left, 30ms)
+    expect state.game.spot.bay == 7
   }
 }
 

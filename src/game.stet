@@ -52,6 +52,7 @@ pub table Refusal | message: Str {
   no_stack        | "There's no stack here."
   at_cart         | "You're already at the cart."
   no_way_out      | "There's no way to the cart from here."
+  into_dust       | "The way to the cart leads into the dust."
 }
 
 pub type Game {

@@ -40,7 +40,7 @@ const help = """
   The gold ones, marked £, are worth most, and are holding the house up.
 
   ← → ↑ ↓  Walk, and take the stairs (or h l k j). A haul slows you.
-  c        Walk back to the cart. You stop if anything creaks.
+  c        Walk back to the cart, but not into :   :. A creak stops you.
   t        Tap, 4 min. ↓30 is what a piece carries. The +9 above it is
            how much more it can take. A "free" one holds nothing up.
   p        Pry what's beside you, or else the ceiling, 15 min.

@@ -394,7 +394,14 @@ test "c stops at a creak and says why, and holding it down doesn't spend the war
   expect type_keys(edit session, edit state, "c", 500ms).contains("may have been held down")
   expect type_keys(edit session, edit state, "c".repeat(100), 30ms).contains("CREAK!")
   expect state.game == warned
-  expect type_keys(edit session, edit state, "c", 1s).contains("You're dug out")
+  expect type_keys(edit session, edit state, "c")
+    .contains("The way to the cart leads into the dust.")
+
+  // Nor does it help to hold it again, however slowly it repeats.
+  for pause in [800ms, 500ms, 30ms, 350ms, 2100ms] {
+    expect type_keys(edit session, edit state, "ccc", pause).starts_with("8:31")
+    expect state.game == warned
+  }
 }
 
 test "c is refused when its first step is into the dust, though an arrow still goes there" {

@@ -1,4 +1,5 @@
 // The walk back to the cart, which one key takes. Each of its steps is an ordinary turn.
+import ./forecast
 import ./game { Action, Game, Refusal }
 import ./house { Place }
 import ./route
@@ -62,21 +63,22 @@ pub fn to_cart(start: Game) -> Walk uses nothing {
   // She doesn't choose these steps, so none of them may get her hurt.
   claim if succeeds { result.end.ending != :hurt }
 
-  // With no creak to warn her, nothing falls and she isn't hurt, however far she walks.
+  // With no creak to warn her, nothing falls, however far she walks.
   claim if succeeds and every place: Place { not start.creaks(place) } {
-    result.end.house == start.house and result.end.ending != :hurt
+    result.end.house == start.house
   }
 
-  // During a creak, only her first step can bring anything down, or hurt her.
+  // During a creak, only her first step can bring anything down.
   claim if succeeds and result.steps.size > 0 {
-    turn(start, result.steps[0]) is some(first)
-      and result.end.house == first.house
-      and (result.end.ending == :hurt) == (first.ending == :hurt)
+    turn(start, result.steps[0]) is some(first) and result.end.house == first.house
   }
 
   if start.ending is not none { fail Refusal.day_over }
   if start.spot == game.yard { fail Refusal.at_cart }
   way = route.way_out(start) else fail Refusal.no_way_out
+  if forecast.dangerous_spots(start).has(start.after_move(way.steps[0]).spot) {
+    fail Refusal.into_dust
+  }
 
   var walk = Walk { steps: [], end: start }
   for at, step in way.steps {
@@ -86,16 +88,14 @@ pub fn to_cart(start: Game) -> Walk uses nothing {
     invariant walk.end.ending is none
     invariant if every place: Place { not start.creaks(place) } { walk.end.house == start.house }
     invariant at == 0
-      or (turn(start, way.steps[0]) is some(first)
-        and walk.end.house == first.house
-        and first.ending != :hurt)
+      or (turn(start, way.steps[0]) is some(first) and walk.end.house == first.house)
 
     proof quiet_step(walk.end, step)
     walk.end = walk.end.after(step)
     walk.steps.push(step)
     prove turn(start, way.steps[0]) is some(first)
         and walk.end.house == first.house
-        and (walk.end.ending == :hurt) == (first.ending == :hurt) by {
+        and walk.end.ending != :hurt by {
       cases at == 0
     }
 

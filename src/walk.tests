@@ -20,19 +20,39 @@ test "it's refused at the cart, with no way out, and once the day is over" {
   expect to_cart(in_mansion(each(62, 204), each("e", ">e", ">>^e"))) fails :day_over
 }
 
+test "those refusals come first, when there's dust too" {
+  at_cart = in_mansion(15, ">p<")
+  expect not forecast.dangerous_spots(at_cart).is_empty()
+  expect to_cart(at_cart) fails :at_cart
+
+  cut_off = in_mansion(204, ">>^p<.")
+  expect not forecast.dangerous_spots(cut_off).is_empty()
+  expect to_cart(cut_off) fails :no_way_out
+}
+
 test "she stops at a creak that her own weight starts, where one more step would hurt her" {
   start = in_mansion(45, ">>>>>^<<<<p")
   stopped = to_cart(start).end
   expect start.creaking().is_empty() and not stopped.creaking().is_empty()
   expect stopped.house == start.house and stopped.ending is none
-  expect to_cart(stopped).end.ending == :hurt
+  expect played(stopped, ">").ending == :hurt
+  expect to_cart(stopped) fails :into_dust
 }
 
 test "she stops even at a creak that her next step would ease, and then walks on" {
+  start = in_mansion(4, ">>>>^>>>>>p")
+  stopped = to_cart(start).end
+  expect stopped == played(start, "<") and not stopped.creaking().is_empty()
+  expect to_cart(stopped).end == played(start, "<<<<<v<<<<")
+  expect to_cart(stopped).end.house == start.house
+}
+
+test "a step into the dust is refused even where it would ease the creak" {
   start = in_mansion(53, ">>^<p")
   stopped = to_cart(start).end
   expect stopped == played(start, ">") and not stopped.creaking().is_empty()
-  expect to_cart(stopped).end == played(start, ">v<<")
+  expect to_cart(stopped) fails :into_dust
+  expect played(stopped, "v").creaking().is_empty() and played(stopped, "v").ending is none
 }
 
 test "she walks on after a crash that leaves all quiet" {
@@ -52,6 +72,7 @@ test "she stops after a crash that starts another creak, or that cuts her off" {
 fn by_arrows(start: Game) -> Game {
   var current = start
   while current.ending is none and route.way_out(current)?.steps is some([step, ..]) {
+    if forecast.dangerous_spots(current).has(game.step(current.house, current.spot, step)) { break }
     current = current.after(step)
     if not current.creaking().is_empty() { break }
   }
@@ -66,11 +87,8 @@ fn expect_an_ordinary_walk(start: Game) {
     return
   }
 
-  expect walk.end == expected
-  if start.creaking().is_empty() {
-    expect walk.end.house == start.house and walk.end.ending != :hurt
-  }
-
+  expect walk.end == expected and walk.end.ending != :hurt
+  if start.creaking().is_empty() { expect walk.end.house == start.house }
   if walk.end.spot == game.yard and walk.end.house == start.house {
     expect route.way_out(start)?.minutes == walk.end.minutes - start.minutes
   }

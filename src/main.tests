@@ -20,6 +20,16 @@ test "q quits, and the terminal is put back" {
   expect Stdout.out.contains("Your cart")
 }
 
+test "during a day, q and then y is a success, and Ctrl-C needs no answer" {
+  run_as_written()
+  (key, code) = each(("y", 0), ("\x03", 130))
+  Env.arguments = ["--mansion", "62"]
+  Stdin.after(1s, "\rllklllkhpc")
+  Stdin.after(2s, "q")
+  Stdin.after(3s, key)
+  expect main() == code and last_screen().text().contains("Quit?")
+}
+
 test "--mansion chooses the mansion, and has to be a number in range" {
   run_as_written()
   Env.arguments = ["--mansion", "4294967296"]

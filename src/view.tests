@@ -85,6 +85,51 @@ test "q quits from a dialog too" {
   expect session.has_quit()
 }
 
+test "q asks before it throws a day away, and only y, n and Escape answer" {
+  var state = App.new(62), session = ui.Session.new((80, 24))
+  playing = type_keys(edit session, edit state, "llklllkhpc")
+  expect playing.starts_with("8:51") and playing.contains("Cart £70")
+
+  before = copy state
+  asking = type_keys(edit session, edit state, each("q", "?q", "eq"))
+  expect not session.has_quit()
+  for line in ["Quit?", "This day won't be saved.", "y yes   n no"] { expect asking.contains(line) }
+  expect not asking.contains("End the day?") and not asking.contains("Press Enter to play.")
+  expect type_keys(edit session, edit state, "qlce?r \r\t") == asking and not session.has_quit()
+
+  expect type_keys(edit session, edit state, each("n", "\x1b")) == playing and state == before
+  _ = type_keys(edit session, edit state, "qy")
+  expect session.has_quit()
+}
+
+test "q asks only from the day's first turn until it's over" {
+  (keys, asks) = each(
+    ("", false),
+    ("h", false),
+    ("llklllkhpcey", false),
+    ("llklllkhpcey?", false),
+    ("teyr", false),
+    ("teyn", false),
+    ("t", true),
+    ("l", true),
+    (" ", true),
+  )
+
+  var state = App.new(62), session = ui.Session.new((80, 24))
+  text = type_keys(edit session, edit state, "{keys}q")
+  expect session.has_quit() == not asks and text.contains("Quit?") == asks
+}
+
+test "q quits at once while the terminal is too small, whatever was open" {
+  var state = App.new(62), session = ui.Session.new((80, 24))
+  _ = type_keys(edit session, edit state, each("l", "l?", "le", "lq"))
+  session.resize(each((79, 24), (80, 23)))
+  expect type_keys(edit session, edit state, "y").contains("at least 80 by 24")
+  expect not session.has_quit()
+  _ = type_keys(edit session, edit state, "q")
+  expect session.has_quit()
+}
+
 test "a refusal is explained, and takes no time" {
   expect screen_after("k").contains("There's no staircase") and screen_after("k").contains("8:00")
 }

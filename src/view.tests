@@ -523,3 +523,25 @@ test "whatever is typed, each line fits and each creak is announced" (number: u3
     }
   }
 }
+
+// This draws from the keys that each screen listens for, so it covers any that's added later.
+test "no key throws away a day that's under way, but a y that answers Quit?" (number: u32) {
+  var state = App.new(number), session = ui.Session.new((80, 24)), rng = random.new(number)
+  var text = render(edit session, edit state)
+  for _ in 0..100 {
+    (day, events) = (copy state.game, session.active_events())
+    event = copy events[rng.below(events.size)]
+    session.advance(3s)
+    session.send_event(event)
+    was_asked = text.contains("This day won't be saved.")
+    text = render(edit session, edit state)
+
+    if day != Game.new(day.house) and day.ending is none {
+      expect session.has_quit() == (was_asked and event == :key(:char('y'), :plain))
+      expect state.game.minutes >= day.minutes
+    }
+
+    if was_asked { expect state.game == day }
+    if session.has_quit() { return }
+  }
+}

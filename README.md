@@ -24,7 +24,8 @@ It needs a UTF-8 terminal of at least 80 by 24, with 16 colours, 256, true colou
 | `w` | Winch your whole haul down, onto the stack on the first floor that's left below you | 4 |
 | `g` | Gather the dearest piece that you can carry from this room's stack | 1 |
 | Space | Wait | 1 |
-| `e`, `?`, `q` | End the day, show the help, quit | |
+| `e`, `?` | End the day, show the help | |
+| `q` | Quit. Nothing is saved, so during a day it asks first. Ctrl-C doesn't | |
 
 You can haul a weight of 10, and you're paid when you bring it to the cart.
 
@@ -137,7 +138,7 @@ table of weights, the game's constants, and the few lines that look up a room's 
   names just the sum that it cost you.
 - Where both kinds of dust fall beyond the rooms that your next move can reach, and that `:   :`
   leaves safe rooms clear. Also that the faint dust still holds after you put down or gather.
-- The keys, and that a held one stops at a creak, within the limit that's given above.
+- The keys, that a held one stops at a creak, within the limit that's given above, and when `q` asks.
 - The layout of a mansion, the way out and the rival.
 - That `c` ends at the cart, when it's refused, and that it stops even at a creak that its next step
   would have eased.

@@ -10,7 +10,7 @@ import ./words
 
 pub type MansionNumber = u32
 
-pub type Dialog = help | leaving
+pub type Dialog = help | leaving | quitting
 
 // A terminal doesn't say when a key is let go, so one that comes again this soon is taken to be
 // held down. A keyboard waits much longer before its first repeat than between the later ones.

@@ -71,6 +71,9 @@ pub type Game {
 
 pub fn Game.new(building: House) -> Game { Game { house: building } }
 
+// From the first turn until the day is over. Each turn takes time, unless it ends the day.
+pub fn Game.is_under_way(self) -> Bool { @minutes > 0 and @ending is none }
+
 pub fn Game.haul_weight(self) -> Int { @haul.sum(piece => piece.kind.weight) }
 
 pub spec fn Game.salvager_weight(self) -> Int {

@@ -67,7 +67,7 @@ test "with NO_COLOR set, the picture still shows a stack" {
   Env.arguments = ["--mansion", "68"]
   Stdin.after(1s, "\r")
   Stdin.after(2s, "lpd")
-  Stdin.after(3s, "q")
+  Stdin.after(3s, "qy")
   expect main() == 0 and last_screen().text().count("#") == 1
 }
 

@@ -49,7 +49,7 @@ const help = """
   d        Put your haul down on this room's stack, marked #, 1 min.
   w        Winch your haul by rope to the stack below you, 4 min.
   g        Get the dearest piece that fits from the stack, 1 min.
-  space    Wait.       e  End the day.       q  Quit.
+  space    Wait.    e  End the day.    q  Quit. It asks during a day.
 
   A ceiling passes its load to the nearest upright that bears weight.
   You, your haul and stacks count too. An overloaded piece creaks and
@@ -61,13 +61,13 @@ const help = """
 
 // This runs again after every key or timer, so change the state only inside a handler.
 pub fn show(edit state: App, palette: ColorSupport) {
-  if ui.is_pressed(:char('q')) { ui.quit() }
   if not state.tumble.pieces.is_empty() and ui.every("tumble", tumble_beat) {
     state.advance_tumble()
   }
 
   ui.with_size((width, height) => {
     if width < columns or height < rows {
+      if ui.is_pressed(:char('q')) { ui.quit() }
       return ui.text("Please make the terminal at least {columns} by {rows}, or press q to quit.")
     }
 
@@ -78,12 +78,20 @@ pub fn show(edit state: App, palette: ColorSupport) {
     match state.dialog {
       some(:help) => help_dialog(edit state)
       some(:leaving) => leaving_dialog(edit state)
+      some(:quitting) => quitting_dialog(edit state)
       none => handle_keys(edit state)
     }
   })
 }
 
+// A dialog takes all of the keys, so each one that lets her quit has to call this too.
+fn handle_quit_key(edit state: App) {
+  if not ui.is_pressed(:char('q')) { return }
+  if state.game.is_under_way() { state.dialog = :quitting } else { ui.quit() }
+}
+
 fn handle_keys(edit state: App) {
+  handle_quit_key(edit state)
   if ui.is_pressed(:char('?')) { state.dialog = :help }
   if state.game.ending is not none {
     if ui.is_pressed(:char('r')) { state.replay() }
@@ -106,7 +114,7 @@ fn help_dialog(edit state: App) {
       state.dialog = none
     }
 
-    if ui.is_pressed(:char('q')) { ui.quit() }
+    handle_quit_key(edit state)
   })
 }
 
@@ -120,15 +128,24 @@ fn leaving_dialog(edit state: App) {
       }
     )
     if words.describe_stacks_left(state.game) is some(line) { ui.text(line) }
-    ui.label("y yes   n no", style: Style { color: gold }, align: :right)
-    if ui.is_pressed(:char('y')) {
-      state.dialog = none
-      state.act(:leave, ui.elapsed())
-    }
-
-    if ui.is_pressed(:char('n')) or ui.is_pressed(:escape) { state.dialog = none }
-    if ui.is_pressed(:char('q')) { ui.quit() }
+    if is_confirmed(edit state) { state.act(:leave, ui.elapsed()) }
+    handle_quit_key(edit state)
   })
+}
+
+fn quitting_dialog(edit state: App) {
+  ui.dialog("quitting", "Quit?", () => {
+    ui.text("This day won't be saved.")
+    if is_confirmed(edit state) { ui.quit() }
+  })
+}
+
+// Asks for a yes or a no. Either answer closes the dialog.
+fn is_confirmed(edit state: App) -> Bool {
+  ui.label("y yes   n no", style: Style { color: gold }, align: :right)
+  is_yes = ui.is_pressed(:char('y'))
+  if is_yes or ui.is_pressed(:char('n')) or ui.is_pressed(:escape) { state.dialog = none }
+  is_yes
 }
 
 fn screen(state: App, palette: ColorSupport) -> Frame {

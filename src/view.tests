@@ -306,6 +306,29 @@ test "w is refused with no haul, and otherwise on the ground floor" {
   expect text.starts_with(time) and text.contains(said)
 }
 
+test "w is refused if she couldn't walk to where her haul would land" {
+  (laden, before) = day_after("llpllklllkhhhhhhp", 38)
+  expect before.starts_with("9:06") and laden.creaking().is_empty()
+
+  (day, text) = day_after("llpllklllkhhhhhhpw", 38)
+  expect text.contains("You couldn't get to your haul down there.") and day == laden
+  expect text.starts_with("9:06 of 18:00  Haul 9/10 £80") and day.house.stacked().is_empty()
+
+  (_, in_reach) = day_after("llklllkhpw", 62)
+  expect in_reach.starts_with("8:31") and in_reach.contains("You winch your haul down by rope.")
+}
+
+test "during a creak, w works even if she couldn't walk to her haul" {
+  (laden, before) = day_after("llpllklllkhhhhhhp", 90)
+  below = Spot { level: laden.spot.level - 1, bay: 1 }
+  expect before.starts_with("9:06") and laden.creaking().size == 3
+  expect not route.routes(laden.house, laden.spot, false).has(below)
+
+  (day, text) = day_after("llpllklllkhhhhhhpw", 90)
+  expect text.starts_with("9:10 of 18:00  Haul 0/10") and day.house.room(below).stack == laden.haul
+  expect text.contains("CRASH! 3 pieces come down, and £1,090 is smashed.")
+}
+
 test "g gathers a piece at a time, and the cart pays for each once" {
   for (keys, shown) in [
     ("", "8:58"),

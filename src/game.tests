@@ -531,3 +531,46 @@ test "in any mansion, each piece goes where the model says, with a warning and n
   building = mansion.build(number, heaviest_salvager)
   expect_stacks_to_be_safe(Game { house: building, spot: building.landing(spot) }, number)
 }
+
+// A slow model of where she can walk, which tries every arrow from each room that it has come to.
+fn rooms_in_reach(start: Game) -> Set<Spot> {
+  var rooms = Set.of([start.spot])
+  loop {
+    before = rooms.size
+    for spot in rooms.keys() {
+      for arrow in [Action.left, :right, :up, :down] {
+        rooms.add((Game { ..start, spot }.after_move(arrow) catch _ { continue }).spot)
+      }
+    }
+
+    if rooms.size == before { return rooms }
+  }
+}
+
+// The same house once all that's creaking has come down.
+fn settled(building: House) -> House { waited_out(Game.new(building)).house }
+
+// A mansion that has lost any one of its pieces, and all that came down after it.
+fn holed_mansion(number: Int) -> House {
+  whole = mansion.build(number, heaviest_salvager)
+  (place, _) = whole.pieces()[number.floor_mod(whole.pieces().size)]
+  settled(whole.after_breaking([place]))
+}
+
+test "in any ruin, a winch is refused just when it would put her haul out of reach with no creak" (
+  seed: Int,
+) {
+  building = each(ruin(seed), settled(ruin(seed)), holed_mansion(seed))
+  for spot in house.all_spots() {
+    if spot.level == 0 or not can_stand(building, spot) { continue }
+    laden = Game { house: building, spot, haul: [Piece { kind: :window, strength: 0 }] }
+    below = building.landing(Spot { ..spot, level: spot.level - 1 })
+    if laden.creaking().is_empty() and not rooms_in_reach(laden).has(below) {
+      expect laden.after(:winch) fails _
+    } else {
+      expect laden.after_move(:winch).house.room(below).stack == laden.haul
+    }
+
+    expect Game { ..laden, haul: [] }.after(:winch) fails :no_haul
+  }
+}

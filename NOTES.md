@@ -53,8 +53,10 @@ None.
   ceiling that it lies on. Roofs can't be walked on.
 - A stack weighs on its floor and pins it, as rubble does, but slows no step and blocks no prop. It
   holds any number of pieces. Putting down and gathering change no load until she walks away.
-- A winched haul goes to the first floor that's left below her own, whether or not she can reach it.
-  Lowering it smashes nothing.
+- A winched haul goes to the first floor that's left below her own. Lowering it smashes nothing.
+- A winch is refused with no haul, on the ground floor, and otherwise if nothing creaks and she
+  couldn't walk from her room to the one where the haul would land. During a creak it goes there
+  whether or not she can reach it.
 - Gathering takes the dearest piece that fits, and the lighter of two at one price.
 - A stack is hit just when she would be, even in the turn that put it there. It becomes rubble of
   the same weight. The crash adds its prices to the sum, but counts only pieces that were standing.

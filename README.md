@@ -54,7 +54,8 @@ You can haul a weight of 10, and you're paid when you bring it to the cart.
 - **Mind your stacks.** A room with a stack shows `#`. It weighs on its floor and pins it, so
   putting a haul down eases nothing until you walk away, and winching can ease a creak or start one.
   A stack is smashed whole if its floor goes or a piece comes down in its room. One that's left at
-  the end of the day earns nothing.
+  the end of the day earns nothing. So `w` is refused if you couldn't walk to where the haul would
+  land, except during a creak, when shedding the weight may save you.
 
 If you're hit, or indoors at dusk, you lose your haul and half of the cart.
 
@@ -92,8 +93,9 @@ A move here is one turn. Each step that `c` takes is a move of its own.
   system's random numbers, its clock or anything else outside the game.
 
 **Stacks**
-- Until the day ends, you can put down any haul, winch it from any upper floor, and gather whenever
-  a piece of your room's stack fits.
+- Until the day ends, you can put down any haul, and gather whenever a piece of your room's stack
+  fits. You can winch a haul from an upper floor just when something is creaking, or the game finds
+  a way for you to walk to where it would land. Finding that way is only tested.
 - Putting down adds your whole haul to your room's stack, and winching adds it to the one on the
   first floor that's left below you. Gathering takes one piece: the dearest that fits, and the
   lighter of two at one price. You keep your props, and no move changes any other stack.
@@ -144,9 +146,9 @@ table of weights, the game's constants, and the few lines that look up a room's 
   would have eased.
 
 The loads, with the salvager on each floor, what a collapse spares and smashes, where each key
-leaves your pieces and the faint dust in every room are also compared with slow models on random
-ruins, and the walk back with one in random mansions. That a new mansion is fully supported is
-checked each time one is built.
+leaves your pieces, which rooms you can winch from and the faint dust in every room are also
+compared with slow models on random ruins, and the walk back with one in random mansions. That a new
+mansion is fully supported is checked each time one is built.
 
 ## The code
 

@@ -2,6 +2,7 @@
 import ./house { Bay, House, Level, Part, Place, Spot, bay_count, ceiling_at, upright_at }
 import ./loads { Loads, Visitor }
 import ./piece { Piece }
+import ./route
 
 pub const day_minutes = 600
 
@@ -49,6 +50,7 @@ pub table Refusal | message: Str {
   nothing_to_tap  | "There's nothing new to learn by tapping here."
   no_haul         | "You have no haul."
   nowhere_lower   | "There's nowhere lower than this."
+  out_of_reach    | "You couldn't get to your haul down there."
   no_stack        | "There's no stack here."
   at_cart         | "You're already at the cart."
   no_way_out      | "There's no way to the cart from here."
@@ -281,7 +283,14 @@ fn Game.put_down(edit self) {
 fn Game.winch(edit self) {
   if @haul.is_empty() { fail Refusal.no_haul }
   level = Level.of(@spot.level - 1) else fail Refusal.nowhere_lower
-  @stack_haul(@house.landing(Spot { ..@spot, level }))
+  below = @house.landing(Spot { ..@spot, level })
+
+  // During a creak, shedding the weight may be worth the haul.
+  if @creaking().is_empty() and not route.can_walk(@house, @spot, below) {
+    fail Refusal.out_of_reach
+  }
+
+  @stack_haul(below)
   @minutes += winch_minutes
 }
 
@@ -383,7 +392,16 @@ pub fn Game.after_move(self, action: Action) -> Game {
   }
 
   claim if @ending is none and action is :put_down { succeeds == (@haul.size > 0) }
-  claim if @ending is none and action is :winch { succeeds == (@haul.size > 0 and @spot.level > 0) }
+
+  // Unless something is creaking, she can winch only to a room that she could walk to.
+  claim if @ending is none and action is :winch {
+    succeeds
+      == (@haul.size > 0 and @spot.level > 0 and every spot: Spot {
+        if @handles_stack(action, spot) and every place: Place { not @creaks(place) } {
+          route.can_walk(@house, @spot, spot)
+        }
+      })
+  }
 
   // Gathering moves one piece from her stack to her haul, and is refused only if none fits.
   claim if succeeds and action is :gather {

@@ -566,7 +566,7 @@ test "in any ruin, a winch is refused just when it would put her haul out of rea
     laden = Game { house: building, spot, haul: [Piece { kind: :window, strength: 0 }] }
     below = building.landing(Spot { ..spot, level: spot.level - 1 })
     if laden.creaking().is_empty() and not rooms_in_reach(laden).has(below) {
-      expect laden.after(:winch) fails _
+      expect laden.after(:winch) fails :out_of_reach
     } else {
       expect laden.after_move(:winch).house.room(below).stack == laden.haul
     }

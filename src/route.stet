@@ -31,6 +31,10 @@ pub fn routes(building: House, from: Spot, is_hauling: Bool) -> Map<Spot, Route>
   found
 }
 
+pub fn can_walk(building: House, from: Spot, to: Spot) -> Bool {
+  routes(building, from, false).has(to)
+}
+
 // The way back to the cart, or none if she's cut off.
 pub fn way_out(state: Game) -> Route? {
   routes(state.house, state.spot, not state.haul.is_empty()).get(game.yard)

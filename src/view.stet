@@ -38,7 +38,6 @@ const action_keys: List<(Key, Action)> = [
 const help = """
   The crew comes at 18:00. Pry pieces loose and haul them to the cart.
   The gold ones, marked £, are worth most, and are holding the house up.
-
   ← → ↑ ↓  Walk, and take the stairs (or h l k j). A haul slows you.
   c        Walk back to the cart, but not into :   :. A creak stops you.
   t        Tap, 4 min. ↓30 is what a piece carries. The +9 above it is
@@ -48,6 +47,7 @@ const help = """
            A prop can take {game.prop.strength}, and costs {pounds(game.prop_deposit)} if it's left behind.
   d        Put your haul down on this room's stack, marked #, 1 min.
   w        Winch your haul by rope to the stack below you, 4 min.
+           Unless something creaks, you must be able to walk there.
   g        Get the dearest piece that fits from the stack, 1 min.
   space    Wait.    e  End the day.    q  Quit. It asks during a day.
 

@@ -360,6 +360,39 @@ test "ending the day says what's left in stacks, which earns nothing" {
   expect not screen_after("lpdlphdllphhdheyr", mansion: 68).contains("#")
 }
 
+// The lines of "End the day?", without its border.
+fn question(text: Str) -> List<Text> {
+  lines = text.lines()
+  top = lines.find_where(line => line.contains("End the day?")) else panic("it isn't open")
+  bottom = lines.find_where(line => line.contains("y yes   n no")) else panic("it has no keys")
+  lines[top + 1..bottom].map(line => {
+    var inside = ""
+    for char in line.char_list()[16..64] { inside.push_char(char) }
+    copy inside.trim()
+  })
+}
+
+test "ending the day gives the deposits that she'll lose, and then her profit" {
+  expect question(screen_after("llpdblpce", mansion: 9)) == [
+    "You'll drive off with what's on the cart.",
+    "You'll leave £130 in stacks.",
+    "You'll lose £40 for props.",
+    "Your profit will be -£10.",
+  ]
+  expect screen_after("llpdblpcey", mansion: 9).contains("Your profit is -£10.")
+
+  expect question(screen_after("llpdblpcle", mansion: 9)).last() == "Your profit will be -£25."
+  expect screen_after("llpdblpcley", mansion: 9).contains("Your profit is -£25.")
+
+  expect question(screen_after("llklllkhpce", mansion: 62))
+    == ["You'll drive off with what's on the cart.", "Your profit will be £70."]
+  expect screen_after("llklllkhpcey", mansion: 62).contains("Your profit is £70.")
+}
+
+test "a prop that has fallen is among the deposits that she'll lose" {
+  expect question(screen_after("lpbhe", mansion: 16)).has("You'll lose £40 for props.")
+}
+
 test "a crash includes the stack that's landed on, or that loses its floor" {
   expect screen_after("lpd", mansion: 8)
     .contains("CRASH! The marble pillar comes down, and £130 is smashed.")

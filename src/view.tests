@@ -601,3 +601,25 @@ test "no key throws away a day that's under way, but a y that answers Quit?" (nu
     if session.has_quit() { return }
   }
 }
+
+test "at any point in any day, the profit that's asked about is the one that y gives" (
+  number: u32,
+) {
+  keys = "llllhkjpppbbdwgcc".char_list()
+  var state = App.new(number), session = ui.Session.new((80, 24)), rng = random.new(number)
+  for _ in 0..30 {
+    _ = type_keys(edit session, edit state, "{keys[rng.below(keys.size)]}")
+    if state.game.ending is not none { return }
+
+    var leaver = copy state, fresh = ui.Session.new((80, 24))
+    asked = question(type_keys(edit fresh, edit leaver, "e"))
+    reckoned = type_keys(edit fresh, edit leaver, "y")
+    profit = pounds(leaver.game.profit())
+    expect asked.last() == "Your profit will be {profit}."
+    expect reckoned.contains("Your profit is {profit}.")
+
+    deposits = "{pounds(40 * (3 - leaver.game.props))} for props."
+    expect asked.any(line => line.contains("for props")) == (leaver.game.props < 3)
+    expect asked.has("You'll lose {deposits}") == reckoned.contains(deposits)
+  }
+}

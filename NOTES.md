@@ -26,6 +26,7 @@ None.
     arrows, for the same minutes and the same money.
 14. Whatever colours my terminal has, I can see every standing piece all day.
 15. `c` never gets me hurt.
+16. The profit that "End the day?" gives is just what `y` gives me.
 
 ## Other rules
 - Every action is one turn, however many minutes it takes. A refused action isn't a turn.
@@ -61,6 +62,8 @@ None.
 - A stack is hit just when she would be, even in the turn that put it there. It becomes rubble of
   the same weight. The crash adds its prices to the sum, but counts only pieces that were standing.
 - A stack that's left at the end earns nothing and costs nothing. "End the day?" gives their sum.
+- After that, "End the day?" gives the deposits for all the props that she doesn't have, standing or
+  fallen, if there are any. It always ends with her profit.
 - Putting down, winching and gathering each say what they did, even a winch that stops the creaking.
   A crash in that turn is told instead, as it is after any other action.
 - Each room with a stack shows one `#`, which nothing in the picture hides and which hides no other

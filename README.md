@@ -24,7 +24,8 @@ It needs a UTF-8 terminal of at least 80 by 24, with 16 colours, 256, true colou
 | `w` | Winch your whole haul down, onto the stack on the first floor that's left below you | 4 |
 | `g` | Gather the dearest piece that you can carry from this room's stack | 1 |
 | Space | Wait | 1 |
-| `e`, `?` | End the day, show the help | |
+| `e` | End the day. It asks first, and gives any lost deposits and what your profit will be | |
+| `?` | Show the help | |
 | `q` | Quit. Nothing is saved, so during a day it asks first. Ctrl-C doesn't | |
 
 You can haul a weight of 10, and you're paid when you bring it to the cart.
@@ -136,8 +137,8 @@ table of weights, the game's constants, and the few lines that look up a room's 
   any other until you tap it or the ceiling over it. Also that no character in the picture has its
   background's colour, at any hour, with 16 colours, 256 or true colour.
 - The words: when a forecast adds that untapped pieces may be overloaded too, when you're told that
-  you can stand where you are, what's said of stacks, which reason a refusal gives, and that a crash
-  names just the sum that it cost you.
+  you can stand where you are, what's said of stacks, which reason a refusal gives, that a crash names
+  just the sum that it cost you, and that "End the day?" gives the profit that you then get.
 - Where both kinds of dust fall beyond the rooms that your next move can reach, and that `:   :`
   leaves safe rooms clear. Also that the faint dust still holds after you put down or gather.
 - The keys, that a held one stops at a creak, within the limit that's given above, and when `q` asks.

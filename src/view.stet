@@ -128,6 +128,7 @@ fn leaving_dialog(edit state: App) {
       }
     )
     if words.describe_stacks_left(state.game) is some(line) { ui.text(line) }
+    for line in words.describe_leaving(state.game) { ui.text(line) }
     if is_confirmed(edit state) { state.act(:leave, ui.elapsed()) }
     handle_quit_key(edit state)
   })

@@ -49,6 +49,19 @@ pub fn describe_stacks_left(state: Game) -> Text? {
   if left.is_empty() { none } else { "You'll leave {pounds(price_of(left))} in stacks." }
 }
 
+// The sums come from the very turn that leaving would take, so they can't differ from the
+// reckoning.
+pub fn describe_leaving(state: Game) -> List<Text> {
+  ended = state.after(:leave) catch _ { panic("she can always leave until the day is over") }
+  var lines = List<Text>()
+  if ended.lost_deposits() > 0 {
+    lines.push("You'll lose {pounds(ended.lost_deposits())} for props.")
+  }
+
+  lines.push("Your profit will be {pounds(ended.profit())}.")
+  lines
+}
+
 pub fn describe_forecast(state: Game) -> Text {
   // The dust alone wouldn't tell her whether she may stay where she is.
   if forecast.injury(state, :pry) is not none and forecast.injury(state, :wait) is none {

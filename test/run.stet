@@ -36,7 +36,11 @@ fn main() {
   terminal.add("\x1b[D\x1b[Cc".bytes)
   wait_for(terminal, edit screen, "You walk back to the cart.")
   wait_for(terminal, edit screen, "? help q quit")
-  terminal.add("ey".bytes)
+  terminal.add("q".bytes)
+  wait_for(terminal, edit screen, "This day won't be saved.")
+  terminal.add("ne".bytes)
+  wait_for(terminal, edit screen, "Your profit will be £0.")
+  terminal.add("y".bytes)
   wait_for(terminal, edit screen, "Your profit is £0.")
   terminal.add("q".bytes)
 

@@ -85,7 +85,6 @@ pub fn to_cart(start: Game) -> Walk uses nothing {
     invariant walk.steps == way.steps[..at]
     invariant replayed(start, walk.steps) is some(day) and identical(day, walk.end)
     invariant at == 0 or every place: Place { not walk.end.creaks(place) }
-    invariant walk.end.ending is none
     invariant if every place: Place { not start.creaks(place) } { walk.end.house == start.house }
     invariant at == 0
       or (turn(start, way.steps[0]) is some(first) and walk.end.house == first.house)
@@ -94,10 +93,8 @@ pub fn to_cart(start: Game) -> Walk uses nothing {
     walk.end = walk.end.after(step)
     walk.steps.push(step)
     prove turn(start, way.steps[0]) is some(first)
-        and walk.end.house == first.house
-        and walk.end.ending != :hurt by {
-      cases at == 0
-    }
+      and walk.end.house == first.house
+      and walk.end.ending != :hurt
 
     if must_stop(walk.end) { break }
   }

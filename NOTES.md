@@ -94,7 +94,7 @@ None.
 - No character in the picture has its background's colour. Where 16 or 256 colours would make the
   two the same, it's drawn in white, or in black on white.
 - The rival knows every load, sets no props, makes no stacks and never lets anything creak.
-- Nothing is saved. From the day's first turn until it's over, `q` asks "Quit?", in place of the help
-  or "End the day?" if one is open. `n` or Escape goes back to the game, and no key but those and `y`
-  does anything. At any other time, or while the terminal is too small, `q` quits at once. Ctrl-C
+- Nothing is saved. From the day's first turn until it's over, `q` asks "Quit?", in place of the
+  help or "End the day?" if one is open. `y` quits, `n` or Escape goes back to the game, and other
+  keys do nothing. At any other time, or while the terminal is too small, `q` quits at once. Ctrl-C
   always does.

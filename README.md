@@ -55,7 +55,7 @@ You can haul a weight of 10, and you're paid when you bring it to the cart.
 - **Mind your stacks.** A room with a stack shows `#`. It weighs on its floor and pins it, so
   putting a haul down eases nothing until you walk away, and winching can ease a creak or start one.
   A stack is smashed whole if its floor goes or a piece comes down in its room. One that's left at
-  the end of the day earns nothing. So `w` is refused if you couldn't walk to where the haul would
+  the end of the day earns nothing. `w` is refused if you couldn't walk to where the haul would
   land, except during a creak, when shedding the weight may save you.
 
 If you're hit, or indoors at dusk, you lose your haul and half of the cart.
@@ -137,11 +137,11 @@ table of weights, the game's constants, and the few lines that look up a room's 
   any other until you tap it or the ceiling over it. Also that no character in the picture has its
   background's colour, at any hour, with 16 colours, 256 or true colour.
 - The words: when a forecast adds that untapped pieces may be overloaded too, when you're told that
-  you can stand where you are, what's said of stacks, which reason a refusal gives, that a crash names
-  just the sum that it cost you, and that "End the day?" gives the profit that you then get.
+  you can stand where you are, what's said of stacks, which reason a refusal gives, that a crash
+  names just the sum that it cost you, and that "End the day?" gives the profit that you then get.
 - Where both kinds of dust fall beyond the rooms that your next move can reach, and that `:   :`
   leaves safe rooms clear. Also that the faint dust still holds after you put down or gather.
-- The keys, that a held one stops at a creak, within the limit that's given above, and when `q` asks.
+- The keys, when `q` asks, and that a held key stops at a creak, within the limits given above.
 - The layout of a mansion, the way out and the rival.
 - That `c` ends at the cart, when it's refused, and that it stops even at a creak that its next step
   would have eased.

@@ -1,43 +1,8 @@
-// A Session runs the view with no terminal.
 import random
 import ./house { Spot, upright_at }
 import ./moves { played }
+import ./player { Player, screen_after }
 import ./sketch { house_of, weakened }
-
-fn render(edit session: ui.Session, edit state: App) -> Text {
-  session
-    .render((edit provider) => with ui.View = edit provider { show(edit state, :true_color) })
-    .text()
-}
-
-// Types these keys, with a pause before each, and returns the text on the screen.
-fn type_keys(edit session: ui.Session, edit state: App, keys: Str, pause: Duration = 3s) -> Text {
-  for key in keys.chars {
-    session.advance(pause)
-    session.send_keys("{key}")
-    _ = render(edit session, edit state)
-  }
-
-  render(edit session, edit state)
-}
-
-// The text on the screen after these keys are typed in a mansion, with a pause before each.
-fn screen_after(
-  keys: Str,
-  size: (Int, Int) = (80, 24),
-  mansion: u32 = 7,
-  pause: Duration = 1s,
-) -> Text {
-  var state = App.new(mansion), session = ui.Session.new(size)
-  type_keys(edit session, edit state, keys, pause)
-}
-
-// The game and the screen after these keys, which are typed so slowly that none is ignored.
-fn day_after(keys: Str, mansion: u32) -> (Game, Text) {
-  var state = App.new(mansion), session = ui.Session.new((80, 24))
-  text = type_keys(edit session, edit state, keys)
-  (state.game, text)
-}
 
 test "walking and tapping take time, and tell her about the wall" {
   expect screen_after("").contains("8:00 of 18:00")
@@ -69,37 +34,34 @@ test "each key takes the action that README.md gives it" {
     else => "lllllllll"
   }
 
-  var state = App.new(7), session = ui.Session.new((80, 24))
-  session.send_keys(way)
-  _ = render(edit session, edit state)
-  expected = state.game.after(action)
-  session.send_keys(key)
-  _ = render(edit session, edit state)
-  expect state.game == expected
+  var player = Player()
+  _ = player.send(way)
+  expected = player.day().after(action)
+  _ = player.send(key)
+  expect player.day() == expected
 }
 
 test "q quits from a dialog too" {
-  var state = App.new(7), session = ui.Session.new((80, 24))
-  session.send_keys(each("?q", "eq"))
-  _ = render(edit session, edit state)
-  expect session.has_quit()
+  var player = Player()
+  _ = player.send(each("?q", "eq"))
+  expect player.session.has_quit()
 }
 
 test "q asks before it throws a day away, and only y, n and Escape answer" {
-  var state = App.new(62), session = ui.Session.new((80, 24))
-  playing = type_keys(edit session, edit state, "llklllkhpc")
+  var player = Player(62)
+  playing = player.press("llklllkhpc")
   expect playing.starts_with("8:51") and playing.contains("Cart £70")
 
-  before = copy state
-  asking = type_keys(edit session, edit state, each("q", "?q", "eq"))
-  expect not session.has_quit()
+  before = copy player.state
+  asking = player.press(each("q", "?q", "eq"))
+  expect not player.session.has_quit()
   for line in ["Quit?", "This day won't be saved.", "y yes   n no"] { expect asking.contains(line) }
   expect not asking.contains("End the day?") and not asking.contains("Press Enter to play.")
-  expect type_keys(edit session, edit state, "qlce?r \r\t") == asking and not session.has_quit()
+  expect player.press("qlce?r \r\t") == asking and not player.session.has_quit()
 
-  expect type_keys(edit session, edit state, each("n", "\x1b")) == playing and state == before
-  _ = type_keys(edit session, edit state, "qy")
-  expect session.has_quit()
+  expect player.press(each("n", "\x1b")) == playing and player.state == before
+  _ = player.press("qy")
+  expect player.session.has_quit()
 }
 
 test "q asks only from the day's first turn until it's over" {
@@ -115,19 +77,19 @@ test "q asks only from the day's first turn until it's over" {
     (" ", true),
   )
 
-  var state = App.new(62), session = ui.Session.new((80, 24))
-  text = type_keys(edit session, edit state, "{keys}q")
-  expect session.has_quit() == not asks and text.contains("Quit?") == asks
+  var player = Player(62)
+  text = player.press("{keys}q")
+  expect player.session.has_quit() == not asks and text.contains("Quit?") == asks
 }
 
 test "q quits at once while the terminal is too small, whatever was open" {
-  var state = App.new(62), session = ui.Session.new((80, 24))
-  _ = type_keys(edit session, edit state, each("l", "l?", "le", "lq"))
-  session.resize(each((79, 24), (80, 23)))
-  expect type_keys(edit session, edit state, "y").contains("at least 80 by 24")
-  expect not session.has_quit()
-  _ = type_keys(edit session, edit state, "q")
-  expect session.has_quit()
+  var player = Player(62)
+  _ = player.press(each("l", "l?", "le", "lq"))
+  player.session.resize(each((79, 24), (80, 23)))
+  expect player.press("y").contains("at least 80 by 24")
+  expect not player.session.has_quit()
+  _ = player.press("q")
+  expect player.session.has_quit()
 }
 
 test "a refusal is explained, and takes no time" {
@@ -166,13 +128,13 @@ test "ending the day is confirmed, and then she can play again" {
 }
 
 test "a small terminal asks for more room, and takes no turns" {
-  var state = App.new(7), session = ui.Session.new((79, 24))
-  session.send_keys("l")
-  expect render(edit session, edit state).contains("at least 80 by 24") and state.game.minutes == 0
-  session.send_keys("q")
-  _ = render(edit session, edit state)
-  expect session.has_quit()
-  expect screen_after("l", (200, 60)).contains("8:01")
+  var player = Player(size: (79, 24))
+  expect player.press("l").contains("at least 80 by 24") and player.day().minutes == 0
+  _ = player.press("q")
+  expect player.session.has_quit()
+
+  var roomy = Player(size: (200, 60))
+  expect roomy.press("l").contains("8:01")
 }
 
 test "the screen says how far the cart is, and what a pry would overload" {
@@ -198,15 +160,14 @@ test "she's told that she can stand here only if she could wait out the whole co
   )
   expect doomed.contains(":\\●/:") and not doomed.contains("You can stand here")
 
-  // Each wait is pressed slowly, so that it isn't taken for a held key.
-  expect not screen_after("lllpl ", mansion: 639, pause: 3s).contains("You're dug out")
-  expect screen_after("lllpl  ", mansion: 639, pause: 3s).contains("You're dug out")
+  expect not screen_after("lllpl ", mansion: 639).contains("You're dug out")
+  expect screen_after("lllpl  ", mansion: 639).contains("You're dug out")
 
   safe = screen_after("llllllllph", mansion: 464)
   expect safe.contains("You can stand here, but prying would bring the collapse down on you.")
   expect safe.contains(":\\●/:")
 
-  later = screen_after("llllllllph    ", mansion: 464, pause: 3s)
+  later = screen_after("llllllllph    ", mansion: 464)
   expect not later.contains("You're dug out") and not later.contains("CREAK!")
 }
 
@@ -230,31 +191,28 @@ test "a forecast that marks pieces says that untapped ones may be overloaded too
 }
 
 test "a held key whose first press sets off a creak is ignored after that, and the screen says so" {
-  var state = App.new(70), session = ui.Session.new((80, 24))
+  var player = Player(70)
   for key in "llllllllkhhhkhph".chars {
-    session.advance(1s)
-    session.send_keys("{key}")
-    expect not render(edit session, edit state).contains("held down")
+    expect not player.press("{key}", pause: 1s).contains("held down")
   }
 
-  warned = copy state.game
+  warned = player.day()
   for repeat in 0..30 {
-    session.advance(if repeat == 0 { 500ms } else { 30ms })
-    session.send_keys("h")
-    text = render(edit session, edit state)
-    expect state.game == warned and text.contains("CREAK!")
+    text = player.press("h", pause: if repeat == 0 { 500ms } else { 30ms })
+    expect player.day() == warned and text.contains("CREAK!")
     expect text.contains("may have been held down. Let go, and press it again if you mean it.")
   }
 
-  session.advance(1s)
-  session.send_keys("h")
-  expect render(edit session, edit state).contains("You're dug out")
+  expect player.press("h", pause: 1s).contains("You're dug out")
 }
 
 test "a refused key isn't said to have been held down" {
-  expect screen_after("llllllpp").contains("That key may have been held down")
-  expect screen_after("llllllppk").contains("There's no staircase")
-  expect not screen_after("llllllppk").contains("That key may have been held down")
+  var player = Player()
+  expect player.press("llllllpp", pause: 1s).contains("That key may have been held down")
+
+  text = player.press("k", pause: 1s)
+  expect text.contains("There's no staircase")
+  expect not text.contains("That key may have been held down")
 }
 
 test "the day begins with the rival's profit, and is judged against it" {
@@ -307,25 +265,30 @@ test "w is refused with no haul, and otherwise on the ground floor" {
 }
 
 test "w is refused if she couldn't walk to where her haul would land" {
-  (laden, before) = day_after("llpllklllkhhhhhhp", 38)
-  expect before.starts_with("9:06") and laden.creaking().is_empty()
+  var player = Player(38)
+  expect player.press("llpllklllkhhhhhhp").starts_with("9:06")
+  laden = player.day()
+  expect laden.creaking().is_empty()
 
-  (day, text) = day_after("llpllklllkhhhhhhpw", 38)
-  expect text.contains("You couldn't get to your haul down there.") and day == laden
-  expect text.starts_with("9:06 of 18:00  Haul 9/10 £80") and day.house.stacked().is_empty()
+  text = player.press("w")
+  expect text.contains("You couldn't get to your haul down there.") and player.day() == laden
+  expect text.starts_with("9:06 of 18:00  Haul 9/10 £80") and laden.house.stacked().is_empty()
 
-  (_, in_reach) = day_after("llklllkhpw", 62)
+  in_reach = screen_after("llklllkhpw", mansion: 62)
   expect in_reach.starts_with("8:31") and in_reach.contains("You winch your haul down by rope.")
 }
 
 test "during a creak, w works even if she couldn't walk to her haul" {
-  (laden, before) = day_after("llpllklllkhhhhhhp", 90)
+  var player = Player(90)
+  expect player.press("llpllklllkhhhhhhp").starts_with("9:06")
+  laden = player.day()
   below = Spot { level: laden.spot.level - 1, bay: 1 }
-  expect before.starts_with("9:06") and laden.creaking().size == 3
+  expect laden.creaking().size == 3
   expect not route.routes(laden.house, laden.spot, false).has(below)
 
-  (day, text) = day_after("llpllklllkhhhhhhpw", 90)
-  expect text.starts_with("9:10 of 18:00  Haul 0/10") and day.house.room(below).stack == laden.haul
+  text = player.press("w")
+  expect text.starts_with("9:10 of 18:00  Haul 0/10")
+  expect player.day().house.room(below).stack == laden.haul
   expect text.contains("CRASH! 3 pieces come down, and £1,090 is smashed.")
 }
 
@@ -418,11 +381,13 @@ test "a crash counts a fallen prop at its deposit, which she's charged just once
 }
 
 test "c walks her to the cart in the time that was shown, and loads her haul" {
-  (upstairs, before) = day_after("llklllkhp", 62)
-  expect upstairs.spot.level == 2 and before.starts_with("8:27") and before.contains("Exit 24 min")
+  var player = Player(62)
+  before = player.press("llklllkhp")
+  expect player.day().spot.level == 2
+  expect before.starts_with("8:27") and before.contains("Exit 24 min")
 
-  (day, text) = day_after("llklllkhpc", 62)
-  expect day.spot == game.yard and day.ending is none
+  text = player.press("c")
+  expect player.day().spot == game.yard and player.day().ending is none
   expect text.starts_with("8:51 of 18:00  Haul 0/10")
   expect text.contains("You load £70 onto the cart.")
 }
@@ -434,100 +399,106 @@ test "with no haul c says that she walks back, and at the cart it's refused" {
 }
 
 test "c passes a stack and a prop, and leaves them there" {
-  (day, text) = day_after("llpdblpc", 9)
+  var player = Player(9)
+  text = player.press("llpdblpc")
   expect text.starts_with("8:45") and text.contains("Props 2  Cart £30")
 
-  passed = day.house.storeys[0][2]
+  passed = player.day().house.storeys[0][2]
   expect passed.upright == game.prop and passed.stack.sum(piece => piece.price) == 130
 }
 
 test "rubble slows c as it does the arrows" {
-  (day, before) = day_after("llpl", 58)
-  expect day.house.storeys[0][2].rubble == 12 and day.creaking().is_empty()
-  expect before.starts_with("8:19")
+  var player = Player(58)
+  expect player.press("llpl").starts_with("8:19")
+  expect player.day().house.storeys[0][2].rubble == 12 and player.day().creaking().is_empty()
 
-  (_, text) = day_after("llplc", 58)
+  text = player.press("c")
   expect text.starts_with("8:28") and text.contains("Cart £605")
 }
 
 test "c is refused when there's no way out" {
-  (cut_off, before) = day_after("llkph   ", 204)
-  expect cut_off.creaking().is_empty() and before.contains("NO WAY OUT")
+  var player = Player(204)
+  expect player.press("llkph   ").contains("NO WAY OUT")
+  cut_off = player.day()
+  expect cut_off.creaking().is_empty()
 
-  (day, text) = day_after("llkph   c", 204)
-  expect day == cut_off and text.starts_with("8:25")
+  text = player.press("c")
+  expect player.day() == cut_off and text.starts_with("8:25")
   expect text.contains("There's no way to the cart from here.")
 }
 
 test "a last step of c that's begun before dusk counts" {
-  var state = App.new(62), session = ui.Session.new((80, 24))
-  expect type_keys(edit session, edit state, "llklllkhp" + " ".repeat(550)).starts_with("17:37")
+  var player = Player(62)
+  expect player.press("llklllkhp" + " ".repeat(550)).starts_with("17:37")
 
-  text = type_keys(edit session, edit state, "c")
+  text = player.press("c")
   expect text.starts_with("18:01") and text.contains("You drive off")
   expect text.contains("You load £70 onto the cart.") and text.contains("Your profit is £70.")
 }
 
 test "dusk catches her on the way, and then c does nothing" {
-  var state = App.new(62), session = ui.Session.new((80, 24))
-  text = type_keys(edit session, edit state, "llklllkhp" + " ".repeat(551) + "c")
-  expect text.starts_with("18:00") and state.game.spot == Spot { level: 0, bay: 1 }
+  var player = Player(62)
+  text = player.press("llklllkhp" + " ".repeat(551) + "c")
+  expect text.starts_with("18:00") and player.day().spot == Spot { level: 0, bay: 1 }
   expect text.contains("The crew hauls you out") and text.contains("Your profit is £0.")
-  expect state.message == ""
+  expect player.state.message == ""
 
-  ended = copy state
-  expect type_keys(edit session, edit state, "c") == text and state == ended
+  ended = copy player.state
+  expect player.press("c") == text and player.state == ended
 }
 
 test "c does nothing while a dialog is open" {
-  (day, text) = day_after("llklllkhp" + each("?c\r", "ecn"), 62)
-  expect (day, text) == day_after("llklllkhp", 62) and text.starts_with("8:27")
+  var player = Player(62)
+  (text, day) = (player.press("llklllkhp"), player.day())
+  expect text.starts_with("8:27")
+  expect player.press(each("?c\r", "ecn")) == text and player.day() == day
 }
 
 test "c stops at a creak and says why, and holding it down doesn't spend the warning" {
-  var state = App.new(45), session = ui.Session.new((80, 24))
-  expect not type_keys(edit session, edit state, "lllllkhhhhp").contains("CREAK!")
+  var player = Player(45)
+  expect not player.press("lllllkhhhhp").contains("CREAK!")
 
-  text = type_keys(edit session, edit state, "c")
+  text = player.press("c")
   expect text.contains("A creak stops you on your way to the cart.") and text.contains("CREAK!")
 
-  warned = copy state.game
-  expect type_keys(edit session, edit state, "c", 500ms).contains("may have been held down")
-  expect type_keys(edit session, edit state, "c".repeat(100), 30ms).contains("CREAK!")
-  expect state.game == warned
-  expect type_keys(edit session, edit state, "c")
-    .contains("The way to the cart leads into the dust.")
+  warned = player.day()
+  expect player.press("c", pause: 500ms).contains("may have been held down")
+  expect player.press("c".repeat(100), pause: 30ms).contains("CREAK!")
+  expect player.day() == warned
+  expect player.press("c").contains("The way to the cart leads into the dust.")
 
   // Nor does it help to hold it again, however slowly it repeats.
   for pause in [800ms, 500ms, 30ms, 350ms, 2100ms] {
-    expect type_keys(edit session, edit state, "ccc", pause).starts_with("8:31")
-    expect state.game == warned
+    expect player.press("ccc", pause).starts_with("8:31")
+    expect player.day() == warned
   }
 }
 
 test "c is refused when its first step is into the dust, though an arrow still goes there" {
-  (warned, before) = day_after("lllp", 0)
-  expect before.starts_with("8:18") and warned.creaking().size == 3 and warned.spot.bay == 3
+  var player = Player(0)
+  expect player.press("lllp").starts_with("8:18")
+  warned = player.day()
+  expect warned.creaking().size == 3 and warned.spot.bay == 3
 
-  (day, text) = day_after("lllpc", 0)
-  expect text.contains("The way to the cart leads into the dust.") and day == warned
+  expect player.press("c").contains("The way to the cart leads into the dust.")
+  expect player.day() == warned
 
-  (hurt, last) = day_after("lllpch", 0)
-  expect hurt.ending == :hurt and last.starts_with("8:20")
+  expect player.press("h").starts_with("8:20") and player.day().ending == :hurt
 }
 
 test "c takes a first step into faint dust" {
-  (day, text) = day_after("lllpc", 3)
+  var player = Player(3)
+  (text, day) = (player.press("lllpc"), player.day())
   expect text.starts_with("8:20") and day.ending is none and day.spot == Spot { level: 0, bay: 2 }
   expect text.contains("CRASH! The panelled wall comes down, and £50 is smashed.")
 }
 
 test "c tells of a crash in its first step, though she walks on to the cart" {
-  var state = App.new(58), session = ui.Session.new((80, 24))
-  text = type_keys(edit session, edit state, "llpc")
+  var player = Player(58)
+  text = player.press("llpc")
   crash = screen_after("llph", mansion: 58).lines()[21]
   expect crash.starts_with("CRASH!") and text.contains(crash)
-  expect text.contains("Cart £605") and not state.tumble.pieces.is_empty()
+  expect text.contains("Cart £605") and not player.state.tumble.pieces.is_empty()
 }
 
 fn header(day: Game) -> Frame {
@@ -551,27 +522,25 @@ test "the header says when she's cut off" {
 }
 
 test "a collapse tumbles down, and then the screen is still" {
-  var state = App.new(7), session = ui.Session.new((80, 24))
-  session.send_keys("llllllph")
-  first = render(edit session, edit state)
-  expect first.contains("CRASH!") and not state.tumble.pieces.is_empty()
+  var player = Player()
+  first = player.send("llllllph")
+  expect first.contains("CRASH!") and not player.state.tumble.pieces.is_empty()
 
   var last = copy first
   for _ in 0..picture.rows {
-    session.advance(tumble_beat)
-    last = render(edit session, edit state)
+    player.session.advance(tumble_beat)
+    last = player.look()
   }
 
-  expect last != first and session.next_timeout() is none
+  expect last != first and player.session.next_timeout() is none
 }
 
 test "whatever is typed, each line fits and each creak is announced" (number: u32) {
   keys = "lllllhhhkkjttpppbdwgc ".char_list()
-  var state = App.new(number), session = ui.Session.new((80, 24)), rng = random.new(number)
+  var player = Player(number), rng = random.new(number)
   for _ in 0..40 {
-    session.advance(1s)
-    session.send_keys("{keys[rng.below(keys.size)]}")
-    text = render(edit session, edit state)
+    text = player.press("{keys[rng.below(keys.size)]}", pause: 1s)
+    state = player.state
     lines = if state.game.ending is some(ending) { reckoning(state, ending) } else { advice(state) }
     for (line, _) in lines { expect text.contains(line) }
     if state.game.ending is none {
@@ -582,23 +551,23 @@ test "whatever is typed, each line fits and each creak is announced" (number: u3
 
 // This draws from the keys that each screen listens for, so it covers any that's added later.
 test "no key throws away a day that's under way, but a y that answers Quit?" (number: u32) {
-  var state = App.new(number), session = ui.Session.new((80, 24)), rng = random.new(number)
-  var text = render(edit session, edit state)
+  var player = Player(number), rng = random.new(number)
+  var text = player.look()
   for _ in 0..100 {
-    (day, events) = (copy state.game, session.active_events())
+    (day, events) = (player.day(), player.session.active_events())
     event = copy events[rng.below(events.size)]
-    session.advance(3s)
-    session.send_event(event)
+    player.session.advance(3s)
+    player.session.send_event(event)
     was_asked = text.contains("This day won't be saved.")
-    text = render(edit session, edit state)
+    text = player.look()
 
     if day != Game.new(day.house) and day.ending is none {
-      expect session.has_quit() == (was_asked and event == :key(:char('y'), :plain))
-      expect state.game.minutes >= day.minutes
+      expect player.session.has_quit() == (was_asked and event == :key(:char('y'), :plain))
+      expect player.day().minutes >= day.minutes
     }
 
-    if was_asked { expect state.game == day }
-    if session.has_quit() { return }
+    if was_asked { expect player.day() == day }
+    if player.session.has_quit() { return }
   }
 }
 
@@ -606,20 +575,20 @@ test "at any point in any day, the profit that's asked about is the one that y g
   number: u32,
 ) {
   keys = "llllhkjpppbbdwgcc".char_list()
-  var state = App.new(number), session = ui.Session.new((80, 24)), rng = random.new(number)
+  var player = Player(number), rng = random.new(number)
   for _ in 0..30 {
-    _ = type_keys(edit session, edit state, "{keys[rng.below(keys.size)]}")
-    if state.game.ending is not none { return }
+    _ = player.press("{keys[rng.below(keys.size)]}")
+    if player.day().ending is not none { return }
 
-    var leaver = copy state, fresh = ui.Session.new((80, 24))
-    asked = question(type_keys(edit fresh, edit leaver, "e"))
-    reckoned = type_keys(edit fresh, edit leaver, "y")
-    profit = pounds(leaver.game.profit())
+    var leaver = Player { state: player.state, session: ui.Session.new((80, 24)) }
+    asked = question(leaver.press("e"))
+    reckoned = leaver.press("y")
+    profit = pounds(leaver.day().profit())
     expect asked.last() == "Your profit will be {profit}."
     expect reckoned.contains("Your profit is {profit}.")
 
-    deposits = "{pounds(40 * (3 - leaver.game.props))} for props."
-    expect asked.any(line => line.contains("for props")) == (leaver.game.props < 3)
+    deposits = "{pounds(40 * (3 - leaver.day().props))} for props."
+    expect asked.any(line => line.contains("for props")) == (leaver.day().props < 3)
     expect asked.has("You'll lose {deposits}") == reckoned.contains(deposits)
   }
 }

@@ -4,12 +4,7 @@ import ./moves { played }
 import ./player { Player, screen_after }
 import ./sketch { house_of, weakened }
 
-test "walking and tapping take time, and tell her about the wall" {
-  expect screen_after("").contains("8:00 of 18:00")
-  expect screen_after("l").contains("Here: panelled wall")
-    and screen_after("l").contains("Not tapped")
-  expect screen_after("lt").contains("8:05") and screen_after("lt").contains("It carries")
-}
+// ## The keys and the help
 
 test "each key takes the action that README.md gives it" {
   (key, action) = each(
@@ -41,55 +36,11 @@ test "each key takes the action that README.md gives it" {
   expect player.day() == expected
 }
 
-test "q quits from a dialog too" {
-  var player = Player()
-  _ = player.send(each("?q", "eq"))
-  expect player.session.has_quit()
-}
-
-test "q asks before it throws a day away, and only y, n and Escape answer" {
-  var player = Player(62)
-  playing = player.press("llklllkhpc")
-  expect playing.starts_with("8:51") and playing.contains("Cart £70")
-
-  before = copy player.state
-  asking = player.press(each("q", "?q", "eq"))
-  expect not player.session.has_quit()
-  for line in ["Quit?", "This day won't be saved.", "y yes   n no"] { expect asking.contains(line) }
-  expect not asking.contains("End the day?") and not asking.contains("Press Enter to play.")
-  expect player.press("qlce?r \r\t") == asking and not player.session.has_quit()
-
-  expect player.press(each("n", "\x1b")) == playing and player.state == before
-  _ = player.press("qy")
-  expect player.session.has_quit()
-}
-
-test "q asks only from the day's first turn until it's over" {
-  (keys, asks) = each(
-    ("", false),
-    ("h", false),
-    ("llklllkhpcey", false),
-    ("llklllkhpcey?", false),
-    ("teyr", false),
-    ("teyn", false),
-    ("t", true),
-    ("l", true),
-    (" ", true),
-  )
-
-  var player = Player(62)
-  text = player.press("{keys}q")
-  expect player.session.has_quit() == not asks and text.contains("Quit?") == asks
-}
-
-test "q quits at once while the terminal is too small, whatever was open" {
-  var player = Player(62)
-  _ = player.press(each("l", "l?", "le", "lq"))
-  player.session.resize(each((79, 24), (80, 23)))
-  expect player.press("y").contains("at least 80 by 24")
-  expect not player.session.has_quit()
-  _ = player.press("q")
-  expect player.session.has_quit()
+test "walking and tapping take time, and tell her about the wall" {
+  expect screen_after("").contains("8:00 of 18:00")
+  expect screen_after("l").contains("Here: panelled wall")
+    and screen_after("l").contains("Not tapped")
+  expect screen_after("lt").contains("8:05") and screen_after("lt").contains("It carries")
 }
 
 test "a refusal is explained, and takes no time" {
@@ -118,14 +69,7 @@ test "the help and the line of keys each give every key" {
   expect help.contains("marked #")
 }
 
-test "ending the day is confirmed, and then she can play again" {
-  expect screen_after("le").contains("You aren't at the cart")
-  expect screen_after("enl").contains("8:01")
-  expect screen_after("ey").contains("You drive off")
-  for (keys, number, time) in [("leyr", 7, "8:00"), ("leyn", 8, "8:00"), ("lrn", 7, "8:01")] {
-    expect screen_after(keys).contains(" No. {number} ") and screen_after(keys).starts_with(time)
-  }
-}
+// ## The screen as a whole
 
 test "a small terminal asks for more room, and takes no turns" {
   var player = Player(size: (79, 24))
@@ -136,6 +80,42 @@ test "a small terminal asks for more room, and takes no turns" {
   var roomy = Player(size: (200, 60))
   expect roomy.press("l").contains("8:01")
 }
+
+fn header(day: Game) -> Frame {
+  var frame = Frame.new((columns, 1))
+  draw_header(edit frame, day)
+  frame
+}
+
+test "the clock turns red when the walk out leaves her half an hour" {
+  far = played(Game.new(house_of([])), ">".repeat(10) + ".".repeat(549))
+  expect header(far).runs()[0][0].style.color != alarm
+  expect header(played(far, ".")).runs()[0][0].style.color == alarm
+}
+
+test "the header says when she's cut off" {
+  upstairs = played(Game.new(house_of([" ===", " S W"])), ">^>>")
+  expect header(upstairs).text().contains("Exit 6 min")
+
+  weak_stairs = weakened(upstairs.house, upright_at(0, 1), 14)
+  expect header(played(Game.new(weak_stairs), ">^>")).text().contains("NO WAY OUT")
+}
+
+test "whatever is typed, each line fits and each creak is announced" (number: u32) {
+  keys = "lllllhhhkkjttpppbdwgc ".char_list()
+  var player = Player(number), rng = random.new(number)
+  for _ in 0..40 {
+    text = player.press("{keys[rng.below(keys.size)]}", pause: 1s)
+    state = player.state
+    lines = if state.game.ending is some(ending) { reckoning(state, ending) } else { advice(state) }
+    for (line, _) in lines { expect text.contains(line) }
+    if state.game.ending is none {
+      expect text.contains("CREAK!") == not state.game.creaking().is_empty()
+    }
+  }
+}
+
+// ## Forecasts
 
 test "the screen says how far the cart is, and what a pry would overload" {
   expect screen_after("llllll").contains("Exit 6 min")
@@ -190,6 +170,8 @@ test "a forecast that marks pieces says that untapped ones may be overloaded too
     .contains("Prying it would overload the 2 pieces marked ? and perhaps untapped ones too.")
 }
 
+// ## Held keys
+
 test "a held key whose first press sets off a creak is ignored after that, and the screen says so" {
   var player = Player(70)
   for key in "llllllllkhhhkhph".chars {
@@ -215,20 +197,41 @@ test "a refused key isn't said to have been held down" {
   expect not text.contains("That key may have been held down")
 }
 
-test "the day begins with the rival's profit, and is judged against it" {
-  target = pounds(App.new(7).rival_profit)
-  expect screen_after("").contains("there's {target} in this house")
-  expect screen_after("ey")
-    .contains("would have made {target} more. You saved 0 of the 3 gold pieces.")
+// ## Crashes
+
+test "a collapse tumbles down, and then the screen is still" {
+  var player = Player()
+  first = player.send("llllllph")
+  expect first.contains("CRASH!") and not player.state.tumble.pieces.is_empty()
+
+  var last = copy first
+  for _ in 0..picture.rows {
+    player.session.advance(tumble_beat)
+    last = player.look()
+  }
+
+  expect last != first and player.session.next_timeout() is none
 }
 
-test "the reckoning shows the cart, the forfeit, the deposits and what's left" {
-  // She sells a wall for £60, and leaves a prop in the next bay.
-  expect screen_after("lphllb").contains("Props 2  Cart £60")
-  expect screen_after("lphllbey")
-    .contains("Cart £60, less half (£30), less £40 for props. Your profit is -£10.")
-  expect screen_after("lphllbhhey").contains("Cart £60, less £40 for props. Your profit is £20.")
+test "a crash includes the stack that's landed on, or that loses its floor" {
+  expect screen_after("lpd", mansion: 8)
+    .contains("CRASH! The marble pillar comes down, and £130 is smashed.")
+  expect screen_after("lpdh", mansion: 8)
+    .contains("CRASH! 10 pieces come down, and £1,025 is smashed.")
+  expect screen_after("llkpdjpl", mansion: 134)
+    .contains("CRASH! 5 pieces come down, and £235 is smashed.")
 }
+
+test "a crash counts a fallen prop at its deposit, which she's charged just once" {
+  expect screen_after("lpbh", mansion: 16)
+    .contains("CRASH! The prop comes down, and £40 is smashed.")
+
+  text = screen_after("tltlhplllkpb", mansion: 84)
+  expect text.contains("CRASH! 10 pieces come down, and £1,030 is smashed.")
+  expect text.contains("Your profit is -£40.")
+}
+
+// ## Stacks
 
 test "d puts her haul down, and says so" {
   text = screen_after("lpd", mansion: 68)
@@ -315,70 +318,13 @@ test "the stack in her room is described, and all else is still said" {
   expect screen_after("lpdlphdllphhd", mansion: 68).contains("Stack: 3 pieces, £265, weighs 19.")
 }
 
-test "ending the day says what's left in stacks, which earns nothing" {
-  expect screen_after("lpdlphdllphhdhe", mansion: 68).contains("You'll leave £265 in stacks.")
-  expect screen_after("lpdlphdllphhdgldhhe", mansion: 68).contains("You'll leave £265 in stacks.")
-  expect screen_after("lpdlphdllphhdhey", mansion: 68).contains("Your profit is £0.")
-  expect not screen_after("lpdge", mansion: 68).contains("in stacks")
-  expect not screen_after("lpdlphdllphhdheyr", mansion: 68).contains("#")
-}
-
-// The lines of "End the day?", without its border.
-fn question(text: Str) -> List<Text> {
-  lines = text.lines()
-  top = lines.find_where(line => line.contains("End the day?")) else panic("it isn't open")
-  bottom = lines.find_where(line => line.contains("y yes   n no")) else panic("it has no keys")
-  lines[top + 1..bottom].map(line => {
-    var inside = ""
-    for char in line.char_list()[16..64] { inside.push_char(char) }
-    copy inside.trim()
-  })
-}
-
-test "ending the day gives the deposits that she'll lose, and then her profit" {
-  expect question(screen_after("llpdblpce", mansion: 9)) == [
-    "You'll drive off with what's on the cart.",
-    "You'll leave £130 in stacks.",
-    "You'll lose £40 for props.",
-    "Your profit will be -£10.",
-  ]
-  expect screen_after("llpdblpcey", mansion: 9).contains("Your profit is -£10.")
-
-  expect question(screen_after("llpdblpcle", mansion: 9)).last() == "Your profit will be -£25."
-  expect screen_after("llpdblpcley", mansion: 9).contains("Your profit is -£25.")
-
-  expect question(screen_after("llklllkhpce", mansion: 62))
-    == ["You'll drive off with what's on the cart.", "Your profit will be £70."]
-  expect screen_after("llklllkhpcey", mansion: 62).contains("Your profit is £70.")
-}
-
-test "a prop that has fallen is among the deposits that she'll lose" {
-  expect question(screen_after("lpbhe", mansion: 16)).has("You'll lose £40 for props.")
-}
-
-test "a crash includes the stack that's landed on, or that loses its floor" {
-  expect screen_after("lpd", mansion: 8)
-    .contains("CRASH! The marble pillar comes down, and £130 is smashed.")
-  expect screen_after("lpdh", mansion: 8)
-    .contains("CRASH! 10 pieces come down, and £1,025 is smashed.")
-  expect screen_after("llkpdjpl", mansion: 134)
-    .contains("CRASH! 5 pieces come down, and £235 is smashed.")
-}
-
 test "a stack pins the ceiling that it lies on" {
   expect screen_after("llklpdhjl", mansion: 159).starts_with("8:27")
   text = screen_after("llklpdhjlp", mansion: 159)
   expect text.starts_with("8:27") and text.contains("It's pinned")
 }
 
-test "a crash counts a fallen prop at its deposit, which she's charged just once" {
-  expect screen_after("lpbh", mansion: 16)
-    .contains("CRASH! The prop comes down, and £40 is smashed.")
-
-  text = screen_after("tltlhplllkpb", mansion: 84)
-  expect text.contains("CRASH! 10 pieces come down, and £1,030 is smashed.")
-  expect text.contains("Your profit is -£40.")
-}
+// ## Walking back
 
 test "c walks her to the cart in the time that was shown, and loads her haul" {
   var player = Player(62)
@@ -501,74 +447,56 @@ test "c tells of a crash in its first step, though she walks on to the cart" {
   expect text.contains("Cart £605") and not player.state.tumble.pieces.is_empty()
 }
 
-fn header(day: Game) -> Frame {
-  var frame = Frame.new((columns, 1))
-  draw_header(edit frame, day)
-  frame
+// ## Ending the day
+
+// The lines of "End the day?", without its border.
+fn question(text: Str) -> List<Text> {
+  lines = text.lines()
+  top = lines.find_where(line => line.contains("End the day?")) else panic("it isn't open")
+  bottom = lines.find_where(line => line.contains("y yes   n no")) else panic("it has no keys")
+  lines[top + 1..bottom].map(line => {
+    var inside = ""
+    for char in line.char_list()[16..64] { inside.push_char(char) }
+    copy inside.trim()
+  })
 }
 
-test "the clock turns red when the walk out leaves her half an hour" {
-  far = played(Game.new(house_of([])), ">".repeat(10) + ".".repeat(549))
-  expect header(far).runs()[0][0].style.color != alarm
-  expect header(played(far, ".")).runs()[0][0].style.color == alarm
-}
-
-test "the header says when she's cut off" {
-  upstairs = played(Game.new(house_of([" ===", " S W"])), ">^>>")
-  expect header(upstairs).text().contains("Exit 6 min")
-
-  weak_stairs = weakened(upstairs.house, upright_at(0, 1), 14)
-  expect header(played(Game.new(weak_stairs), ">^>")).text().contains("NO WAY OUT")
-}
-
-test "a collapse tumbles down, and then the screen is still" {
-  var player = Player()
-  first = player.send("llllllph")
-  expect first.contains("CRASH!") and not player.state.tumble.pieces.is_empty()
-
-  var last = copy first
-  for _ in 0..picture.rows {
-    player.session.advance(tumble_beat)
-    last = player.look()
-  }
-
-  expect last != first and player.session.next_timeout() is none
-}
-
-test "whatever is typed, each line fits and each creak is announced" (number: u32) {
-  keys = "lllllhhhkkjttpppbdwgc ".char_list()
-  var player = Player(number), rng = random.new(number)
-  for _ in 0..40 {
-    text = player.press("{keys[rng.below(keys.size)]}", pause: 1s)
-    state = player.state
-    lines = if state.game.ending is some(ending) { reckoning(state, ending) } else { advice(state) }
-    for (line, _) in lines { expect text.contains(line) }
-    if state.game.ending is none {
-      expect text.contains("CREAK!") == not state.game.creaking().is_empty()
-    }
+test "ending the day is confirmed, and then she can play again" {
+  expect screen_after("le").contains("You aren't at the cart")
+  expect screen_after("enl").contains("8:01")
+  expect screen_after("ey").contains("You drive off")
+  for (keys, number, time) in [("leyr", 7, "8:00"), ("leyn", 8, "8:00"), ("lrn", 7, "8:01")] {
+    expect screen_after(keys).contains(" No. {number} ") and screen_after(keys).starts_with(time)
   }
 }
 
-// This draws from the keys that each screen listens for, so it covers any that's added later.
-test "no key throws away a day that's under way, but a y that answers Quit?" (number: u32) {
-  var player = Player(number), rng = random.new(number)
-  var text = player.look()
-  for _ in 0..100 {
-    (day, events) = (player.day(), player.session.active_events())
-    event = copy events[rng.below(events.size)]
-    player.session.advance(3s)
-    player.session.send_event(event)
-    was_asked = text.contains("This day won't be saved.")
-    text = player.look()
+test "ending the day says what's left in stacks, which earns nothing" {
+  expect screen_after("lpdlphdllphhdhe", mansion: 68).contains("You'll leave £265 in stacks.")
+  expect screen_after("lpdlphdllphhdgldhhe", mansion: 68).contains("You'll leave £265 in stacks.")
+  expect screen_after("lpdlphdllphhdhey", mansion: 68).contains("Your profit is £0.")
+  expect not screen_after("lpdge", mansion: 68).contains("in stacks")
+  expect not screen_after("lpdlphdllphhdheyr", mansion: 68).contains("#")
+}
 
-    if day != Game.new(day.house) and day.ending is none {
-      expect player.session.has_quit() == (was_asked and event == :key(:char('y'), :plain))
-      expect player.day().minutes >= day.minutes
-    }
+test "ending the day gives the deposits that she'll lose, and then her profit" {
+  expect question(screen_after("llpdblpce", mansion: 9)) == [
+    "You'll drive off with what's on the cart.",
+    "You'll leave £130 in stacks.",
+    "You'll lose £40 for props.",
+    "Your profit will be -£10.",
+  ]
+  expect screen_after("llpdblpcey", mansion: 9).contains("Your profit is -£10.")
 
-    if was_asked { expect player.day() == day }
-    if player.session.has_quit() { return }
-  }
+  expect question(screen_after("llpdblpcle", mansion: 9)).last() == "Your profit will be -£25."
+  expect screen_after("llpdblpcley", mansion: 9).contains("Your profit is -£25.")
+
+  expect question(screen_after("llklllkhpce", mansion: 62))
+    == ["You'll drive off with what's on the cart.", "Your profit will be £70."]
+  expect screen_after("llklllkhpcey", mansion: 62).contains("Your profit is £70.")
+}
+
+test "a prop that has fallen is among the deposits that she'll lose" {
+  expect question(screen_after("lpbhe", mansion: 16)).has("You'll lose £40 for props.")
 }
 
 test "at any point in any day, the profit that's asked about is the one that y gives" (
@@ -590,5 +518,95 @@ test "at any point in any day, the profit that's asked about is the one that y g
     deposits = "{pounds(40 * (3 - leaver.day().props))} for props."
     expect asked.any(line => line.contains("for props")) == (leaver.day().props < 3)
     expect asked.has("You'll lose {deposits}") == reckoned.contains(deposits)
+  }
+}
+
+test "the reckoning shows the cart, the forfeit, the deposits and what's left" {
+  // She sells a wall for £60, and leaves a prop in the next bay.
+  expect screen_after("lphllb").contains("Props 2  Cart £60")
+  expect screen_after("lphllbey")
+    .contains("Cart £60, less half (£30), less £40 for props. Your profit is -£10.")
+  expect screen_after("lphllbhhey").contains("Cart £60, less £40 for props. Your profit is £20.")
+}
+
+test "the day begins with the rival's profit, and is judged against it" {
+  target = pounds(App.new(7).rival_profit)
+  expect screen_after("").contains("there's {target} in this house")
+  expect screen_after("ey")
+    .contains("would have made {target} more. You saved 0 of the 3 gold pieces.")
+}
+
+// ## Quitting
+
+test "q quits from a dialog too" {
+  var player = Player()
+  _ = player.send(each("?q", "eq"))
+  expect player.session.has_quit()
+}
+
+test "q asks before it throws a day away, and only y, n and Escape answer" {
+  var player = Player(62)
+  playing = player.press("llklllkhpc")
+  expect playing.starts_with("8:51") and playing.contains("Cart £70")
+
+  before = copy player.state
+  asking = player.press(each("q", "?q", "eq"))
+  expect not player.session.has_quit()
+  for line in ["Quit?", "This day won't be saved.", "y yes   n no"] { expect asking.contains(line) }
+  expect not asking.contains("End the day?") and not asking.contains("Press Enter to play.")
+  expect player.press("qlce?r \r\t") == asking and not player.session.has_quit()
+
+  expect player.press(each("n", "\x1b")) == playing and player.state == before
+  _ = player.press("qy")
+  expect player.session.has_quit()
+}
+
+test "q asks only from the day's first turn until it's over" {
+  (keys, asks) = each(
+    ("", false),
+    ("h", false),
+    ("llklllkhpcey", false),
+    ("llklllkhpcey?", false),
+    ("teyr", false),
+    ("teyn", false),
+    ("t", true),
+    ("l", true),
+    (" ", true),
+  )
+
+  var player = Player(62)
+  text = player.press("{keys}q")
+  expect player.session.has_quit() == not asks and text.contains("Quit?") == asks
+}
+
+test "q quits at once while the terminal is too small, whatever was open" {
+  var player = Player(62)
+  _ = player.press(each("l", "l?", "le", "lq"))
+  player.session.resize(each((79, 24), (80, 23)))
+  expect player.press("y").contains("at least 80 by 24")
+  expect not player.session.has_quit()
+  _ = player.press("q")
+  expect player.session.has_quit()
+}
+
+// This draws from the keys that each screen listens for, so it covers any that's added later.
+test "no key throws away a day that's under way, but a y that answers Quit?" (number: u32) {
+  var player = Player(number), rng = random.new(number)
+  var text = player.look()
+  for _ in 0..100 {
+    (day, events) = (player.day(), player.session.active_events())
+    event = copy events[rng.below(events.size)]
+    player.session.advance(3s)
+    player.session.send_event(event)
+    was_asked = text.contains("This day won't be saved.")
+    text = player.look()
+
+    if day != Game.new(day.house) and day.ending is none {
+      expect player.session.has_quit() == (was_asked and event == :key(:char('y'), :plain))
+      expect player.day().minutes >= day.minutes
+    }
+
+    if was_asked { expect player.day() == day }
+    if player.session.has_quit() { return }
   }
 }

@@ -49,6 +49,26 @@ fn last_screen() -> tui.Frame {
   screen.frame(0)
 }
 
+test "Escape and ? each close the help, and mansion 0 comes after the last" {
+  run_as_written()
+  (keys, is_help_open, shown) = each(
+    ("", false, "No. 4294967295"),
+    ("?", true, "Before the Wrecking Ball"),
+    ("??", false, "No. 4294967295"),
+    ("??eyn", false, " No. 0 "),
+    ("??eyn", false, "Careful Hob says there's £1,360 in this house"),
+  )
+
+  Env.arguments = ["-m", "4294967295"]
+  Stdin.after(1s, "\x1b")
+  for at, key in keys.char_list() { Stdin.after(2s + 1s * at, "{key}") }
+  Stdin.after(10s, "\x03")
+  _ = main()
+
+  text = last_screen().text()
+  expect text.contains("Press Enter to play.") == is_help_open and text.contains(shown)
+}
+
 test "with NO_COLOR set, the picture still shows the three gold pieces" {
   run_as_written()
   Env.vars["NO_COLOR"] = "1"

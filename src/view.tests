@@ -4,6 +4,25 @@ import ./moves { played }
 import ./player { Player, screen_after }
 import ./sketch { house_of, weakened }
 
+// ## A whole day
+
+test "a prop in a gold pillar's place beats Careful Hob in mansion 30" {
+  var player = Player(30)
+  for (keys, shown) in [
+    ("", "Careful Hob says there's £615 in this house, and no more. Prove him wrong."),
+    ("llt", "Here: marble pillar, £675, weighs 9. It carries 55, and can take 71."),
+    ("p", "The marble pillar comes free."),
+    ("", "CREAK! 2 pieces marked ! will break after your move, unless eased."),
+    ("b", "The creaking stops."),
+    ("", "Here: prop. It carries 47, and can take 55."),
+    ("c", "8:30 of 18:00  Haul 0/10 £0  Props 2  Cart £675"),
+    ("ey", "Cart £675, less £40 for props. Your profit is £635."),
+    ("", "You beat Careful Hob by £20. You saved 1 of the 3 gold pieces."),
+  ] {
+    expect player.press(keys).contains(shown)
+  }
+}
+
 // ## The keys and the help
 
 test "each key takes the action that README.md gives it" {
@@ -43,8 +62,48 @@ test "walking and tapping take time, and tell her about the wall" {
   expect screen_after("lt").contains("8:05") and screen_after("lt").contains("It carries")
 }
 
+test "a hollow pillar rings hollow, and a second tap is refused" {
+  var player = Player(9)
+  tapped = player.press("llt")
+  expect tapped.starts_with("8:06") and tapped.contains("Tok, tok. It rings hollow.")
+  expect tapped.contains("Here: marble pillar, £130, weighs 9. It holds nothing up.")
+
+  again = player.press("t")
+  expect again.starts_with("8:06")
+    and again.contains("There's nothing new to learn by tapping here.")
+}
+
+test "in an empty bay, a tap, a prop, a pry and a wait each say what they did" {
+  var player = Player(7)
+  for (keys, time, said) in [
+    ("llt", "8:06", "You sound the timbers, and chalk up what they can spare."),
+    ("", "8:06", "Overhead: oak beam, £30, weighs 4. It carries 7, and can take 35."),
+    ("b", "8:11", "You wedge a prop under the ceiling."),
+    ("p", "8:16", "You take the prop back."),
+    (" ", "8:17", "You stand and listen."),
+  ] {
+    text = player.press(keys)
+    expect text.starts_with(time) and text.contains(said)
+  }
+}
+
 test "a refusal is explained, and takes no time" {
   expect screen_after("k").contains("There's no staircase") and screen_after("k").contains("8:00")
+}
+
+test "a step, a prop or a pry that's refused gives its own reason" {
+  (mansion, keys, time, said) = each(
+    (7, "h", "8:00", "You can't go that way."),
+    (7, "hb", "8:00", "There's nothing overhead to prop up."),
+    (7, "hbp", "8:00", "There's nothing here to pry loose."),
+    (7, "hbplb", "8:01", "A prop needs an empty bay."),
+    (62, "llkhh", "8:06", "There's no floor that way."),
+    (0, "lllllllllkhhhhhhh", "8:18", "Those slates are too steep to walk on."),
+    (58, "lllblbllblb", "8:22", "You have no props left."),
+  )
+
+  text = screen_after(keys, u32(mansion))
+  expect text.starts_with(time) and text.contains(said)
 }
 
 test "the help fits the screen, and holds the game still" {
@@ -79,6 +138,13 @@ test "a small terminal asks for more room, and takes no turns" {
 
   var roomy = Player(size: (200, 60))
   expect roomy.press("l").contains("8:01")
+}
+
+test "the game is in the middle of a larger terminal" {
+  var player = Player(size: (100, 30))
+  lines = player.look().lines()
+  expect lines[..3].all(line => line.is_blank())
+  expect lines[3].starts_with(" ".repeat(10) + "8:00 of 18:00")
 }
 
 fn header(day: Game) -> Frame {
@@ -527,6 +593,14 @@ test "the reckoning shows the cart, the forfeit, the deposits and what's left" {
   expect screen_after("lphllbey")
     .contains("Cart £60, less half (£30), less £40 for props. Your profit is -£10.")
   expect screen_after("lphllbhhey").contains("Cart £60, less £40 for props. Your profit is £20.")
+}
+
+test "ending the day under a creak takes no time, and still brings the collapse down" {
+  text = screen_after("lllpey", mansion: 0)
+  expect text.starts_with("8:18")
+  expect text.contains("CRASH! 5 pieces come down, and £210 is smashed.")
+  expect text.contains("You're dug out, and the doctor takes his fee.")
+  expect text.contains("Cart £0. Your profit is £0.")
 }
 
 test "the day begins with the rival's profit, and is judged against it" {

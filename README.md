@@ -158,6 +158,7 @@ mansion is fully supported is checked each time one is built.
 | piece, house, collapse, loads | The structure: what holds what up, what it carries and what falls |
 | shares | Which piece carries what, as the claims state it |
 | mansion | The generator |
+| action, stepping | What the salvager can do, and where a step leads |
 | game | The rules of a turn |
 | walk | The walk back to the cart, a turn at a time |
 | route, forecast, rival | What can be worked out from a game |

@@ -1,5 +1,6 @@
 // The state of the interface: the day that's being played, and what's being said about it.
-import ./game { Action, Game }
+import ./action { Action }
+import ./game { Game }
 import ./house { Place }
 import ./loads
 import ./mansion

@@ -1,7 +1,9 @@
 // What the salvager can work out before she acts.
-import ./game { Action, Game }
+import ./action { Action }
+import ./game { Game }
 import ./house { House, Place, Spot }
 import ./loads { Visitor }
+import ./stepping { can_stand }
 
 part waiting
 
@@ -85,7 +87,7 @@ pub fn dangerous_spots(state: Game) -> List<Spot> {
 
   ruined = state.house.after_breaking(creaking)
   var spots = house.all_spots()
-    .filter(spot => game.can_stand(state.house, spot) and game.is_struck(state.house, ruined, spot))
+    .filter(spot => can_stand(state.house, spot) and game.is_struck(state.house, ruined, spot))
   for at, action in Action.all {
     invariant every tried in Action.all[..at] {
       if injury(state, tried) returns some(spot) { spots.has(spot) }
@@ -135,14 +137,14 @@ pub fn spreads_to(state: Game, spot: Spot) -> Bool {
 pub fn threatened_spots(state: Game) -> List<Spot> {
   // She can wait out the collapse in a room that has neither mark, and can't in faint dust.
   claim every spot: Spot {
-    if game.can_stand(state.house, spot) and not dangerous_spots(state).has(spot) {
+    if can_stand(state.house, spot) and not dangerous_spots(state).has(spot) {
       is_borne_out(result.has(spot), state, spot)
     }
   }
 
   // There's none without a creak, or where she couldn't stand, and no room has both marks.
   claim every spot in result {
-    game.can_stand(state.house, spot)
+    can_stand(state.house, spot)
       and not dangerous_spots(state).has(spot)
       and any place: Place { state.creaks(place) }
   }
@@ -152,6 +154,6 @@ pub fn threatened_spots(state: Game) -> List<Spot> {
   if creaking.is_empty() { return [] }
   dangerous = dangerous_spots(state)
   house.all_spots().filter(spot => {
-    game.can_stand(state.house, spot) and not dangerous.has(spot) and spreads_to(state, spot)
+    can_stand(state.house, spot) and not dangerous.has(spot) and spreads_to(state, spot)
   })
 }

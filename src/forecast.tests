@@ -82,7 +82,7 @@ test "in any ruin, no move that ends in a room with no dust is hurt" (seed: Int)
 fn wrecked_by_waiting(state: Game) -> List<Spot> {
   later = played(state, ".").house
   house.all_spots().filter(spot => {
-    game.can_stand(state.house, spot)
+    can_stand(state.house, spot)
       and (not later.has_floor(spot) or later.room(spot).rubble != state.house.room(spot).rubble)
   })
 }

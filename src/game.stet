@@ -1,8 +1,10 @@
 // One day's salvage. Each action is one turn, however many minutes it takes.
-import ./house { Bay, House, Level, Part, Place, Spot, bay_count, ceiling_at, upright_at }
+import ./action { Action, Refusal }
+import ./house { House, Level, Part, Place, Spot, bay_count, ceiling_at, upright_at }
 import ./loads { Loads, Visitor }
 import ./piece { Piece }
-import ./route
+import ./route { Route }
+import ./stepping { leads_to }
 
 pub const day_minutes = 600
 
@@ -18,44 +20,7 @@ pub const prop = Piece { kind: :prop, strength: 55 }
 
 pub const heaviest_salvager = own_weight + max_haul + prop_count * prop.kind.weight
 
-pub type Action =
-  | left
-  | right
-  | up
-  | down
-  | tap
-  | pry
-  | set_prop
-  | put_down
-  | winch
-  | gather
-  | wait
-  | leave
-
 pub type Ending = drove_off | caught_indoors | hurt
-
-// Why an action can't be taken. A refused action takes no time, and isn't a turn.
-pub table Refusal | message: Str {
-  day_over        | "The day is over."
-  no_floor        | "There's no floor that way."
-  edge            | "You can't go that way."
-  roof            | "Those slates are too steep to walk on."
-  no_stairs       | "There's no staircase to take here."
-  nothing_to_pry  | "There's nothing here to pry loose."
-  too_heavy       | "You can't carry that as well. Take your haul to the cart."
-  pinned          | "It's pinned: something has nothing else to rest on."
-  no_props        | "You have no props left."
-  no_room         | "A prop needs an empty bay."
-  no_ceiling      | "There's nothing overhead to prop up."
-  nothing_to_tap  | "There's nothing new to learn by tapping here."
-  no_haul         | "You have no haul."
-  nowhere_lower   | "There's nowhere lower than this."
-  out_of_reach    | "You couldn't get to your haul down there."
-  no_stack        | "There's no stack here."
-  at_cart         | "You're already at the cart."
-  no_way_out      | "There's no way to the cart from here."
-  into_dust       | "The way to the cart leads into the dust."
-}
 
 pub type Game {
   pub readonly house: House,
@@ -158,57 +123,8 @@ pub fn Game.target(self) -> Place {
   Place { spot: @spot, part }
 }
 
-// She can stand on any floor that isn't a roof.
-pub fn can_stand(building: House, spot: Spot) -> Bool {
-  spot.level == 0
-    or (building.piece(ceiling_at(spot.level - 1, spot.bay)) is some(floor)
-      and floor.kind is not :roof)
-}
-
-// Whether `to` is the next room that way, with a floor for her and any stairs that she needs.
-pub spec fn leads_to(building: House, from: Spot, action: Action, to: Spot) -> Bool {
-  (rise, across) = (to.level - from.level, to.bay - from.bay)
-  can_stand(building, to) and match action {
-    :left => rise == 0 and across == -1
-    :right => rise == 0 and across == 1
-    :up => rise == 1 and across == 0 and building.room(from).upright?.kind == :stairs
-    :down => rise == -1 and across == 0 and building.room(to).upright?.kind == :stairs
-    else => false
-  }
-}
-
-// Where one step leads from `from`.
-pub fn step(building: House, from: Spot, action: Action) -> Spot {
-  claim if succeeds { building.has_floor(result) }
-  claim every to: Spot {
-    leads_to(building, from, action, to) == (succeeds and result == to)
-  }
-
-  (up, right) = match action {
-    :left => (0, -1)
-    :right => (0, 1)
-    :up => (1, 0)
-    :down => (-1, 0)
-    else => panic("only a step leads anywhere")
-  }
-
-  level = Level.of(from.level + up) else fail Refusal.no_stairs
-  bay = Bay.of(from.bay + right) else fail Refusal.edge
-  to = Spot { level, bay }
-  if up != 0 and building.storeys[min(level, from.level)][bay].upright?.kind != :stairs {
-    fail Refusal.no_stairs
-  }
-
-  if not building.has_floor(to) { fail Refusal.no_floor }
-  if not can_stand(building, to) { fail Refusal.roof }
-  to
-}
-
-// Stairs take longer than a floor, and a haul or a heap of rubble slows her down.
-pub fn step_minutes(building: House, from: Spot, to: Spot, is_hauling: Bool) -> Size {
-  walking = if from.level == to.level { 1 } else { 3 }
-  walking * (if is_hauling { 2 } else { 1 }) + building.room(to).rubble / 4
-}
+// The way back to the cart, or none if she's cut off.
+pub fn Game.way_out(self) -> Route? { route.routes(@house, @spot, not @haul.is_empty()).get(yard) }
 
 const tap_minutes = 4
 pub const pry_minutes = 15
@@ -219,8 +135,8 @@ const gather_minutes = 1
 const wait_minutes = 1
 
 fn Game.walk(edit self, action: Action) {
-  to = step(@house, @spot, action)
-  @minutes += step_minutes(@house, @spot, to, not @haul.is_empty())
+  to = stepping.step(@house, @spot, action)
+  @minutes += stepping.step_minutes(@house, @spot, to, not @haul.is_empty())
   @spot = to
   if to == yard { @cart.append(replace(edit @haul, [])) }
 }

@@ -1,10 +1,11 @@
 import random
 import ./forecast
-import ./house { ceiling_at, upright_at }
+import ./house { Bay, ceiling_at, upright_at }
 import ./mansion
 import ./moves { played, waited_out }
 import ./piece { Kind }
 import ./sketch { house_of, ruin, stacked, stacked_ruin, storeys_of, weakened }
+import ./stepping { can_stand }
 
 fn cottage() -> Game {
   Game.new(house_of([

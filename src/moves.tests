@@ -1,5 +1,6 @@
 // Lets a test write a day's actions as letters.
-import ./game { Action, Game }
+import ./action { Action }
+import ./game { Game }
 
 table action_of(letter: u8) -> Action {
   '<'  => :left

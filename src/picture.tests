@@ -1,10 +1,11 @@
 import random
 import extra/tui { Display, Modes, Pane }
-import ./game { Action }
+import ./action { Action }
 import ./house { House, ceiling_at, upright_at }
 import ./moves { played, waited_out }
 import ./rival
 import ./sketch { house_of, ruin, stacked, stacked_ruin, storeys_of, weakened }
+import ./stepping { can_stand }
 import ./words
 
 // The ground floor's first five bays, from its ceiling down.
@@ -202,7 +203,7 @@ test "faint dust marks the rooms that a collapse will spread to" {
 
   dusty = Spot { level: 0, bay: 3 }
   others = house.all_spots()
-    .filter(spot => game.can_stand(state.house, spot) and spot != dusty and spot != game.yard)
+    .filter(spot => can_stand(state.house, spot) and spot != dusty and spot != game.yard)
   expect rooms_marked(state, ':') == [dusty]
   expect rooms_marked(state, '.') == others and others.size == 34 and others.has(state.spot)
 }

@@ -2,7 +2,8 @@
 //
 // He needs no tapping, and he plays by the game's own rules. But he looks only one piece ahead,
 // never sets a prop and leaves alone anything that would creak.
-import ./game { Action, Game }
+import ./action { Action }
+import ./game { Game }
 import ./route
 
 // A walk to one piece, and the prying of it.
@@ -22,7 +23,7 @@ fn quietly(start: Game, actions: [Action]) -> Game? {
 // Every errand that's in reach, with the best paid first.
 fn errands(state: Game) -> List<Errand> {
   homeward = route.routes(state.house, game.yard, true)
-  minutes_out = route.way_out(state)?.minutes else panic("he always keeps a way out")
+  minutes_out = state.way_out()?.minutes else panic("he always keeps a way out")
   var found = List<Errand>()
   for spot, way in route.routes(state.house, state.spot, not state.haul.is_empty()) {
     room = state.house.room(spot)
@@ -35,7 +36,7 @@ fn errands(state: Game) -> List<Errand> {
   found.sorted_by(errand => -errand.pounds_an_hour)
 }
 
-fn back_at_cart(state: Game) -> Game? { quietly(state, (try route.way_out(state)).steps) }
+fn back_at_cart(state: Game) -> Game? { quietly(state, (try state.way_out()).steps) }
 
 fn after_best_errand(state: Game) -> Game? {
   for errand in errands(state) {

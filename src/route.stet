@@ -1,6 +1,7 @@
 // Finds the way from one room to another.
-import ./game { Action, Game }
+import ./action { Action }
 import ./house { House, Spot }
+import ./stepping
 
 pub data Route { steps: List<Action>, minutes: Int }
 
@@ -18,11 +19,11 @@ pub fn routes(building: House, from: Spot, is_hauling: Bool) -> Map<Spot, Route>
   var unexplored: List<Spot> = [from]
   while unexplored.pop() is some(spot) {
     for direction in directions {
-      next = game.step(building, spot, direction) catch _ { continue }
+      next = stepping.step(building, spot, direction) catch _ { continue }
       if found.has(next) { continue }
       var route = found.get(spot) else panic("a spot is found before it's explored")
       route.steps.push(direction)
-      route.minutes += game.step_minutes(building, spot, next, is_hauling)
+      route.minutes += stepping.step_minutes(building, spot, next, is_hauling)
       found[next] = route
       unexplored.push(next)
     }
@@ -33,9 +34,4 @@ pub fn routes(building: House, from: Spot, is_hauling: Bool) -> Map<Spot, Route>
 
 pub fn can_walk(building: House, from: Spot, to: Spot) -> Bool {
   routes(building, from, false).has(to)
-}
-
-// The way back to the cart, or none if she's cut off.
-pub fn way_out(state: Game) -> Route? {
-  routes(state.house, state.spot, not state.haul.is_empty()).get(game.yard)
 }

@@ -1,3 +1,4 @@
+import ./game { Game }
 import ./house { ceiling_at, upright_at }
 import ./moves { played }
 import ./sketch { house_of, ruin }
@@ -6,7 +7,7 @@ fn manor() -> Game { Game.new(house_of([" ^^^^^", " W   G", " =====", " WS hW"])
 
 test "the way out takes as long as it says" {
   laden = played(manor(), ">>^>>>p")
-  way = way_out(laden) else panic("the stairs are standing")
+  way = laden.way_out() else panic("the stairs are standing")
   expect way.steps == [:left, :left, :left, :down, :left, :left]
   expect played(laden, "<<<v<<").minutes == laden.minutes + way.minutes
 }

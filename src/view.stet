@@ -2,10 +2,10 @@
 import colors { ColorSupport }
 import extra/term_ui as ui
 import extra/tui { Frame, Key, Style }
+import ./action { Action }
 import ./app { App }
-import ./game { Action, Ending, Game }
+import ./game { Ending, Game }
 import ./picture { alarm, amber, gold }
-import ./route
 import ./words { clock, pounds }
 
 const columns = picture.columns
@@ -166,7 +166,7 @@ fn screen(state: App, palette: ColorSupport) -> Frame {
 }
 
 fn draw_header(edit frame: Frame, day: Game) {
-  way_out = route.way_out(day)
+  way_out = day.way_out()
   is_late = day.minutes + (way_out?.minutes else 0) >= game.day_minutes - late_minutes
   frame.put(0, 0, "{clock(day.minutes)}", Style {
     color: if is_late { alarm } else { :usual },

@@ -2,6 +2,7 @@ import random
 import ./house { Spot, upright_at }
 import ./moves { played }
 import ./player { Player, screen_after }
+import ./route
 import ./sketch { house_of, weakened }
 
 // ## A whole day

@@ -1,6 +1,7 @@
 // The walk back to the cart, which one key takes. Each of its steps is an ordinary turn.
+import ./action { Action, Refusal }
 import ./forecast
-import ./game { Action, Game, Refusal }
+import ./game { Game }
 import ./house { Place }
 import ./route
 
@@ -32,11 +33,11 @@ proof fn quiet_step(day: Game, step: Action) {
 fn must_stop(state: Game) -> Bool {
   claim result
     == (state.ending is not none
-      or route.way_out(state) is none
+      or state.way_out() is none
       or any place: Place { state.creaks(place) })
 
   creaking = state.creaking()
-  state.ending is not none or not creaking.is_empty() or route.way_out(state) is none
+  state.ending is not none or not creaking.is_empty() or state.way_out() is none
 }
 
 // A storey has one staircase, so a crash can cut her way out but can't change it for another.
@@ -52,11 +53,11 @@ pub fn to_cart(start: Game) -> Walk uses nothing {
 
   // She goes by the way out, and leaves off only for a creak, a lost way or the end of the day.
   claim if succeeds {
-    route.way_out(start) is some(way)
+    start.way_out() is some(way)
       and result.steps.is_prefix_of(way.steps)
       and (result.steps == way.steps
         or result.end.ending is not none
-        or route.way_out(result.end) is none
+        or result.end.way_out() is none
         or any place: Place { result.end.creaks(place) })
   }
 
@@ -75,7 +76,7 @@ pub fn to_cart(start: Game) -> Walk uses nothing {
 
   if start.ending is not none { fail Refusal.day_over }
   if start.spot == game.yard { fail Refusal.at_cart }
-  way = route.way_out(start) else fail Refusal.no_way_out
+  way = start.way_out() else fail Refusal.no_way_out
   if forecast.dangerous_spots(start).has(start.after_move(way.steps[0]).spot) {
     fail Refusal.into_dust
   }

@@ -2,6 +2,7 @@ import random
 import ./house { Spot }
 import ./mansion
 import ./moves { played }
+import ./stepping
 
 fn in_mansion(number: Int, letters: Str) -> Game {
   played(Game.new(mansion.build(number, game.heaviest_salvager)), letters)
@@ -64,15 +65,18 @@ test "she stops after a crash that starts another creak, or that cuts her off" {
   expect to_cart(in_mansion(2, ">>pb")).end == in_mansion(2, ">>pb<")
 
   cut_off = to_cart(in_mansion(231, ">>^>pb")).end
-  expect cut_off == in_mansion(231, ">>^>pb<") and route.way_out(cut_off) is none
+  expect cut_off == in_mansion(231, ">>^>pb<") and cut_off.way_out() is none
   expect cut_off.creaking().is_empty() and cut_off.ending is none
 }
 
 // A slow model: a player who takes one arrow at a time, and looks at the screen afresh after each.
 fn by_arrows(start: Game) -> Game {
   var current = start
-  while current.ending is none and route.way_out(current)?.steps is some([step, ..]) {
-    if forecast.dangerous_spots(current).has(game.step(current.house, current.spot, step)) { break }
+  while current.ending is none and current.way_out()?.steps is some([step, ..]) {
+    if forecast.dangerous_spots(current).has(stepping.step(current.house, current.spot, step)) {
+      break
+    }
+
     current = current.after(step)
     if not current.creaking().is_empty() { break }
   }
@@ -90,7 +94,7 @@ fn expect_an_ordinary_walk(start: Game) {
   expect walk.end == expected and walk.end.ending != :hurt
   if start.creaking().is_empty() { expect walk.end.house == start.house }
   if walk.end.spot == game.yard and walk.end.house == start.house {
-    expect route.way_out(start)?.minutes == walk.end.minutes - start.minutes
+    expect start.way_out()?.minutes == walk.end.minutes - start.minutes
   }
 }
 

@@ -1,6 +1,7 @@
 // What the game says about a turn, a piece and a day.
+import ./action { Action }
 import ./forecast
-import ./game { Action, Ending, Game }
+import ./game { Ending, Game }
 import ./house { House, Place }
 import ./mansion { prize_count, prize_price }
 import ./piece { Piece }

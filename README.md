@@ -159,7 +159,8 @@ mansion is fully supported is checked each time one is built.
 | shares | Which piece carries what, as the claims state it |
 | mansion | The generator |
 | action, stepping | What the salvager can do, and where a step leads |
-| game | The rules of a turn |
+| game | The state of a day, and the order of a turn |
+| work, stacks, answer, money | The parts of game: her actions, her stacks, the house's answer and her profit |
 | walk | The walk back to the cart, a turn at a time |
 | route, forecast, rival | What can be worked out from a game |
 | waiting | What comes of waiting out a collapse, as the claims state it |

@@ -6,6 +6,8 @@ import ./piece { Piece }
 import ./route { Route }
 import ./stepping { leads_to }
 
+part work, stacks, answer, money
+
 pub const day_minutes = 600
 
 // The cart stands in the yard, just outside the door.
@@ -89,29 +91,6 @@ pub fn Game.creaking(self) -> List<Place> {
   loads.overloaded(@house, @visitor())
 }
 
-pub fn Game.takings(self) -> Int { @cart.sum(piece => piece.price) }
-
-// A day that ends badly costs half of the takings. She keeps the odd pound.
-pub fn Game.forfeit(self) -> Int {
-  if @ending is none or @ending == :drove_off { 0 } else { @takings() / 2 }
-}
-
-pub fn Game.lost_deposits(self) -> Int { (prop_count - @props) * prop_deposit }
-
-pub fn Game.profit(self) -> Int {
-  spec earned = @cart.sum(piece => piece.price)
-  spec kept = result + (prop_count - @props) * prop_deposit
-
-  // Only the cart pays, and a bad ending leaves her half of it, rounded up.
-  claim if @ending is some(:hurt | :caught_indoors) {
-    earned <= 2 * kept <= earned + 1
-  } else {
-    kept == earned
-  }
-
-  @takings() - @forfeit() - @lost_deposits()
-}
-
 // Whether she can tell a piece's load and strength. Once she can, she follows them as they change.
 pub fn Game.knows(self, place: Place) -> Bool {
   @house.piece(place) is some(piece) and (piece.kind is :prop or @tapped.has(place))
@@ -126,140 +105,12 @@ pub fn Game.target(self) -> Place {
 // The way back to the cart, or none if she's cut off.
 pub fn Game.way_out(self) -> Route? { route.routes(@house, @spot, not @haul.is_empty()).get(yard) }
 
-const tap_minutes = 4
-pub const pry_minutes = 15
-const prop_minutes = 5
-const put_down_minutes = 1
-const winch_minutes = 4
-const gather_minutes = 1
-const wait_minutes = 1
-
-fn Game.walk(edit self, action: Action) {
-  to = stepping.step(@house, @spot, action)
-  @minutes += stepping.step_minutes(@house, @spot, to, not @haul.is_empty())
-  @spot = to
-  if to == yard { @cart.append(replace(edit @haul, [])) }
-}
-
-// A tap sounds the upright beside her, and the ceiling and the floor for a bay each way.
-fn Game.tap(edit self) {
-  Spot { level, bay } = @spot
-  var sounded: List<Place> = [upright_at(level, bay)]
-  for near in max(bay - 1, 0)..min(bay + 2, bay_count) {
-    sounded.push(ceiling_at(level, near))
-    if level > 0 { sounded.push(ceiling_at(level - 1, near)) }
-  }
-
-  sounded.retain(place => @house.piece(place) is not none and not @knows(place))
-  if sounded.is_empty() { fail Refusal.nothing_to_tap }
-  @tapped.extend(sounded)
-  @minutes += tap_minutes
-}
-
-fn Game.pry(edit self) {
-  place = @target()
-  piece = @house.piece(place) else fail Refusal.nothing_to_pry
-  is_prop = piece.kind is :prop
-  if not is_prop and @haul_weight() + piece.kind.weight > max_haul { fail Refusal.too_heavy }
-  @house = @house.with_piece(place, none) else fail Refusal.pinned
-  if is_prop {
-    @props += 1
-    @minutes += prop_minutes
-  } else {
-    @haul.push(piece)
-    @minutes += pry_minutes
-  }
-}
-
-fn Game.set_prop(edit self) {
-  room = @house.room(@spot)
-  if @props == 0 { fail Refusal.no_props }
-  if room.upright is not none { fail Refusal.no_room }
-  if room.ceiling is none { fail Refusal.no_ceiling }
-  @house = @house.with_piece(upright_at(@spot.level, @spot.bay), prop)
-    else panic("she's standing on the floor that the prop needs")
-  @props -= 1
-  @minutes += prop_minutes
-}
-
-// Moves her whole haul onto the stack in a room.
-fn Game.stack_haul(edit self, spot: Spot) {
-  proved require @house.has_floor(spot)
-
-  @house = @house.with_stack(spot, @house.room(spot).stack + replace(edit @haul, []))
-}
-
-fn Game.put_down(edit self) {
-  if @haul.is_empty() { fail Refusal.no_haul }
-  @stack_haul(@spot)
-  @minutes += put_down_minutes
-}
-
-// The rope goes through her own floor, and on down to the first one that's left.
-fn Game.winch(edit self) {
-  if @haul.is_empty() { fail Refusal.no_haul }
-  level = Level.of(@spot.level - 1) else fail Refusal.nowhere_lower
-  below = @house.landing(Spot { ..@spot, level })
-
-  // During a creak, shedding the weight may be worth the haul.
-  if @creaking().is_empty() and not route.can_walk(@house, @spot, below) {
-    fail Refusal.out_of_reach
-  }
-
-  @stack_haul(below)
-  @minutes += winch_minutes
-}
-
-// She takes the dearest piece that she can carry, and the lighter of two at one price.
-fn Game.gather(edit self) {
-  var stack = copy @house.room(@spot).stack
-  spare = max_haul - @haul_weight()
-  at = stack.find_max_by(piece => (piece.kind.weight <= spare, piece.price, -piece.kind.weight))
-    else fail Refusal.no_stack
-  if stack[at].kind.weight > spare { fail Refusal.too_heavy }
-  @haul.push(stack.remove(at))
-  @house = @house.with_stack(@spot, stack)
-  @minutes += gather_minutes
-}
-
-fn Game.end_day(edit self) {
-  @ending = if @spot == yard { :drove_off } else { :caught_indoors }
-}
-
 // Whether every piece that stands now is still in `later`, apart from one that `action` pries.
 pub spec fn Game.leaves_standing(self, action: Action, later: House) -> Bool {
   every place: Place {
     @house.piece(place) is none
       or (action is :pry and place == @target())
       or later.piece(place) == @house.piece(place)
-  }
-}
-
-// Whether this action would add to the stack in this room, or take from it.
-pub spec fn Game.handles_stack(self, action: Action, spot: Spot) -> Bool {
-  match action {
-    :put_down | :gather => spot == @spot
-    :winch => spot.bay == @spot.bay
-      and spot.level < @spot.level
-      and @house.has_floor(spot)
-      and every level in spot.level + 1..@spot.level {
-        not @house.has_floor(Spot { ..spot, level })
-      }
-    else => false
-  }
-}
-
-pub spec fn Game.can_carry(self, piece: Piece) -> Bool {
-  @haul.sum(carried => carried.kind.weight) + piece.kind.weight <= max_haul
-}
-
-// Whether she can carry this piece, and none in her stack that's dearer, or as dear and lighter.
-pub spec fn Game.prefers(self, piece: Piece) -> Bool {
-  @can_carry(piece) and every other in @house.room(@spot).stack {
-    if @can_carry(other) {
-      other.price < piece.price
-        or (other.price == piece.price and piece.kind.weight <= other.kind.weight)
-    }
   }
 }
 
@@ -397,107 +248,6 @@ pub fn Game.after_move(self, action: Action) -> Game {
   }
 
   next
-}
-
-// Whether a collapse took this room's floor away, or landed anything on it.
-pub fn is_struck(before: House, after: House, spot: Spot) -> Bool {
-  not after.has_floor(spot) or after.room(spot).rubble > before.room(spot).rubble
-}
-
-// The same in the words that the claims use, which speak of pieces and not of heaps.
-pub spec fn is_hit(before: House, after: House, spot: Spot) -> Bool {
-  not after.has_floor(spot) or house.is_under_a_fall(before, after, spot)
-}
-
-// Whether `ruined` is what's left once the pieces that are both strained and warned have broken.
-pub spec fn is_left(ruined: House, building: House, strained: [Place], warned: [Place]) -> Bool {
-  broken = strained.filter(place => warned.has(place))
-  broken.size <= 1 << 48
-    and building.after_breaking(broken) returns _
-    and building.after_breaking(broken) == ruined
-}
-
-// The house's part of a turn: those of the `warned` pieces that are still overloaded break.
-pub fn give_way(building: House, visitor: Visitor, warned: [Place]) -> House {
-  proved require building.has_floor(visitor.spot)
-  claim every place in warned {
-    not loads.is_overloaded(building, visitor.spot, visitor.weight, place)
-      or result.piece(place) is none
-  }
-
-  claim if every place in warned {
-    not loads.is_overloaded(building, visitor.spot, visitor.weight, place)
-  } {
-    result == building
-  }
-
-  claim is_left(result, building, loads.strained(building, visitor.spot, visitor.weight), warned)
-
-  building.after_breaking(loads.overloaded(building, visitor).filter(place => warned.has(place)))
-}
-
-// The game once the house has given way, which may hurt her.
-fn Game.after_collapse(self, warned: [Place]) -> Game {
-  claim if every place in warned { not @creaks(place) } {
-    result.house == @house and result.ending == @ending
-  }
-
-  claim every place: Place {
-    if not (warned.has(place) and @creaks(place)) and result.house.could_hold(place) {
-      result.house.piece(place) == @house.piece(place)
-    }
-  }
-
-  claim every place in warned { not @creaks(place) or result.house.piece(place) is none }
-  claim every place: Place {
-    @house.piece(place) is not none or result.house.piece(place) is none
-  }
-
-  claim result.ending == if is_hit(@house, result.house, @spot) { :hurt } else { @ending }
-  claim is_left(result.house, @house, loads.strained(@house, @spot, @salvager_weight()), warned)
-  claim is_struck(@house, result.house, @spot) == is_hit(@house, result.house, @spot)
-  claim every spot: Spot {
-    result.house.room(spot).stack
-      == if is_hit(@house, result.house, spot) { [] } else { @house.room(spot).stack }
-  }
-
-  claim result.cart == @cart and result.haul == @haul and result.props == @props
-  claim result.total_weight() == @total_weight()
-  claim @spot != yard or result.spot == yard
-  claim result.ending == :hurt or result.spot == @spot
-
-  ruined = give_way(@house, @visitor(), warned)
-
-  // A smashed stack only adds to a heap that a piece has landed on.
-  prove is_struck(@house, ruined, @spot) == is_hit(@house, ruined, @spot) by {
-    house.every_fall_has_weight(@house, ruined, @spot.level, @spot.bay)
-  }
-
-  prove every spot: Spot {
-    ruined.room(spot).stack
-      == if is_hit(@house, ruined, spot) { [] } else { @house.room(spot).stack }
-  } by {
-    house.every_fall_has_weight(@house, ruined, spot.level, spot.bay)
-  }
-
-  Game {
-    ..self,
-    house: ruined,
-    spot: ruined.landing(@spot),
-    ending: if is_struck(@house, ruined, @spot) { :hurt } else { @ending },
-  }
-}
-
-// Whether `next` is how the house answers a move that leaves it alone, and her at `spot`.
-pub spec fn Game.is_answered(self, spot: Spot, weight: Int, next: Game) -> Bool {
-  is_left(
-    next.house,
-    @house,
-    loads.strained(@house, spot, weight),
-    loads.strained(@house, @spot, @salvager_weight()),
-  )
-    and (next.ending == :hurt) == is_struck(@house, next.house, spot)
-    and (next.ending == :hurt or (next.spot == spot and next.salvager_weight() == weight))
 }
 
 // The game after one turn: she moves, and then whatever was creaking and is still overloaded

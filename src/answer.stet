@@ -90,6 +90,69 @@ fn Game.after_collapse(self, warned: [Place]) -> Game {
   }
 }
 
+// ## The rules
+
+pub proof fn she_always_gets_a_warning(day: Game, action: Action) {
+  // A piece that wasn't creaking doesn't break. It falls only if it has nothing left to rest on.
+  claim if day.after(action) returns next {
+    every place: Place {
+      if not day.creaks(place) and next.house.could_hold(place) {
+        next.house.piece(place) == day.after_move(action).house.piece(place)
+      }
+    }
+  }
+
+  // With no creak to warn her, she isn't hurt, and no piece goes but the one that she pries.
+  claim if day.after(action) returns next and every place: Place { not day.creaks(place) } {
+    next.ending != :hurt and day.leaves_standing(action, next.house)
+  }
+
+  a_creaking_piece_breaks_unless_eased(day, action)
+  only_a_pry_or_a_prop_changes_a_piece(day, action)
+}
+
+pub proof fn a_creaking_piece_breaks_unless_eased(day: Game, action: Action) {
+  // A creak is no bluff.
+  claim if day.after(action) returns next {
+    every place: Place {
+      if day.creaks(place) and day.after_move(action).creaks(place) {
+        next.house.piece(place) is none
+      }
+    }
+  }
+
+  // A piece that she eased in time doesn't break.
+  claim if day.after(action) returns next {
+    every place: Place {
+      if not day.after_move(action).creaks(place) and next.house.could_hold(place) {
+        next.house.piece(place) == day.after_move(action).house.piece(place)
+      }
+    }
+  }
+
+  // If she eased them all, nothing falls and she isn't hurt.
+  claim if day.after(action) returns next and every place: Place {
+    not (day.creaks(place) and day.after_move(action).creaks(place))
+  } {
+    next.house == day.after_move(action).house and next.ending != :hurt
+  }
+}
+
+pub proof fn only_a_hit_hurts_her(day: Game, action: Action) {
+  claim if day.after_move(action) returns moved { moved.ending != :hurt }
+
+  // She's hurt if her floor goes or a piece comes down in her room, and not otherwise.
+  claim if day.after(action) returns next {
+    (next.ending == :hurt)
+      == is_hit(day.after_move(action).house, next.house, day.after_move(action).spot)
+  }
+
+  // If she isn't, the collapse leaves her where her move did.
+  claim if day.after(action) returns next and next.ending != :hurt {
+    next.spot == day.after_move(action).spot
+  }
+}
+
 // Whether `next` is how the house answers a move that leaves it alone, and her at `spot`.
 pub spec fn Game.is_answered(self, spot: Spot, weight: Int, next: Game) -> Bool {
   is_left(
@@ -100,4 +163,16 @@ pub spec fn Game.is_answered(self, spot: Spot, weight: Int, next: Game) -> Bool 
   )
     and (next.ending == :hurt) == is_struck(@house, next.house, spot)
     and (next.ending == :hurt or (next.spot == spot and next.salvager_weight() == weight))
+}
+
+// After a step or a wait, what falls depends only on the house, what creaked, and her room and
+// weight. That's how the faint dust can foresee it.
+pub proof fn a_collapse_can_be_foreseen(day: Game, action: Action) {
+  claim if day.after(action) returns next and action is :wait {
+    day.is_answered(day.spot, day.salvager_weight(), next)
+  }
+
+  claim if day.after(action) returns next and action is :left | :right | :up | :down {
+    day.is_answered(day.after_move(action).spot, day.after_move(action).salvager_weight(), next)
+  }
 }

@@ -44,6 +44,8 @@ pub fn of_prying(state: Game) -> Forecast {
   }
 
   if not state.knows(state.target()) { return :untapped }
+  proof game.a_creaking_piece_breaks_unless_eased(state, :pry)
+  proof game.only_a_pry_or_a_prop_changes_a_piece(state, :pry)
   pried = state.after_move(:pry)
   (warned, creaking) = (state.creaking(), pried.creaking())
   if creaking.any(place => warned.has(place)) { return :collapse }

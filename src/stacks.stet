@@ -45,6 +45,8 @@ fn Game.gather(edit self) {
   @minutes += gather_minutes
 }
 
+// ## The rules
+
 // Whether this action would add to the stack in this room, or take from it.
 pub spec fn Game.handles_stack(self, action: Action, spot: Spot) -> Bool {
   match action {
@@ -59,8 +61,52 @@ pub spec fn Game.handles_stack(self, action: Action, spot: Spot) -> Bool {
   }
 }
 
-pub spec fn Game.can_carry(self, piece: Piece) -> Bool {
-  @haul.sum(carried => carried.kind.weight) + piece.kind.weight <= max_haul
+// Unless something is creaking, she can winch only to a room that she could walk to.
+pub spec fn Game.can_winch(self) -> Bool {
+  @haul.size > 0 and @spot.level > 0 and every spot: Spot {
+    if @handles_stack(:winch, spot) and every place: Place { not @creaks(place) } {
+      route.can_walk(@house, @spot, spot)
+    }
+  }
+}
+
+pub spec fn Game.can_gather(self) -> Bool {
+  any piece in @house.room(@spot).stack { @can_carry(piece) }
+}
+
+pub proof fn a_stack_stays_as_she_left_it(day: Game, action: Action) {
+  // She leaves every stack as it is, but for the one that she handles.
+  claim if day.after_move(action) returns moved {
+    every spot: Spot {
+      day.handles_stack(action, spot) or moved.house.room(spot).stack == day.house.room(spot).stack
+    }
+  }
+
+  // A stack is smashed whole if the collapse hits its room, and is otherwise as her move left it.
+  claim if day.after(action) returns next {
+    every spot: Spot {
+      next.house.room(spot).stack
+        == if is_hit(day.after_move(action).house, next.house, spot) {
+          []
+        } else {
+          day.after_move(action).house.room(spot).stack
+        }
+    }
+  }
+}
+
+pub proof fn she_stacks_her_whole_haul(day: Game, action: Action) {
+  // It joins the stack that she handles, and her props stay with her.
+  claim if day.after_move(action) returns moved and action is :put_down | :winch {
+    moved.haul.size == 0
+      and moved.cart == day.cart
+      and moved.props == day.props
+      and every spot: Spot {
+        if day.handles_stack(action, spot) {
+          moved.house.room(spot).stack == day.house.room(spot).stack + day.haul
+        }
+      }
+  }
 }
 
 // Whether she can carry this piece, and none in her stack that's dearer, or as dear and lighter.
@@ -70,5 +116,35 @@ pub spec fn Game.prefers(self, piece: Piece) -> Bool {
       other.price < piece.price
         or (other.price == piece.price and piece.kind.weight <= other.kind.weight)
     }
+  }
+}
+
+// Gathering moves one piece from her stack to her haul.
+pub proof fn she_gathers_the_dearest_that_fits(day: Game) {
+  spec stack = day.house.room(day.spot).stack
+  claim if day.after_move(:gather) returns moved {
+    moved.cart == day.cart and moved.props == day.props and any at, piece in stack {
+      day.prefers(piece)
+        and moved.haul == day.haul + [piece]
+        and moved.house.room(day.spot).stack == stack.without(at)
+    }
+  }
+}
+
+pub proof fn putting_down_and_gathering_change_no_load(day: Game, action: Action, place: Place) {
+  claim if day.after_move(action) returns moved and action is :put_down | :gather {
+    loads.load_on(moved.house, moved.spot, moved.salvager_weight(), place)
+      == loads.load_on(day.house, day.spot, day.salvager_weight(), place)
+  }
+
+  if day.after_move(action) returns moved and action is :put_down | :gather {
+    loads.at_her_feet(
+      day.house,
+      moved.house,
+      day.spot,
+      day.salvager_weight(),
+      moved.salvager_weight(),
+      place,
+    )
   }
 }

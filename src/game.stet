@@ -45,6 +45,8 @@ pub fn Game.is_under_way(self) -> Bool { @minutes > 0 and @ending is none }
 
 pub fn Game.haul_weight(self) -> Int { @haul.sum(piece => piece.kind.weight) }
 
+fn Game.has_room_for(self, piece: Piece) -> Bool { @haul_weight() + piece.kind.weight <= max_haul }
+
 pub spec fn Game.salvager_weight(self) -> Int {
   own_weight + @haul.sum(piece => piece.kind.weight) + @props * prop.kind.weight
 }
@@ -148,9 +150,7 @@ pub fn Game.after(self, action: Action) -> Game uses nothing {
   }
 
   warned = @creaking()
-  moved = @after_move(action)
-
-  var next = moved.after_collapse(warned)
+  var next = @after_move(action).after_collapse(warned)
   if next.ending is none and next.minutes >= day_minutes { next.end_day() }
   next
 }
@@ -160,7 +160,7 @@ pub spec fn Game.total_weight(self) -> Int {
   @house.weight() + @salvager_weight() + @cart.sum(piece => piece.kind.weight)
 }
 
-// That holds whether it's pried, carried, set down or smashed.
+// A piece weighs the same whether it's pried, carried, set down or smashed.
 pub proof fn no_weight_is_lost_or_made_up(day: Game, action: Action) {
   claim if day.after_move(action) returns moved { moved.total_weight() == day.total_weight() }
   claim if day.after(action) returns next { next.total_weight() == day.total_weight() }

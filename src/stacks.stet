@@ -36,10 +36,10 @@ fn Game.winch(edit self) {
 // She takes the dearest piece that she can carry, and the lighter of two at one price.
 fn Game.gather(edit self) {
   var stack = copy @house.room(@spot).stack
-  spare = max_haul - @haul_weight()
-  at = stack.find_max_by(piece => (piece.kind.weight <= spare, piece.price, -piece.kind.weight))
-    else fail Refusal.no_stack
-  if stack[at].kind.weight > spare { fail Refusal.too_heavy }
+  if stack.is_empty() { fail Refusal.no_stack }
+  fitting = stack.filter(piece => @has_room_for(piece))
+  best = fitting.max_by(piece => (piece.price, -piece.kind.weight)) else fail Refusal.too_heavy
+  at = stack.find(best) else panic("it came from this stack")
   @haul.push(stack.remove(at))
   @house = @house.with_stack(@spot, stack)
   @minutes += gather_minutes

@@ -32,7 +32,7 @@ fn Game.pry(edit self) {
   place = @target()
   piece = @house.piece(place) else fail Refusal.nothing_to_pry
   is_prop = piece.kind is :prop
-  if not is_prop and @haul_weight() + piece.kind.weight > max_haul { fail Refusal.too_heavy }
+  if not is_prop and not @has_room_for(piece) { fail Refusal.too_heavy }
   @house = @house.with_piece(place, none) else fail Refusal.pinned
   if is_prop {
     @props += 1

@@ -1,5 +1,6 @@
 import ./house { ceiling_at, upright_at }
 import ./loads { Loads, Visitor }
+import ./moves { gallery }
 import ./sketch { house_of, weakened }
 
 // The beam in bay 3 creaks under her, and still does when she's one bay further on.
@@ -46,8 +47,7 @@ test "the same key answers a creak after a pause, or at the second try" {
 
 // The wall in bay 5 creaks once the window is out, and the beam in bay 2 once that wall has gone.
 fn at_the_window() -> App {
-  gallery = weakened(house_of([" ======", " S G W"]), upright_at(0, 5), 18)
-  building = weakened(gallery, ceiling_at(0, 2), 19)
+  building = weakened(gallery(upright_at(0, 5), 18).house, ceiling_at(0, 2), 19)
   var state = App { number: 0, game: Game.new(building), rival_profit: 0, message: "" }
   for _ in 0..3 { state.act(:right, 0s) }
   state

@@ -1,13 +1,7 @@
 import random
 import ./house { Bay, ceiling_at, upright_at }
-import ./mansion
-import ./moves { played }
+import ./moves { gallery, in_mansion, played }
 import ./sketch { house_of, ruin, stacked_ruin, weakened }
-
-// The wall in bay 5 carries 15, or 19 without the window.
-fn gallery(weak: Place, strength: Size) -> Game {
-  Game.new(weakened(house_of([" ======", " S G W"]), weak, strength))
-}
 
 test "a forecast names only what she has tapped" {
   start = gallery(upright_at(0, 5), 18)
@@ -58,7 +52,7 @@ test "dust falls under every creak, however far from her" {
 }
 
 test "dust falls where her own pry would bring a collapse down on her" {
-  day = played(Game.new(mansion.build(639, game.heaviest_salvager)), ">>>p>")
+  day = in_mansion(639, ">>>p>")
   expect played(day, "p").ending == :hurt and played(day, ".").ending is none
   expect dangerous_spots(day).has(day.spot)
   expect not dangerous_spots(day).has(played(day, ">").spot)
@@ -91,7 +85,7 @@ test "on every floor, dust falls just where waiting or her own pry would do harm
   number: u32,
   bay: Bay,
 ) {
-  start = Game.new(mansion.build(number, game.heaviest_salvager))
+  start = in_mansion(number)
   var current = played(start, ">".repeat(bay) + "p") catch _ { return }
   while current.ending is none and not current.creaking().is_empty() {
     var expected = Set.of(wrecked_by_waiting(current))

@@ -1,8 +1,7 @@
 import random
 import ./forecast
 import ./house { Bay, ceiling_at, upright_at }
-import ./mansion
-import ./moves { played, waited_out }
+import ./moves { gallery, in_mansion, played, waited_out }
 import ./piece { Kind }
 import ./sketch { house_of, ruin, stacked, stacked_ruin, storeys_of, weakened }
 import ./stepping { can_stand }
@@ -86,11 +85,6 @@ test "the crew comes at dusk, and a step that's begun before then is finished" {
   expect late.minutes == 599 and late.ending is none
   expect played(late, ".").ending == :caught_indoors and played(late, ".").profit() == 0
   expect played(late, "<").ending == :drove_off and played(late, "<").profit() == 100
-}
-
-// The wall in bay 5 carries 15, or 19 without the window. With her props, she weighs 5.
-fn gallery(weak: Place, strength: Size) -> Game {
-  Game.new(weakened(house_of([" ======", " S G W"]), weak, strength))
 }
 
 test "an overloaded piece creaks for a turn, and then breaks" {
@@ -321,10 +315,6 @@ test "a haul that's winched onto a creaking floor is smashed with it, in the sam
   expect later.house.storeys[0][3].rubble == 4 + 5
 }
 
-fn in_mansion(number: Int, letters: Str) -> Game {
-  played(Game.new(mansion.build(number, heaviest_salvager)), letters)
-}
-
 fn stack_rooms(state: Game) -> List<(Int, Int)> {
   spots = house.all_spots().filter(spot => not state.house.room(spot).stack.is_empty())
   spots.map(spot => (Int(spot.level), Int(spot.bay)))
@@ -529,7 +519,7 @@ test "in any mansion, each piece goes where the model says, with a warning and n
   number: u32,
   spot: Spot,
 ) {
-  building = mansion.build(number, heaviest_salvager)
+  building = in_mansion(number).house
   expect_stacks_to_be_safe(Game { house: building, spot: building.landing(spot) }, number)
 }
 
@@ -553,7 +543,7 @@ fn settled(building: House) -> House { waited_out(Game.new(building)).house }
 
 // A mansion that has lost any one of its pieces, and all that came down after it.
 fn holed_mansion(number: Int) -> House {
-  whole = mansion.build(number, heaviest_salvager)
+  whole = in_mansion(number).house
   (place, _) = whole.pieces()[number.floor_mod(whole.pieces().size)]
   settled(whole.after_breaking([place]))
 }

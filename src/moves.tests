@@ -1,6 +1,9 @@
-// Lets a test write a day's actions as letters.
+// Lets a test start a day, and write its actions as letters.
 import ./action { Action }
 import ./game { Game }
+import ./house { Place }
+import ./mansion
+import ./sketch { house_of, weakened }
 
 table action_of(letter: u8) -> Action {
   '<'  => :left
@@ -31,4 +34,15 @@ pub fn waited_out(start: Game) -> Game {
   }
 
   current
+}
+
+// The day in this mansion, after these actions.
+pub fn in_mansion(number: Int, letters: Str = "") -> Game {
+  played(Game.new(mansion.build(number, game.heaviest_salvager)), letters)
+}
+
+// A day in a gallery that has one weak piece. The wall in bay 5 carries 15, or 19 without the
+// window. With her props, she weighs 5.
+pub fn gallery(weak: Place, strength: Size) -> Game {
+  Game.new(weakened(house_of([" ======", " S G W"]), weak, strength))
 }

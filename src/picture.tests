@@ -2,7 +2,7 @@ import random
 import extra/tui { Display, Modes, Pane }
 import ./action { Action }
 import ./house { House, ceiling_at, upright_at }
-import ./moves { played, waited_out }
+import ./moves { gallery, in_mansion, played, waited_out }
 import ./rival
 import ./sketch { house_of, ruin, stacked, stacked_ruin, storeys_of, weakened }
 import ./stepping { can_stand }
@@ -43,9 +43,8 @@ test "until she taps, no color or word gives away a strength or a hollow upright
   number: u32,
   bay: Bay,
 ) {
-  building = mansion.build(number, game.heaviest_salvager)
-  real = played(Game.new(building), ">".repeat(bay))
-  solid = played(Game.new(made_solid(building)), ">".repeat(bay))
+  real = in_mansion(number, ">".repeat(bay))
+  solid = played(Game.new(made_solid(real.house)), ">".repeat(bay))
   expect draw(real).runs() == draw(solid).runs()
   expect words.describe_target(real) == words.describe_target(solid)
   expect words.describe_forecast(real) == words.describe_forecast(solid)
@@ -59,8 +58,7 @@ test "a tapped piece is chalked with its load and what it has to spare" {
 }
 
 test "a tapped piece is flagged if the pry would overload it, and then shows by how much" {
-  gallery = Game.new(weakened(house_of([" ======", " S G W"]), upright_at(0, 5), 18))
-  planning = played(gallery, ">>>>>t<<t")
+  planning = played(gallery(upright_at(0, 5), 18), ">>>>>t<<t")
   expect ground_floor(planning)[1].ends_with("?↓15┐")
   expect ground_floor(played(planning, "p"))[1].ends_with("!↓19┐")
   expect ground_floor(played(planning, "p"))[0].ends_with("══-1═")
@@ -93,7 +91,7 @@ fn expect_marks_as_said(state: Game) {
 }
 
 test "the forecast's words count the ? marks that are drawn, creak or no creak" (number: u32) {
-  var state = Game.new(mansion.build(number, game.heaviest_salvager))
+  var state = in_mansion(number)
   for _ in 1..house.bay_count {
     state = played(state, ">")
     state = state.after(:tap) catch :nothing_to_tap { continue }
@@ -126,7 +124,7 @@ fn signs(frame: Frame, sign: Char) -> List<(Int, Int)> {
 fn pound_signs(frame: Frame) -> List<(Int, Int)> { signs(frame, '£') }
 
 test "each gold piece carries a £, until it's pried" {
-  start = Game.new(mansion.build(7, game.heaviest_salvager))
+  start = in_mansion(7)
   expect pound_signs(draw(start)) == [(0, 6), (1, 9), (3, 8)]
   expect pound_signs(draw(played(start, ">>>>>>t"))) == [(0, 6), (1, 9), (3, 8)]
   expect pound_signs(draw(played(start, ">>>>>>tp"))) == [(1, 9), (3, 8)]
@@ -193,10 +191,6 @@ fn rooms_marked(state: Game, mark: Char) -> List<Spot> {
   })
 }
 
-fn in_mansion(number: Int, letters: Str) -> Game {
-  played(Game.new(mansion.build(number, game.heaviest_salvager)), letters)
-}
-
 test "faint dust marks the rooms that a collapse will spread to" {
   state = in_mansion(15, ">p")
   expect played(state, ">.").ending == :hurt and played(state, "<").spot == game.yard
@@ -229,7 +223,7 @@ fn expect_marks_to_come_true(start: Game, seed: Int) {
 test "in any mansion, she can wait in a room with no mark, and is hurt in faint dust" (
   number: u32,
 ) {
-  start = in_mansion(number, "")
+  start = in_mansion(number)
   for bay in 1..house.bay_count {
     expect_marks_to_come_true(played(start, ">".repeat(bay) + "p") catch _ { continue }, number)
   }
@@ -296,7 +290,7 @@ fn expect_all_to_be_seen(state: Game, tumble: Tumble = Tumble {}) {
 
 test "at every minute of the day, no character has its background's color on any terminal" {
   set_time_limit(120s)
-  var state = in_mansion(62, "")
+  var state = in_mansion(62)
   while state.ending is none {
     expect_all_to_be_seen(state)
     state = played(state, ".")
@@ -310,7 +304,7 @@ test "nor in any mansion or ruin, with a load on the cart, chalk, dust or fallin
   minute: Minute,
 ) {
   menu: List<Action> = [:right, :right, :up, :left, :tap, :pry, :set_prop, :put_down]
-  untouched = in_mansion(number, "")
+  untouched = in_mansion(number)
   var state = each(untouched, rival.day(untouched), Game.new(stacked_ruin(number)))
   while state.ending is none and state.minutes < minute { state = played(state, ".") }
 

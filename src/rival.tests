@@ -1,5 +1,5 @@
 import ./house { ceiling_at }
-import ./mansion
+import ./moves { in_mansion }
 import ./sketch { house_of, weakened }
 
 test "he takes what he can without a creak, and leaves the rest" {
@@ -10,7 +10,7 @@ test "he takes what he can without a creak, and leaves the rest" {
 }
 
 test "every mansion has a profit in it for someone careful" (number: u32) {
-  done = day(Game.new(mansion.build(number, game.heaviest_salvager))).after(:leave)
+  done = day(in_mansion(number)).after(:leave)
   expect done.ending == :drove_off and done.profit() > 0
   expect house.all_spots().all(spot => done.house.room(spot).rubble == 0)
 }

@@ -1,12 +1,7 @@
 import random
 import ./house { Spot }
-import ./mansion
-import ./moves { played }
+import ./moves { in_mansion, played }
 import ./stepping
-
-fn in_mansion(number: Int, letters: Str) -> Game {
-  played(Game.new(mansion.build(number, game.heaviest_salvager)), letters)
-}
 
 test "she takes the steps that the arrows would, with a haul or without" {
   start = in_mansion(62, each(">>^>>>^<p", ">>^>>>^<"))
@@ -16,7 +11,7 @@ test "she takes the steps that the arrows would, with a haul or without" {
 }
 
 test "it's refused at the cart, with no way out, and once the day is over" {
-  expect to_cart(in_mansion(62, "")) fails :at_cart
+  expect to_cart(in_mansion(62)) fails :at_cart
   expect to_cart(in_mansion(204, ">>^p<...")) fails :no_way_out
   expect to_cart(in_mansion(each(62, 204), each("e", ">e", ">>^e"))) fails :day_over
 }

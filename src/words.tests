@@ -1,14 +1,9 @@
 import random
 import ./house { House, Spot, ceiling_at, upright_at }
-import ./moves { played, waited_out }
+import ./moves { gallery, in_mansion, played, waited_out }
 import ./route
 import ./sketch { house_of, ruin, stacked_ruin, weakened }
 import ./walk
-
-// The wall in bay 5 carries 15, or 19 without the window.
-fn gallery(weak: Place, strength: Size) -> Game {
-  Game.new(weakened(house_of([" ======", " S G W"]), weak, strength))
-}
 
 test pounds {
   0    => "£0"
@@ -109,7 +104,7 @@ fn walked(building: House, steps: [Action]) -> Game {
 }
 
 test "all that falls is told when her own floor gives way, in any room" (number: u32, spot: Spot) {
-  building = mansion.build(number, game.heaviest_salvager)
+  building = in_mansion(number).house
   way = route.routes(building, game.yard, false).get(spot) else return
   if spot.level == 0 { return }
 
@@ -166,7 +161,7 @@ fn expect_doubt_told(state: Game) {
 test "a forecast sounds complete just when she has tapped all that the pry would load" (
   number: u32,
 ) {
-  var state = Game.new(mansion.build(number, game.heaviest_salvager))
+  var state = in_mansion(number)
 
   // She knows little on her way in, and the whole ground floor on her way back.
   for letter in (">t".repeat(12) + "<".repeat(11)).chars {
@@ -192,7 +187,7 @@ fn expect_true_advice_on_standing(state: Game) {
 test "what's said of standing still comes true, a step away from each first pry" {
   set_time_limit(120s)
   for number in 0..100 {
-    var state = Game.new(mansion.build(number, game.heaviest_salvager))
+    var state = in_mansion(number)
     for _ in 1..house.bay_count {
       state = played(state, ">")
       for letters in ["p<", "p>"] {

@@ -5,7 +5,7 @@ import ./house { Place }
 import ./mansion
 import ./sketch { house_of, weakened }
 
-table action_of(letter: u8) -> Action {
+table action_of(letter: u8) -> Action? {
   '<'  => :left
   '>'  => :right
   '^'  => :up
@@ -17,12 +17,17 @@ table action_of(letter: u8) -> Action {
   'w'  => :winch
   'g'  => :gather
   'e'  => :leave
-  else => :wait
+  '.'  => :wait
+  else => none
 }
 
 pub fn played(start: Game, letters: Str) -> Game {
   var current = start
-  for letter in letters.bytes { current = current.after(action_of(letter)) }
+  for letter in letters.bytes {
+    // A failure wouldn't do, since some tests catch those to skip a move that's refused.
+    current = current.after(action_of(letter) else panic("no action is written {Char(letter)}"))
+  }
+
   current
 }
 

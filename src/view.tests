@@ -39,13 +39,19 @@ test "each key takes the action that README.md gives it" {
     ("t", Action.tap),
     ("p", Action.pry),
     ("b", Action.set_prop),
+    ("d", Action.put_down),
+    ("w", Action.winch),
+    ("g", Action.gather),
     (" ", Action.wait),
   )
 
-  // Nine steps lead to the foot of the stairs, and eight to an empty bay.
+  // Nine steps lead to the foot of the stairs, and eight to an empty bay. There's a piece to pry
+  // two bays from the top of the stairs.
   way = match action {
     :set_prop => "llllllll"
     :down => "lllllllllk"
+    :put_down | :winch => "lllllllllkllp"
+    :gather => "lllllllllkllpd"
     else => "lllllllll"
   }
 
@@ -613,7 +619,7 @@ test "the day begins with the rival's profit, and is judged against it" {
 
 // ## Quitting
 
-test "q quits from a dialog too" {
+test "before the first turn, q quits from a dialog too" {
   var player = Player()
   _ = player.send(each("?q", "eq"))
   expect player.session.has_quit()

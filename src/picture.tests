@@ -17,6 +17,43 @@ fn ground_floor(state: Game) -> List<Text> {
   })
 }
 
+data Cell { row: Int, column: Int }
+
+// Each cell of a picture that shows this mark.
+fn cells_with(frame: Frame, mark: Char) -> Set<Cell> {
+  var cells = Set<Cell>()
+  for row, line in frame.text().lines() {
+    for column, char in line.char_list() {
+      if char == mark { cells.add(Cell { row, column }) }
+    }
+  }
+
+  cells
+}
+
+// The level and the bay of each of those cells, from the ground up.
+fn rooms_with(frame: Frame, mark: Char) -> List<(Int, Int)> {
+  rooms = cells_with(frame, mark).map(cell => {
+    level = (ground_row - 1 - cell.row) / (room_rows + 1)
+    (level, (cell.column - first_bay_column) / bay_columns)
+  })
+
+  rooms.sorted()
+}
+
+// The rooms that show this dust, from the ground up. Each has it on both sides, and there's no
+// more.
+fn rooms_with_dust(state: Game, grain: Char) -> List<Spot> {
+  cells = cells_with(draw(state), grain)
+  rooms = house.all_spots().filter(spot => {
+    left = Cell { row: bottom_of(spot) - 1, column: left_of(spot) }
+    cells.has(left) and cells.has(Cell { ..left, column: left.column + bay_columns - 1 })
+  })
+
+  expect cells.size == 2 * rooms.size
+  rooms
+}
+
 fn hall() -> Game { Game.new(house_of([" =====", " W hSP"])) }
 
 test "a hollow wall looks like any other until it's tapped" {
@@ -66,24 +103,20 @@ test "a tapped piece is flagged if the pry would overload it, and then shows by 
 
 test "each creaking piece is marked, tapped or not" (seed: Int) {
   state = Game.new(ruin(seed))
-  lines = draw(state).text().lines().map(line => line.pad_end(columns).char_list())
-  for place in house.all_places() {
-    expect (lines[top_of(place)][left_of(place.spot)] == '!') == state.creaking().has(place)
-  }
+  corners = state.creaking().map(place => Cell { row: top_of(place), column: left_of(place.spot) })
+  expect cells_with(draw(state), '!') == Set.of(corners)
 }
 
 test "dust is drawn in each dangerous room and in no other, wherever she stands" (seed: Int) {
   state = played(Game.new(ruin(seed)), ">".repeat(seed.floor_mod(4))) catch _ { return }
   if state.ending is not none { return }
-  lines = draw(state).text().lines().map(line => line.pad_end(columns).char_list())
-  dusty = house.all_spots().filter(spot => lines[bottom_of(spot) - 1][left_of(spot)] == ':')
-  expect Set.of(dusty) == Set.of(forecast.dangerous_spots(state))
+  expect Set.of(rooms_with_dust(state, ':')) == Set.of(forecast.dangerous_spots(state))
 }
 
 fn expect_marks_as_said(state: Game) {
   if state.ending is not none { return }
   said = words.describe_forecast(state)
-  match draw(state).text().count("?") {
+  match cells_with(draw(state), '?').size {
     0 => expect not said.contains("marked ?")
     1 => expect said.contains("the piece marked ?")
     marks => expect said.contains("the {marks} pieces marked ?")
@@ -107,27 +140,11 @@ test "the forecast's words count the ? marks that are drawn, creak or no creak" 
   }
 }
 
-// The room of each such sign in a picture, from the ground up.
-fn signs(frame: Frame, sign: Char) -> List<(Int, Int)> {
-  var rooms = List<(Int, Int)>()
-  for row, line in frame.text().lines() {
-    for column, char in line.char_list() {
-      if char != sign { continue }
-      level = (ground_row - 1 - row) / (room_rows + 1)
-      rooms.push((level, (column - first_bay_column) / bay_columns))
-    }
-  }
-
-  rooms.sorted()
-}
-
-fn pound_signs(frame: Frame) -> List<(Int, Int)> { signs(frame, '£') }
-
 test "each gold piece carries a £, until it's pried" {
   start = in_mansion(7)
-  expect pound_signs(draw(start)) == [(0, 6), (1, 9), (3, 8)]
-  expect pound_signs(draw(played(start, ">>>>>>t"))) == [(0, 6), (1, 9), (3, 8)]
-  expect pound_signs(draw(played(start, ">>>>>>tp"))) == [(1, 9), (3, 8)]
+  expect rooms_with(draw(start), '£') == [(0, 6), (1, 9), (3, 8)]
+  expect rooms_with(draw(played(start, ">>>>>>t")), '£') == [(0, 6), (1, 9), (3, 8)]
+  expect rooms_with(draw(played(start, ">>>>>>tp")), '£') == [(1, 9), (3, 8)]
 }
 
 fn gold_rooms(building: House) -> List<(Int, Int)> {
@@ -145,13 +162,13 @@ test "nothing hides a £: not the salvager, rubble, chalk, dust, a creak or a fa
 
   falling = Piece { kind: :window, strength: 0, price: prize_price }
   tumble = Tumble { pieces: [(upright_at(0, 0), falling)] }
-  expect pound_signs(draw(state, tumble)) == [(0, 0)]
+  expect rooms_with(draw(state, tumble), '£') == [(0, 0)]
 }
 
 test "in any ruin, each standing gold piece has one £, and no other piece has any" (seed: Int) {
   start = Game.new(each(ruin(seed), stacked_ruin(seed)))
   state = played(start, ">".repeat(seed.floor_mod(4))) catch _ { return }
-  expect pound_signs(draw(state)) == gold_rooms(state.house)
+  expect rooms_with(draw(state), '£') == gold_rooms(state.house)
 }
 
 test "nothing hides a #, and it hides no £, chalk, dust, creak or salvager" {
@@ -170,25 +187,18 @@ test "nothing hides a #, and it hides no £, chalk, dust, creak or salvager" {
   tumble = Tumble { pieces: [(upright_at(0, 0), Piece { kind: :window, strength: 0 })] }
   letters = if is_weak { "" } else { "t" }
   with_stack = draw(played(Game.new(stacked(bare, 0, 0, "WW")), letters), tumble)
-  expect signs(with_stack, '#') == [(0, 0)]
+  expect rooms_with(with_stack, '#') == [(0, 0)]
 
   without = draw(played(Game.new(bare), letters), tumble)
-  for sign in "£!:↓+0123456789●/\\".chars { expect signs(with_stack, sign) == signs(without, sign) }
+  for mark in "£!:↓+0123456789●/\\".chars {
+    expect cells_with(with_stack, mark) == cells_with(without, mark)
+  }
 }
 
 test "in any ruin, each room with a stack has one #, and no other has any" (seed: Int) {
   state = played(Game.new(stacked_ruin(seed)), ">".repeat(seed.floor_mod(4))) catch _ { return }
   rooms = house.all_spots().filter(spot => not state.house.room(spot).stack.is_empty())
-  expect signs(draw(state), '#') == rooms.map(spot => (Int(spot.level), Int(spot.bay)))
-}
-
-// The rooms that show this mark on both sides, from the ground up.
-fn rooms_marked(state: Game, mark: Char) -> List<Spot> {
-  lines = draw(state).text().lines().map(line => line.pad_end(columns).char_list())
-  house.all_spots().filter(spot => {
-    line = lines[bottom_of(spot) - 1]
-    line[left_of(spot)] == mark and line[left_of(spot) + bay_columns - 1] == mark
-  })
+  expect rooms_with(draw(state), '#') == rooms.map(spot => (Int(spot.level), Int(spot.bay)))
 }
 
 test "faint dust marks the rooms that a collapse will spread to" {
@@ -198,8 +208,8 @@ test "faint dust marks the rooms that a collapse will spread to" {
   dusty = Spot { level: 0, bay: 3 }
   others = house.all_spots()
     .filter(spot => can_stand(state.house, spot) and spot != dusty and spot != game.yard)
-  expect rooms_marked(state, ':') == [dusty]
-  expect rooms_marked(state, '.') == others and others.size == 34 and others.has(state.spot)
+  expect rooms_with_dust(state, ':') == [dusty]
+  expect rooms_with_dust(state, '.') == others and others.size == 34 and others.has(state.spot)
 }
 
 // Putting down and gathering change no load, so the marks hold after those too.
@@ -209,7 +219,7 @@ const foreseen: List<Action> = [:left, :right, :up, :down, :wait, :put_down, :ga
 fn expect_marks_to_come_true(start: Game, seed: Int) {
   var state = start, rng = random.new(seed)
   while state.ending is none and not state.creaking().is_empty() {
-    (dusty, faint) = (rooms_marked(state, ':'), rooms_marked(state, '.'))
+    (dusty, faint) = (rooms_with_dust(state, ':'), rooms_with_dust(state, '.'))
     for action in foreseen {
       moved = state.after_move(action) catch _ { continue }
       if dusty.has(moved.spot) { continue }
@@ -239,31 +249,31 @@ fn bays_on(level: Level, spots: [Spot]) -> List<Int> {
 
 test "she can wait out a long collapse in a room with no mark, and then the marks are gone" {
   state = in_mansion(677, ">>p")
-  expect bays_on(0, rooms_marked(state, ':')) == [3, 4]
-  expect bays_on(0, rooms_marked(state, '.')) == [7, 8, 9, 10, 11, 12]
+  expect bays_on(0, rooms_with_dust(state, ':')) == [3, 4]
+  expect bays_on(0, rooms_with_dust(state, '.')) == [7, 8, 9, 10, 11, 12]
 
   later = played(state, "....")
   expect later.spot == Spot { level: 0, bay: 2 } and later.ending is none
   expect later.creaking().is_empty()
-  expect rooms_marked(later, ':').is_empty() and rooms_marked(later, '.').is_empty()
+  expect rooms_with_dust(later, ':').is_empty() and rooms_with_dust(later, '.').is_empty()
 }
 
 test "the # is drawn where the haul lands, until it's gathered or smashed" {
-  expect signs(draw(in_mansion(291, ">>>^<<p>w")), '#') == [(0, 2)]
-  expect signs(draw(in_mansion(291, ">>>^<<p>w>v<g<<")), '#').is_empty()
-  expect signs(draw(in_mansion(8, ">pd")), '#') == [(0, 1)]
-  expect signs(draw(in_mansion(8, ">pd<")), '#').is_empty()
+  expect rooms_with(draw(in_mansion(291, ">>>^<<p>w")), '#') == [(0, 2)]
+  expect rooms_with(draw(in_mansion(291, ">>>^<<p>w>v<g<<")), '#').is_empty()
+  expect rooms_with(draw(in_mansion(8, ">pd")), '#') == [(0, 1)]
+  expect rooms_with(draw(in_mansion(8, ">pd<")), '#').is_empty()
 }
 
 test "a collapse that won't spread has no faint dust" {
   state = in_mansion(58, ">>p")
-  expect rooms_marked(state, ':') == [Spot { level: 0, bay: 2 }, Spot { level: 1, bay: 2 }]
-  expect rooms_marked(state, '.').is_empty()
+  expect rooms_with_dust(state, ':') == [Spot { level: 0, bay: 2 }, Spot { level: 1, bay: 2 }]
+  expect rooms_with_dust(state, '.').is_empty()
 }
 
 test "faint dust counts her own weight in the room" {
   state = in_mansion(676, ">>^p")
-  expect state.spot == Spot { level: 1, bay: 2 } and rooms_marked(state, '.').has(state.spot)
+  expect state.spot == Spot { level: 1, bay: 2 } and rooms_with_dust(state, '.').has(state.spot)
   expect waited_out(state).ending == :hurt
 
   // With her out in the yard, the same house never touches that room.

@@ -5,6 +5,7 @@ import ./house { Place }
 import ./loads
 import ./mansion
 import ./picture { Tumble }
+import ./piece { Piece }
 import ./rival
 import ./walk
 import ./words
@@ -19,9 +20,12 @@ const first_repeat_time = 2s
 const repeat_time = 300ms
 
 // What a key asks for: one turn, or the whole walk back to the cart.
-type Command = turn(Action) | walk_back
+pub type Command = turn(Action) | walk_back
 
 type Press { command: Command, time: Duration, is_repeat: Bool = false }
+
+// What a command leads to: the game, what's said of it, and the pieces that fell on the way.
+type Outcome { game: Game, message: Text, fallen: List<(Place, Piece)> }
 
 pub type App {
   pub readonly number: MansionNumber,
@@ -70,23 +74,33 @@ fn App.could_be_held(self, command: Command, now: Duration) -> Bool {
     and now - press.time < if press.is_repeat { repeat_time } else { first_repeat_time }
 }
 
-// A key that's held down would spend the warning turn before she had seen it.
-fn App.ignores(edit self, command: Command, now: Duration) -> Bool {
-  @has_ignored_key = @could_be_held(command, now)
-  if @has_ignored_key { @held = Press { command, time: now, is_repeat: true } }
-  @has_ignored_key
+// This fails if the game refuses the command.
+fn outcome_of(day: Game, command: Command) -> Outcome {
+  match command {
+    :turn(action) => {
+      next = day.after(action)
+      Outcome {
+        message: words.narrate(day, action, next),
+        fallen: words.fallen(day, action, next),
+        game: next,
+      }
+    }
+    :walk_back => {
+      // Nothing can fall after the first step, since she stops at a creak.
+      walked = walk.to_cart(day)
+      Outcome {
+        message: words.narrate_walk(day, walked.steps[0], walked.end),
+        fallen: words.fallen(day, walked.steps[0], walked.end),
+        game: walked.end,
+      }
+    }
+  }
 }
 
 // `now` is how long the program has been running.
-pub fn App.act(edit self, action: Action, now: Duration) uses nothing {
-  // Unless it's ignored, a key takes exactly one turn by the game's rules, whenever it's pressed.
-  claim if not (old self).could_be_held(:turn(action), now)
-      and (old @game).after(action) returns next {
-    identical(@game, next)
-  }
-
+pub fn App.act(edit self, command: Command, now: Duration) uses nothing {
   // A key is said to be ignored just when it is, and then it leaves the game alone.
-  claim @has_ignored_key == (old self).could_be_held(:turn(action), now)
+  claim @has_ignored_key == (old self).could_be_held(command, now)
   claim if @has_ignored_key { identical(@game, old @game) }
 
   // No key is ignored unless something is creaking.
@@ -94,49 +108,34 @@ pub fn App.act(edit self, action: Action, now: Duration) uses nothing {
     any place: Place { @game.creaks(place) }
   }
 
-  if @ignores(:turn(action), now) { return }
-  next = @game.after(action) catch refusal {
+  // Otherwise it takes exactly that turn or that walk by the game's rules, whenever it's pressed,
+  // or leaves the game alone if they refuse it.
+  claim @has_ignored_key or match command {
+    :turn(action) =>
+      identical(@game, if (old @game).after(action) returns next { next } else { old @game })
+    :walk_back =>
+      identical(@game, if walk.to_cart(old @game) returns walked { walked.end } else { old @game })
+  }
+
+  // However it's pressed or held, the walk back never gets her hurt.
+  claim if command is :walk_back { @game.ending != :hurt or (old @game).ending == :hurt }
+
+  // A key that's held down would spend the warning turn before she had seen it.
+  @has_ignored_key = @could_be_held(command, now)
+  if @has_ignored_key {
+    @held = Press { command, time: now, is_repeat: true }
+    return
+  }
+
+  Outcome { game: next, message, fallen } = outcome_of(@game, command) catch refusal {
     @message = refusal.message
     return
   }
 
-  @message = words.narrate(@game, action, next)
-  @move_on(Press { command: :turn(action), time: now }, action, next)
-}
-
-pub fn App.walk_back(edit self, now: Duration) uses nothing {
-  // Unless it's ignored, the key takes just that walk. Otherwise it leaves the game alone.
-  claim if not @has_ignored_key and walk.to_cart(old @game) returns walked {
-    identical(@game, walked.end)
-  } else {
-    identical(@game, old @game)
-  }
-
-  // However it's pressed or held, it never gets her hurt.
-  claim @game.ending != :hurt or (old @game).ending == :hurt
-
-  claim @has_ignored_key == (old self).could_be_held(:walk_back, now)
-  claim if @has_ignored_key {
-    any place: Place { @game.creaks(place) }
-  }
-
-  if @ignores(:walk_back, now) { return }
-  walked = walk.to_cart(@game) catch refusal {
-    @message = refusal.message
-    return
-  }
-
-  // Nothing can fall after the first step, since she stops at a creak.
-  first = walked.steps[0]
-  @message = words.narrate_walk(@game, first, walked.end)
-  @move_on(Press { command: :walk_back, time: now }, first, walked.end)
-}
-
-// Goes on to the game that a key has led to, and shows what fell in `action`.
-fn App.move_on(edit self, press: Press, action: Action, next: Game) {
-  @held = if next.creaking().is_empty() { none } else { press }
-  @tumble = Tumble { pieces: words.fallen(@game, action, next) }
+  @held = if next.creaking().is_empty() { none } else { Press { command, time: now } }
   @game = next
+  @message = message
+  @tumble = Tumble { pieces: fallen }
 }
 
 pub fn App.advance_tumble(edit self) {

@@ -2,8 +2,7 @@
 import colors { ColorSupport }
 import extra/term_ui as ui
 import extra/tui { Frame, Key, Style }
-import ./action { Action }
-import ./app { App }
+import ./app { App, Command }
 import ./game { Ending, Game }
 import ./picture { alarm, amber, gold }
 import ./words { clock, pounds }
@@ -17,22 +16,23 @@ const tumble_beat = 45ms
 // The clock turns red when she has this little time to spare for the walk out.
 const late_minutes = 30
 
-const action_keys: List<(Key, Action)> = [
-  (:left, :left),
-  (:char('h'), :left),
-  (:right, :right),
-  (:char('l'), :right),
-  (:up, :up),
-  (:char('k'), :up),
-  (:down, :down),
-  (:char('j'), :down),
-  (:char('t'), :tap),
-  (:char('p'), :pry),
-  (:char('b'), :set_prop),
-  (:char('d'), :put_down),
-  (:char('w'), :winch),
-  (:char('g'), :gather),
-  (:char(' '), :wait),
+const command_keys: List<(Key, Command)> = [
+  (:left, :turn(:left)),
+  (:char('h'), :turn(:left)),
+  (:right, :turn(:right)),
+  (:char('l'), :turn(:right)),
+  (:up, :turn(:up)),
+  (:char('k'), :turn(:up)),
+  (:down, :turn(:down)),
+  (:char('j'), :turn(:down)),
+  (:char('c'), :walk_back),
+  (:char('t'), :turn(:tap)),
+  (:char('p'), :turn(:pry)),
+  (:char('b'), :turn(:set_prop)),
+  (:char('d'), :turn(:put_down)),
+  (:char('w'), :turn(:winch)),
+  (:char('g'), :turn(:gather)),
+  (:char(' '), :turn(:wait)),
 ]
 
 const help = """
@@ -100,9 +100,8 @@ fn handle_keys(edit state: App) {
   }
 
   if ui.is_pressed(:char('e')) { state.dialog = :leaving }
-  if ui.is_pressed(:char('c')) { state.walk_back(ui.elapsed()) }
-  for (key, action) in action_keys {
-    if ui.is_pressed(key) { state.act(action, ui.elapsed()) }
+  for (key, command) in command_keys {
+    if ui.is_pressed(key) { state.act(command, ui.elapsed()) }
   }
 }
 
@@ -129,7 +128,7 @@ fn leaving_dialog(edit state: App) {
     )
     if words.describe_stacks_left(state.game) is some(line) { ui.text(line) }
     for line in words.describe_leaving(state.game) { ui.text(line) }
-    if is_confirmed(edit state) { state.act(:leave, ui.elapsed()) }
+    if is_confirmed(edit state) { state.act(:turn(:leave), ui.elapsed()) }
     handle_quit_key(edit state)
   })
 }

@@ -1,4 +1,5 @@
 import random
+import ./action { Action }
 import ./house { Spot, upright_at }
 import ./moves { played }
 import ./player { Player, screen_after }

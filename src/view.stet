@@ -119,14 +119,6 @@ fn help_dialog(edit state: App) {
 
 fn leaving_dialog(edit state: App) {
   ui.dialog("leaving", "End the day?", () => {
-    ui.text(
-      if state.game.spot == game.yard {
-        "You'll drive off with what's on the cart."
-      } else {
-        "You aren't at the cart. The crew will fetch you out, for your haul and half of the cart."
-      }
-    )
-    if words.describe_stacks_left(state.game) is some(line) { ui.text(line) }
     for line in words.describe_leaving(state.game) { ui.text(line) }
     if is_confirmed(edit state) { state.act(:turn(:leave), ui.elapsed()) }
     handle_quit_key(edit state)

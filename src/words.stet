@@ -45,16 +45,24 @@ pub fn describe_stack(state: Game) -> Text? {
   "Stack: {count}, {pounds(price_of(room.stack))}, weighs {room.stack_weight()}."
 }
 
-pub fn describe_stacks_left(state: Game) -> Text? {
-  left = state.house.stacked()
-  if left.is_empty() { none } else { "You'll leave {pounds(price_of(left))} in stacks." }
-}
-
-// The sums come from the very turn that leaving would take, so they can't differ from the
-// reckoning.
+// The lines of "End the day?". The deposits and the profit come from the very turn that leaving
+// would take, so they can't differ from the reckoning.
 pub fn describe_leaving(state: Game) -> List<Text> {
   ended = state.after(:leave) catch _ { panic("she can always leave until the day is over") }
+  stacked = state.house.stacked()
+
   var lines = List<Text>()
+  lines.push(
+    if state.spot == game.yard {
+      "You'll drive off with what's on the cart."
+    } else {
+      "You aren't at the cart. The crew will fetch you out, for your haul and half of the cart."
+    }
+  )
+  if not stacked.is_empty() {
+    lines.push("You'll leave {pounds(price_of(stacked))} in stacks.")
+  }
+
   if ended.lost_deposits() > 0 {
     lines.push("You'll lose {pounds(ended.lost_deposits())} for props.")
   }

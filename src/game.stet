@@ -2,7 +2,7 @@
 import ./action { Action, Refusal }
 import ./house { House, Level, Part, Place, Spot, bay_count, ceiling_at, upright_at }
 import ./loads { Loads, Visitor }
-import ./piece { Piece }
+import ./piece { Piece, price_of }
 import ./route { Route }
 import ./stepping { leads_to }
 

@@ -14,9 +14,8 @@ const tower_bays = 5
 // No more bays than this lie between two posts.
 const longest_span = 3
 
-// Only the prizes cost this much: the piece under each upper staircase, and the tower's window.
-pub const prize_price = 300
-pub const prize_count = 3
+// The gold pieces are the one under each upper staircase, and the tower's window.
+pub const gold_count = 3
 
 // The bays that a storey covers.
 type Extent { left: Bay, right: Bay }

@@ -1,3 +1,5 @@
+import ./piece { gold_price }
+
 const visitor_weight = 15
 
 fn staircases(building: House) -> List<Spot> {
@@ -27,7 +29,7 @@ test "the two most valuable pieces hold up the upper staircases" (number: Int) {
     expect place == upright_at(level, staircases(building)[level + 1].bay) and not piece.is_hollow
   }
 
-  expect dearest.count(((_, piece)) => piece.price >= prize_price) == 3
+  expect dearest.count(((_, piece)) => piece.price >= gold_price) == 3
 }
 
 test "an untouched mansion bears its visitor anywhere" (number: Int, spot: Spot) {

@@ -1,7 +1,7 @@
 // What a day earns her.
 part of game
 
-pub fn Game.takings(self) -> Int { @cart.sum(piece => piece.price) }
+pub fn Game.takings(self) -> Int { price_of(@cart) }
 
 // A day that ends badly costs half of the takings. She keeps the odd pound.
 pub fn Game.forfeit(self) -> Int {

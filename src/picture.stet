@@ -4,7 +4,6 @@ import extra/tui { Color, Frame, Run, Style }
 import ./forecast
 import ./game { Game, day_minutes }
 import ./house { Bay, Level, Place, Spot }
-import ./mansion { prize_price }
 import ./piece { Kind, Piece }
 
 pub const columns = 80
@@ -132,7 +131,7 @@ fn Canvas.draw_cart(edit self) {
 
 fn style_of(piece: Piece) -> Style {
   usual = usual_style(piece.kind)
-  if piece.price >= prize_price { Style { ..usual, color: gold } } else { usual }
+  if piece.is_gold() { Style { ..usual, color: gold } } else { usual }
 }
 
 fn Canvas.draw_piece(edit self, spot: Spot, top: Int, piece: Piece, is_creaking: Bool) {
@@ -277,7 +276,7 @@ pub fn draw(state: Game, tumble: Tumble = Tumble {}, palette: ColorSupport = :tr
 
   canvas.draw_tumble(tumble)
   for (place, piece) in pieces {
-    if piece.price >= prize_price { canvas.draw_pound_sign(place, piece) }
+    if piece.is_gold() { canvas.draw_pound_sign(place, piece) }
   }
 
   for spot in house.all_spots() { canvas.draw_stack(spot) }

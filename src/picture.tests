@@ -3,6 +3,7 @@ import extra/tui { Display, Modes, Pane }
 import ./action { Action }
 import ./house { House, ceiling_at, upright_at }
 import ./moves { gallery, in_mansion, played, waited_out }
+import ./piece { gold_price }
 import ./rival
 import ./sketch { house_of, ruin, stacked, stacked_ruin, storeys_of, weakened }
 import ./stepping { can_stand }
@@ -148,19 +149,19 @@ test "each gold piece carries a £, until it's pried" {
 }
 
 fn gold_rooms(building: House) -> List<(Int, Int)> {
-  prizes = building.pieces().filter(((_, piece)) => piece.price >= prize_price)
-  prizes.map(((place, _)) => (Int(place.spot.level), Int(place.spot.bay))).sorted()
+  golden = building.pieces().filter(((_, piece)) => piece.price >= gold_price)
+  golden.map(((place, _)) => (Int(place.spot.level), Int(place.spot.bay))).sorted()
 }
 
 test "nothing hides a £: not the salvager, rubble, chalk, dust, a creak or a falling piece" {
   (kind, is_weak) = (each(Kind.pillar, :window), each(true, false))
   var storeys = storeys_of(["==", "PW"])
-  storeys[0][0].upright = Piece { kind, strength: if is_weak { 1 } else { 99 }, price: prize_price }
+  storeys[0][0].upright = Piece { kind, strength: if is_weak { 1 } else { 99 }, price: gold_price }
   storeys[0][0].rubble = each(0, 5, 30)
   start = Game.new(House.of(storeys) else panic("the ground holds rubble"))
   state = played(start, if is_weak { "" } else { "t" })
 
-  falling = Piece { kind: :window, strength: 0, price: prize_price }
+  falling = Piece { kind: :window, strength: 0, price: gold_price }
   tumble = Tumble { pieces: [(upright_at(0, 0), falling)] }
   expect rooms_with(draw(state, tumble), '£') == [(0, 0)]
 }
@@ -177,7 +178,7 @@ test "nothing hides a #, and it hides no £, chalk, dust, creak or salvager" {
   storeys[0][0].upright = Piece {
     kind: :pillar,
     strength: if is_weak { 1 } else { 9999 },
-    price: prize_price,
+    price: gold_price,
   }
 
   storeys[0][0].rubble = each(0, 5, 30)

@@ -21,4 +21,11 @@ pub data Piece {
   is_hollow: Bool = false,
 }
 
+// A piece that's worth this much or more is shown in gold.
+pub const gold_price = 300
+
+pub fn Piece.is_gold(self) -> Bool { @price >= gold_price }
+
+pub fn price_of(pieces: [Piece]) -> Int { pieces.sum(piece => piece.price) }
+
 pub fn weight_of(piece: Piece?) -> Size { piece?.kind.weight else 0 }

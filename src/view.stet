@@ -5,6 +5,7 @@ import extra/tui { Frame, Key, Style }
 import ./app { App, Command }
 import ./game { Ending, Game }
 import ./picture { alarm, amber, gold }
+import ./piece { price_of }
 import ./words { clock, pounds }
 
 const columns = picture.columns
@@ -165,10 +166,7 @@ fn draw_header(edit frame: Frame, day: Game) {
   })
 
   frame.append(" of {clock(game.day_minutes)}", Style { dim: true })
-  frame.append(
-    "  Haul {day.haul_weight()}/{game.max_haul} {pounds(day.haul.sum(piece => piece.price))}",
-    Style {},
-  )
+  frame.append("  Haul {day.haul_weight()}/{game.max_haul} {pounds(price_of(day.haul))}", Style {})
   frame.append("  Props {day.props}", Style {})
   frame.append("  Cart {pounds(day.takings())}", Style { color: gold, bold: true })
   if way_out is some(way) {

@@ -3,8 +3,8 @@ import ./action { Action }
 import ./forecast
 import ./game { Ending, Game }
 import ./house { House, Place }
-import ./mansion { prize_count, prize_price }
-import ./piece { Piece }
+import ./mansion { gold_count }
+import ./piece { Piece, price_of }
 
 const opening_hour = 8
 
@@ -34,8 +34,6 @@ fn describe_load(state: Game, place: Place, found: Piece) -> Text {
   if found.is_hollow { return "It holds nothing up." }
   "It carries {state.loads().on(place)}, and can take {found.strength}."
 }
-
-fn price_of(pieces: [Piece]) -> Int { pieces.sum(piece => piece.price) }
 
 // The stack in her own room, if there is one.
 pub fn describe_stack(state: Game) -> Text? {
@@ -184,7 +182,7 @@ pub fn challenge(rival_profit: Int) -> Text {
 }
 
 pub fn verdict(state: Game, rival_profit: Int) -> Text {
-  prizes = state.cart.count(each => each.price >= prize_price)
+  saved = state.cart.count(each => each.is_gold())
   lead = state.profit() - rival_profit
   against = match lead.sign() {
     1 => "You beat Careful Hob by {pounds(lead)}"
@@ -192,7 +190,7 @@ pub fn verdict(state: Game, rival_profit: Int) -> Text {
     else => "Careful Hob would have made {pounds(-lead)} more"
   }
 
-  "{against}. You saved {prizes} of the {prize_count} gold pieces."
+  "{against}. You saved {saved} of the {gold_count} gold pieces."
 }
 
 pub table epitaph(ending: Ending) -> Str {

@@ -162,6 +162,6 @@ mansion is fully supported is checked each time one is built.
 | game | The state of a day, and the order of a turn |
 | work, stacks, answer, money | The parts of game: her actions, her stacks, the house's answer and her profit |
 | walk | The walk back to the cart, a turn at a time |
-| route, forecast, rival | What can be worked out from a game |
+| route, forecast, crash, rival | What can be worked out from a game |
 | waiting | What comes of waiting out a collapse, as the claims state it |
 | app, view, picture, words, main | The interface |

@@ -1,5 +1,6 @@
 // The state of the interface: the day that's being played, and what's being said about it.
 import ./action { Action }
+import ./crash
 import ./game { Game }
 import ./house { Place }
 import ./loads
@@ -81,7 +82,7 @@ fn outcome_of(day: Game, command: Command) -> Outcome {
       next = day.after(action)
       Outcome {
         message: words.narrate(day, action, next),
-        fallen: words.fallen(day, action, next),
+        fallen: crash.fallen(day, action, next),
         game: next,
       }
     }
@@ -90,7 +91,7 @@ fn outcome_of(day: Game, command: Command) -> Outcome {
       walked = walk.to_cart(day)
       Outcome {
         message: words.narrate_walk(day, walked.steps[0], walked.end),
-        fallen: words.fallen(day, walked.steps[0], walked.end),
+        fallen: crash.fallen(day, walked.steps[0], walked.end),
         game: walked.end,
       }
     }

@@ -1,6 +1,7 @@
 import random
 import extra/tui { Display, Modes, Pane }
 import ./action { Action }
+import ./crash
 import ./house { House, ceiling_at, upright_at }
 import ./moves { gallery, in_mansion, played, waited_out }
 import ./piece { gold_price }
@@ -323,7 +324,7 @@ test "nor in any mansion or ruin, with a load on the cart, chalk, dust or fallin
   for _ in 0..10 {
     action = menu[rng.below(menu.size)]
     next = state.after(action) catch _ { continue }
-    tumble = Tumble { pieces: words.fallen(state, action, next), rows: rng.below(4) }
+    tumble = Tumble { pieces: crash.fallen(state, action, next), rows: rng.below(4) }
     expect_all_to_be_seen(next, tumble)
     state = next
   }

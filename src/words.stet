@@ -1,8 +1,9 @@
 // What the game says about a turn, a piece and a day.
 import ./action { Action }
+import ./crash
 import ./forecast
 import ./game { Ending, Game }
-import ./house { House, Place }
+import ./house { Place }
 import ./mansion { gold_count }
 import ./piece { Piece, price_of }
 
@@ -93,43 +94,36 @@ pub fn describe_forecast(state: Game) -> Text {
   }
 }
 
-// The house after her part of a turn, and before anything fell.
-fn before_the_fall(before: Game, action: Action) -> House {
-  moved = before.after_move(action) catch _ { panic("a turn that was taken wasn't refused") }
-  moved.house
+// What's said of a turn.
+pub fn narrate(before: Game, action: Action, after: Game) -> Text {
+  headline(before, action, after) else describe_action(before, action, after)
 }
 
-// The standing pieces that fell in a turn.
-pub fn fallen(before: Game, action: Action, after: Game) -> List<(Place, Piece)> {
-  before_the_fall(before, action).pieces().filter(((place, _)) => after.house.piece(place) is none)
+// What's said of a walk back that began with this step.
+pub fn narrate_walk(before: Game, first: Action, after: Game) -> Text {
+  headline(before, first, after) else describe_walk(after)
 }
 
-// What she loses by a piece that's smashed.
-fn cost_of(smashed: Piece) -> Int {
-  if smashed.kind is :prop { game.prop_deposit } else { smashed.price }
+// A crash, or else a load for the cart, is told in place of whatever else a key did.
+fn headline(before: Game, action: Action, after: Game) -> Text? {
+  fallen = crash.fallen(before, action, after)
+  if not fallen.is_empty() {
+    what = if fallen is [(_, only)] {
+      "The {only.kind.title} comes"
+    } else {
+      "{fallen.size} pieces come"
+    }
+
+    return "CRASH! {what} down, and {pounds(crash.cost(before, action, after))} is smashed."
+  }
+
+  loaded = after.takings() - before.takings()
+  if loaded > 0 { "You load {pounds(loaded)} onto the cart." } else { none }
 }
 
 const winched = "You winch your haul down by rope."
 
-pub fn narrate(before: Game, action: Action, after: Game) -> Text {
-  down = fallen(before, action, after)
-  if not down.is_empty() {
-    in_stacks =
-      price_of(before_the_fall(before, action).stacked()) - price_of(after.house.stacked())
-    lost = pounds(down.sum(((_, each)) => cost_of(each)) + in_stacks)
-    what = if down is [(_, only)] {
-      "The {only.kind.title} comes"
-    } else {
-      "{down.size} pieces come"
-    }
-
-    return "CRASH! {what} down, and {lost} is smashed."
-  }
-
-  if after.takings() > before.takings() {
-    return "You load {pounds(after.takings() - before.takings())} onto the cart."
-  }
-
+fn describe_action(before: Game, action: Action, after: Game) -> Text {
   if not before.creaking().is_empty() and after.creaking().is_empty() {
     return if action is :winch { "{winched} The creaking stops." } else { "The creaking stops." }
   }
@@ -148,14 +142,9 @@ pub fn narrate(before: Game, action: Action, after: Game) -> Text {
   }
 }
 
-// What's said of a walk back that began with this step. A crash or a load is told as usual.
-pub fn narrate_walk(before: Game, first: Action, after: Game) -> Text {
-  if fallen(before, first, after).is_empty() and after.takings() == before.takings() {
-    if after.spot == game.yard { return "You walk back to the cart." }
-    return if after.ending is none { "A creak stops you on your way to the cart." } else { "" }
-  }
-
-  narrate(before, first, after)
+fn describe_walk(end: Game) -> Text {
+  if end.spot == game.yard { return "You walk back to the cart." }
+  if end.ending is none { "A creak stops you on your way to the cart." } else { "" }
 }
 
 fn sound(state: Game) -> Text {

@@ -72,7 +72,7 @@ pub fn injury(state: Game, action: Action) -> Spot? {
 // Dust trickles into the rooms where she would be hurt if all that's creaking broke, and into any
 // other where her next move could get her hurt. A pry can do that, by taking away a support that
 // would have outlasted the collapse.
-pub fn dangerous_spots(state: Game) -> List<Spot> {
+pub fn dust_spots(state: Game) -> List<Spot> {
   // Whatever she does, she isn't hurt if it leaves her in a room that had no dust.
   claim every action: Action {
     if state.after(action) returns next and next.ending == :hurt {
@@ -135,11 +135,11 @@ pub fn spreads_to(state: Game, spot: Spot) -> Bool {
   is_hit
 }
 
-// Faint dust falls in each room that the collapse would spread to, unless it's dangerous already.
-pub fn threatened_spots(state: Game) -> List<Spot> {
+// Faint dust falls in each room that the collapse would spread to, unless it has dust already.
+pub fn faint_dust_spots(state: Game) -> List<Spot> {
   // She can wait out the collapse in a room that has neither mark, and can't in faint dust.
   claim every spot: Spot {
-    if can_stand(state.house, spot) and not dangerous_spots(state).has(spot) {
+    if can_stand(state.house, spot) and not dust_spots(state).has(spot) {
       is_borne_out(result.has(spot), state, spot)
     }
   }
@@ -147,15 +147,15 @@ pub fn threatened_spots(state: Game) -> List<Spot> {
   // There's none without a creak, or where she couldn't stand, and no room has both marks.
   claim every spot in result {
     can_stand(state.house, spot)
-      and not dangerous_spots(state).has(spot)
+      and not dust_spots(state).has(spot)
       and any place: Place { state.creaks(place) }
   }
 
   creaking = state.creaking()
   prove if creaking.size > 0 { state.creaks(creaking[0]) }
   if creaking.is_empty() { return [] }
-  dangerous = dangerous_spots(state)
+  dusty = dust_spots(state)
   house.all_spots().filter(spot => {
-    can_stand(state.house, spot) and not dangerous.has(spot) and spreads_to(state, spot)
+    can_stand(state.house, spot) and not dusty.has(spot) and spreads_to(state, spot)
   })
 }

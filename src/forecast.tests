@@ -39,30 +39,29 @@ test "in any ruin, a pry that's called safe sets off no new creak" (seed: Int) {
 }
 
 test "dust falls where a collapse would land" {
-  expect dangerous_spots(gallery(ceiling_at(0, 3), 3)).is_empty()
-  expect dangerous_spots(played(gallery(ceiling_at(0, 3), 3), ">>>p"))
+  expect dust_spots(gallery(ceiling_at(0, 3), 3)).is_empty()
+  expect dust_spots(played(gallery(ceiling_at(0, 3), 3), ">>>p"))
     == [Spot { level: 0, bay: 3 }, Spot { level: 1, bay: 3 }]
 }
 
 test "dust falls under every creak, however far from her" {
   hall = weakened(house_of([" =========", " W   W   W"]), ceiling_at(0, 3), 3)
   twice = Game.new(weakened(hall, ceiling_at(0, 7), 3))
-  expect dangerous_spots(twice).map(spot => (spot.level, spot.bay))
-    == [(0, 3), (0, 7), (1, 3), (1, 7)]
+  expect dust_spots(twice).map(spot => (spot.level, spot.bay)) == [(0, 3), (0, 7), (1, 3), (1, 7)]
 }
 
 test "dust falls where her own pry would bring a collapse down on her" {
   day = in_mansion(639, ">>>p>")
   expect played(day, "p").ending == :hurt and played(day, ".").ending is none
-  expect dangerous_spots(day).has(day.spot)
-  expect not dangerous_spots(day).has(played(day, ">").spot)
+  expect dust_spots(day).has(day.spot)
+  expect not dust_spots(day).has(played(day, ">").spot)
 }
 
 test "in any ruin, no move that ends in a room with no dust is hurt" (seed: Int) {
   menu: List<Action> = [:right, :right, :right, :up, :up, :left, :pry, :wait]
   var current = Game.new(ruin(seed)), rng = random.new(seed)
   for _ in 0..30 {
-    dusty = dangerous_spots(current)
+    dusty = dust_spots(current)
     for action in Action.all {
       moved = current.after_move(action) catch _ { continue }
       if current.after(action).ending == :hurt { expect dusty.has(moved.spot) }
@@ -91,7 +90,7 @@ test "on every floor, dust falls just where waiting or her own pry would do harm
     var expected = Set.of(wrecked_by_waiting(current))
     pried = current.after(:pry) catch _ { none }
     if pried?.ending == :hurt { expected.add(current.spot) }
-    expect Set.of(dangerous_spots(current)) == expected
+    expect Set.of(dust_spots(current)) == expected
 
     current = current.after(:left) catch :edge { played(current, ".") }
   }

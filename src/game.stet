@@ -113,7 +113,7 @@ pub fn Game.after_move(self, action: Action) -> Game {
   if @ending is not none { fail Refusal.day_over }
   var next = copy self
   match action {
-    :left | :right | :up | :down => next.walk(action)
+    :left | :right | :up | :down => next.take_step(action)
     :tap => next.tap()
     :pry => next.pry()
     :set_prop => next.set_prop()

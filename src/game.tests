@@ -405,7 +405,7 @@ fn props_on_site(game: Game) -> Int {
 // A slow model of the faint dust, which is here because no other module can put her in any room.
 // It plays out a whole collapse for each room, first thing in the morning so that dusk can't come.
 fn faint_dust_by_playing(state: Game) -> List<Spot> {
-  dusty = forecast.dangerous_spots(state)
+  dusty = forecast.dust_spots(state)
   house.all_spots().filter(spot => {
     if not can_stand(state.house, spot) or dusty.has(spot) { return false }
     there = Game { ..state, spot, minutes: 0 }.after_collapse(state.creaking())
@@ -432,7 +432,7 @@ test "in any ruin, faint dust falls where she'd be hurt, with any haul and at an
     minutes: if is_late { day_minutes - 1 } else { 0 },
   }
 
-  expect forecast.threatened_spots(state) == faint_dust_by_playing(state)
+  expect forecast.faint_dust_spots(state) == faint_dust_by_playing(state)
 }
 
 // A slow model of where her pieces are, from the rules for each key.
@@ -485,7 +485,7 @@ fn expect_stacks_to_be_safe(start: Game, seed: Int) {
   menu: List<Action> = [:left, :right, :up, :down, :pry, :pry, :put_down, :winch, :gather, :gather]
   var current = start, rng = random.new(seed)
   for _ in 0..15 {
-    dusty = forecast.dangerous_spots(current)
+    dusty = forecast.dust_spots(current)
     for action in Action.all {
       next = current.after(action) catch _ { continue }
       var expected = ledger_of(current)

@@ -20,7 +20,7 @@ pub const alarm: Color = :rgb(255, 80, 70)
 pub const amber: Color = :rgb(255, 170, 60)
 const chalk: Color = :rgb(240, 240, 230)
 const ink: Color = :rgb(16, 16, 16)
-const dust: Color = :rgb(170, 155, 135)
+const rubble_color: Color = :rgb(170, 155, 135)
 
 const slate: Color = :rgb(62, 68, 86)
 const iron: Color = :rgb(25, 25, 30)
@@ -153,20 +153,22 @@ fn Canvas.draw_panes(edit self, spot: Spot, top: Int) {
 fn Canvas.draw_rubble(edit self, spot: Spot) {
   weight = @state.house.room(spot).rubble
   if weight == 0 { return }
-  @put(left_of(spot), bottom_of(spot), if weight < 10 { "▖▄▂▄▗" } else { "▟▓█▓▙" }, dust)
-  if weight >= 25 { @put(left_of(spot) + 1, bottom_of(spot) - 1, "▗▓▖", dust) }
+  @put(left_of(spot), bottom_of(spot), if weight < 10 { "▖▄▂▄▗" } else { "▟▓█▓▙" }, rubble_color)
+  if weight >= 25 {
+    @put(left_of(spot) + 1, bottom_of(spot) - 1, "▗▓▖", rubble_color)
+  }
 }
 
-fn Canvas.put_mark(edit self, place: Place, text: Str, color: Color) {
+fn Canvas.put_chalk(edit self, place: Place, text: Str, color: Color) {
   column = left_of(place.spot) + (bay_columns - text.char_count() + 1) / 2
   @frame.put(column, top_of(place), text, Style { color, background: ink, bold: true })
 }
 
 // Chalks a tapped piece: its load on a post, and over it how much more it can take.
-fn Canvas.draw_marks(edit self, place: Place, piece: Piece, load: Int) {
-  if piece.is_hollow { return @put_mark(place, "free", chalk) }
+fn Canvas.draw_chalk(edit self, place: Place, piece: Piece, load: Int) {
+  if piece.is_hollow { return @put_chalk(place, "free", chalk) }
   if place.part is :ceiling and @state.house.room(place.spot).has_post() { return }
-  if place.part is :upright { @put_mark(place, "↓{load}", chalk) }
+  if place.part is :upright { @put_chalk(place, "↓{load}", chalk) }
 
   spare = piece.strength - load
   (text, color) = match spare {
@@ -175,20 +177,20 @@ fn Canvas.draw_marks(edit self, place: Place, piece: Piece, load: Int) {
     else => ("+{spare}", Color.rgb(130, 220, 130))
   }
 
-  @put_mark(Place { ..place, part: :ceiling }, text, color)
+  @put_chalk(Place { ..place, part: :ceiling }, text, color)
 }
 
 fn Canvas.put_flag(edit self, place: Place, flag: Str, background: Color) {
   @frame.put(left_of(place.spot), top_of(place), flag, Style { color: ink, background, bold: true })
 }
 
-// These marks don't depend on color.
-fn Canvas.draw_omens(edit self) {
-  for spot in forecast.dangerous_spots(@state) {
+// Draws both kinds of dust, the forecast's ? and each creak's !. None of them depends on color.
+fn Canvas.draw_marks(edit self) {
+  for spot in forecast.dust_spots(@state) {
     @put(left_of(spot), bottom_of(spot) - 1, ":   :", alarm)
   }
 
-  for spot in forecast.threatened_spots(@state) {
+  for spot in forecast.faint_dust_spots(@state) {
     @put(left_of(spot), bottom_of(spot) - 1, ".   .", amber)
   }
 
@@ -271,7 +273,7 @@ pub fn draw(state: Game, tumble: Tumble = Tumble {}, palette: ColorSupport = :tr
   for spot in house.all_spots() { canvas.draw_rubble(spot) }
   carried = state.loads()
   for (place, piece) in pieces {
-    if state.knows(place) { canvas.draw_marks(place, piece, carried.on(place)) }
+    if state.knows(place) { canvas.draw_chalk(place, piece, carried.on(place)) }
   }
 
   canvas.draw_tumble(tumble)
@@ -280,7 +282,7 @@ pub fn draw(state: Game, tumble: Tumble = Tumble {}, palette: ColorSupport = :tr
   }
 
   for spot in house.all_spots() { canvas.draw_stack(spot) }
-  if state.ending is none { canvas.draw_omens() }
+  if state.ending is none { canvas.draw_marks() }
   canvas.draw_salvager()
   if palette is :ansi16 | :ansi256 { canvas.bring_out(palette) }
   canvas.frame

@@ -109,10 +109,10 @@ test "each creaking piece is marked, tapped or not" (seed: Int) {
   expect cells_with(draw(state), '!') == Set.of(corners)
 }
 
-test "dust is drawn in each dangerous room and in no other, wherever she stands" (seed: Int) {
+test "dust is drawn in each room where it falls and in no other, wherever she stands" (seed: Int) {
   state = played(Game.new(ruin(seed)), ">".repeat(seed.floor_mod(4))) catch _ { return }
   if state.ending is not none { return }
-  expect Set.of(rooms_with_dust(state, ':')) == Set.of(forecast.dangerous_spots(state))
+  expect Set.of(rooms_with_dust(state, ':')) == Set.of(forecast.dust_spots(state))
 }
 
 fn expect_marks_as_said(state: Game) {

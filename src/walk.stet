@@ -40,7 +40,8 @@ fn must_stop(state: Game) -> Bool {
   state.ending is not none or not creaking.is_empty() or state.way_out() is none
 }
 
-// A storey has one staircase, so a crash can cut her way out but can't change it for another.
+// Walks her along the way out, a turn at a time, until she's at the cart or has to stop. It's
+// refused if she's there already, if there's no way, or if the first step would enter the dust.
 pub fn to_cart(start: Game) -> Walk uses nothing {
   // She could have taken the same steps with the arrows, and all would be just the same.
   claim if succeeds {
@@ -76,10 +77,10 @@ pub fn to_cart(start: Game) -> Walk uses nothing {
 
   if start.ending is not none { fail Refusal.day_over }
   if start.spot == game.yard { fail Refusal.at_cart }
+
+  // A storey has one staircase, so a crash can cut this way but can't change it for another.
   way = start.way_out() else fail Refusal.no_way_out
-  if forecast.dangerous_spots(start).has(start.after_move(way.steps[0]).spot) {
-    fail Refusal.into_dust
-  }
+  if forecast.dust_spots(start).has(start.after_move(way.steps[0]).spot) { fail Refusal.into_dust }
 
   var walk = Walk { steps: [], end: start }
   for at, step in way.steps {

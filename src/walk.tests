@@ -18,11 +18,11 @@ test "it's refused at the cart, with no way out, and once the day is over" {
 
 test "those refusals come first, when there's dust too" {
   at_cart = in_mansion(15, ">p<")
-  expect not forecast.dangerous_spots(at_cart).is_empty()
+  expect not forecast.dust_spots(at_cart).is_empty()
   expect to_cart(at_cart) fails :at_cart
 
   cut_off = in_mansion(204, ">>^p<.")
-  expect not forecast.dangerous_spots(cut_off).is_empty()
+  expect not forecast.dust_spots(cut_off).is_empty()
   expect to_cart(cut_off) fails :no_way_out
 }
 
@@ -68,9 +68,7 @@ test "she stops after a crash that starts another creak, or that cuts her off" {
 fn by_arrows(start: Game) -> Game {
   var current = start
   while current.ending is none and current.way_out()?.steps is some([step, ..]) {
-    if forecast.dangerous_spots(current).has(stepping.step(current.house, current.spot, step)) {
-      break
-    }
+    if forecast.dust_spots(current).has(stepping.step(current.house, current.spot, step)) { break }
 
     current = current.after(step)
     if not current.creaking().is_empty() { break }

@@ -6,7 +6,7 @@ pub const pry_minutes = 15
 const prop_minutes = 5
 const wait_minutes = 1
 
-fn Game.walk(edit self, action: Action) {
+fn Game.take_step(edit self, action: Action) {
   to = stepping.step(@house, @spot, action)
   @minutes += stepping.step_minutes(@house, @spot, to, not @haul.is_empty())
   @spot = to

@@ -155,6 +155,13 @@ pub fn Game.after(self, action: Action) -> Game uses nothing {
   next
 }
 
+// The same turn, or none if it's refused, for claims that chain several turns. Inside a recursive
+// spec function the prover won't suppose that a call of `after` returns, but it takes an optional
+// result to be none for a call that doesn't (`stet doc PROVE-MORE.grows`).
+pub fn Game.after_or_none(self, action: Action) -> Game? {
+  @after(action) catch _ { none }
+}
+
 // The weight of the house, its rubble and stacks, the salvager and all that's on the cart.
 pub spec fn Game.total_weight(self) -> Int {
   @house.weight() + @salvager_weight() + @cart.sum(piece => piece.kind.weight)

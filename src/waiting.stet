@@ -11,11 +11,11 @@ pub spec fn fate(day: Game, waits: Int) -> Fate {
 
   if day.ending == :hurt { return :hurt }
   if every place: Place { not day.creaks(place) } { return :spared }
-  if waits > 0 and waited(day) is some(next) { fate(next, waits - 1) } else { :undecided }
-}
-
-fn waited(day: Game) -> Game? {
-  day.after(:wait) catch _ { none }
+  if waits > 0 and day.after_or_none(:wait) is some(next) {
+    fate(next, waits - 1)
+  } else {
+    :undecided
+  }
 }
 
 // Whether waiting bears this answer out, after any step or wait during a creak that leaves her at
@@ -103,7 +103,8 @@ proof fn one_wait(is_hit: Bool, building: House, visitor: Visitor, day: Game, wa
   }
 
   prove if warned.size > 0 { day.creaks(warned[0]) }
-  if waits > 0 and warned.size > 0 and waited(day) is some(next) {
+  if waits > 0 and warned.size > 0 and day.after_or_none(:wait) is some(next) {
+    game.a_collapse_can_be_foreseen(day, :wait)
     one_turn(is_hit, day, visitor, weight, next, waits - 1)
   }
 }

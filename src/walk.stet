@@ -13,11 +13,8 @@ pub spec fn replayed(start: Game, steps: [Action]) -> Game? {
   decreases steps.size
 
   last = steps.last() else return start
-  turn(try replayed(start, steps[..steps.size - 1]), last)
-}
-
-fn turn(day: Game, action: Action) -> Game? {
-  day.after(action) catch _ { none }
+  day = try replayed(start, steps[..steps.size - 1])
+  day.after_or_none(last)
 }
 
 // A step that begins with no creak leaves the house alone.
@@ -72,7 +69,7 @@ pub fn to_cart(start: Game) -> Walk uses nothing {
 
   // During a creak, only her first step can bring anything down.
   claim if succeeds and result.steps.size > 0 {
-    turn(start, result.steps[0]) is some(first) and result.end.house == first.house
+    start.after_or_none(result.steps[0]) is some(first) and result.end.house == first.house
   }
 
   if start.ending is not none { fail Refusal.day_over }
@@ -89,12 +86,12 @@ pub fn to_cart(start: Game) -> Walk uses nothing {
     invariant at == 0 or every place: Place { not walk.end.creaks(place) }
     invariant if every place: Place { not start.creaks(place) } { walk.end.house == start.house }
     invariant at == 0
-      or (turn(start, way.steps[0]) is some(first) and walk.end.house == first.house)
+      or (start.after_or_none(way.steps[0]) is some(first) and walk.end.house == first.house)
 
     proof quiet_step(walk.end, step)
     walk.end = walk.end.after(step)
     walk.steps.push(step)
-    prove turn(start, way.steps[0]) is some(first)
+    prove start.after_or_none(way.steps[0]) is some(first)
       and walk.end.house == first.house
       and walk.end.ending != :hurt
 

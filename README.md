@@ -1,17 +1,44 @@
 # Before the Wrecking Ball
 
-A turn-based game for the terminal. The wrecking crew comes at 18:00, and you have the day to
-salvage beams, stairs and stained glass from a condemned mansion. The three gold pieces, marked
-`£`, are worth most, and two of them are holding up the stairs. Each mansion has a rival's profit to
-beat.
+Before the Wrecking Ball is a turn-based puzzle game for the terminal. You're a salvager, and you
+have from 8:00 until the wrecking crew comes at 18:00 to take beams, stairs and stained glass from a
+condemned mansion. The three gold pieces, marked `£`, are worth most, and two of them are holding up
+the stairs. Whatever you remove shifts its load onto what's left, so the puzzle is to choose an
+order that doesn't bring the house down on you. Your aim is to make more profit than your rival,
+Careful Hob, would make in the same mansion.
+
+You need a UTF-8 terminal of at least 80 by 24, with 16 colours, 256, true colour or `NO_COLOR`.
+Build the game and start it like this:
 
     stet build
     tmp/main                 # a random mansion
-    tmp/main --mansion 7     # the same one each time
+    tmp/main --mansion 30    # the same one each time
 
-It needs a UTF-8 terminal of at least 80 by 24, with 16 colours, 256, true colour or `NO_COLOR`.
+## A first day
+
+Start mansion 30 as above, and type these keys. Each `l` is a step to the right.
+
+| Keys | What you do | What the screen says |
+|-|-|-|
+| Enter | You close the help. | Careful Hob says there's £615 in this house, and no more. Prove him wrong. |
+| `llt` | You walk to a gold pillar, and tap it. | Here: marble pillar, £675, weighs 9. It carries 55, and can take 71. |
+| `p` | You pry it out, which overloads two other pieces. | The marble pillar comes free. CREAK! 2 pieces marked ! will break after your move, unless eased. |
+| `b` | You use your one move to set a prop in its place. | The creaking stops. Here: prop. It carries 47, and can take 55. |
+| `c` | You walk back to the cart, and it's 8:30. | You load £675 onto the cart. |
+| `ey` | You end the day, and leave the prop behind. | Cart £675, less £40 for props. Your profit is £635. You beat Careful Hob by £20. You saved 1 of the 3 gold pieces. |
+
+Then `r` starts the same mansion again, `n` goes on to the next one, and `q` quits.
 
 ## Playing
+
+You start at your cart, on the left. Walk into the house, tap pieces to learn what they carry, and
+pry out those that the house can spare. You can haul a weight of 10, and you're paid when you bring
+it to the cart. Time passes only when you act, and "Exit", at the top of the screen, says how many
+minutes you are from the cart. End the day there before dusk. If you're hit, or you're indoors when
+the day ends, you lose your haul and half of the cart.
+
+An upright is a wall, a window, a pillar, a staircase or a prop. A ceiling is a beam or a roof, and
+a beam is also the floor of the room above it.
 
 | Key | Action | Minutes |
 |-|-|-|
@@ -28,8 +55,6 @@ It needs a UTF-8 terminal of at least 80 by 24, with 16 colours, 256, true colou
 | `?` | Show the help | |
 | `q` | Quit. Nothing is saved, so during a day it asks first. Ctrl-C doesn't | |
 
-You can haul a weight of 10, and you're paid when you bring it to the cart.
-
 - **Tap first.** `↓48` is what an upright carries, and the `+15` over it is how much more it can
   take. A number on a beam is what that beam can spare. A `free` upright holds nothing up. Once
   you've tapped a piece, `?` marks the tapped pieces that prying it would overload, and the forecast
@@ -43,9 +68,9 @@ You can haul a weight of 10, and you're paid when you bring it to the cart.
   room with neither, you can wait until the creaking stops. The marks suppose that you wait, so a
   prop, a pry or a winch can change them, and they don't promise that a safe room is in reach.
 - **Walk back with `c`.** It takes the steps that the arrows would, and gathers nothing on the way.
-  It stops as soon as a step leaves something creaking, so that you get your warning, or if a crash
-  cuts you off. If you press it during a creak, its first step is your one move. It's refused if
-  that step would enter `:   :`, but not for faint dust. The arrows still take you into either.
+  It stops if a crash cuts you off, and as soon as a step leaves something creaking, even if the
+  next would have eased it. If you press it during a creak, its first step is your one move. It's
+  refused if that step would enter `:   :`, but not for faint dust. The arrows take you into either.
 - **Let go of the key.** During a creak, a key that may still be held down is ignored, so you may
   have to press the same one twice. That's told only by its timing. So a held key still spends the
   warning if your keyboard waits 2 s or more before it repeats, or 300 ms or more between repeats,
@@ -58,11 +83,10 @@ You can haul a weight of 10, and you're paid when you bring it to the cart.
   the end of the day earns nothing. `w` is refused if you couldn't walk to where the haul would
   land, except during a creak, when shedding the weight may save you.
 
-If you're hit, or indoors at dusk, you lose your haul and half of the cart.
-
 ## What's proved
 
-A move here is one turn. Each step that `c` takes is a move of its own.
+Stet's prover checks that the statements below hold in every mansion, whatever you do. A move here
+is one turn, and each step that `c` takes is a move of its own.
 
 **The house**
 - Every standing piece has a chain of support to the ground.
@@ -130,26 +154,33 @@ table of weights, the game's constants, and the few lines that look up a room's 
 
 ## What's only tested
 
-- Which piece a pry takes, how many minutes each action takes, when a tap is refused and what it
-  reveals. Also that a tapped piece gets a forecast, and that you never have more than three props.
-- The screen: that it draws the creaks, both kinds of dust, the forecast, the sums that the game
-  works out, a `£` on each gold piece and a `#` on each stack, and that a hollow upright looks like
-  any other until you tap it or the ceiling over it. Also that no character in the picture has its
-  background's colour, at any hour, with 16 colours, 256 or true colour.
-- The words: when a forecast adds that untapped pieces may be overloaded too, when you're told that
-  you can stand where you are, what's said of stacks, which reason a refusal gives, that a crash
-  names just the sum that it cost you, and that "End the day?" gives the profit that you then get.
-- Where both kinds of dust fall beyond the rooms that your next move can reach, and that `:   :`
-  leaves safe rooms clear. Also that the faint dust still holds after you put down or gather.
-- The keys, when `q` asks, and that a held key stops at a creak, within the limits given above.
-- The layout of a mansion, the way out and the rival.
-- That `c` ends at the cart, when it's refused, and that it stops even at a creak that its next step
-  would have eased.
+The rest is tested on chosen and random cases, so a mistake could still hide in it.
 
-The loads, with the salvager on each floor, what a collapse spares and smashes, where each key
-leaves your pieces, which rooms you can winch from and the faint dust in every room are also
-compared with slow models on random ruins, and the walk back with one in random mansions. That a new
+- Tests check which piece a pry takes, how many minutes each action takes, when a tap is refused and
+  what it reveals. They also check that a tapped piece gets a forecast, and that you never have more
+  than three props.
+- They check that the screen draws the creaks, both kinds of dust, the forecast, the sums that the
+  game works out, a `£` on each gold piece and a `#` on each stack. They check that a hollow upright
+  looks like any other until you tap it or the ceiling over it, and that no character in the picture
+  has its background's colour, at any hour, with 16 colours, 256 or true colour.
+- The game's words are only tested. That includes when a forecast adds that untapped pieces may be
+  overloaded too, when you're told that you can stand where you are, what's said of stacks, and
+  which reason a refusal gives. Tests also check that a crash names just the sum that it cost you,
+  and that "End the day?" gives the profit that you then get.
+- Tests check where both kinds of dust fall beyond the rooms that your next move can reach, that
+  `:   :` leaves safe rooms clear, and that the faint dust still holds after you put down or gather.
+- They check what each key does, when `q` asks, and that a held key stops at a creak, within the
+  limits given above.
+- They check that `c` ends at the cart, when it's refused, and that it stops even at a creak that
+  its next step would have eased.
+- The layout of a mansion, the way out and the rival are only tested.
+
+On random ruins, the tests also compare the game with slow, plain models of the loads, of what a
+collapse spares and smashes, of where each key leaves your pieces, of which rooms you can winch from
+and of the faint dust. They compare the walk back with such a model in random mansions. That a new
 mansion is fully supported is checked each time one is built.
+
+To run the proofs and the tests, use `stet prove --thorough` and `stet test --thorough --scripts`.
 
 ## The code
 
@@ -158,10 +189,11 @@ mansion is fully supported is checked each time one is built.
 | piece, house, collapse, loads | The structure: what holds what up, what it carries and what falls |
 | shares | Which piece carries what, as the claims state it |
 | mansion | The generator |
-| action, stepping | What the salvager can do, and where a step leads |
-| game | The state of a day, and the order of a turn |
-| work, stacks, answer, money | The parts of game: her actions, her stacks, the house's answer and her profit |
+| action, stepping, route | What the salvager can do, where a step leads, and the way between two rooms |
+| game | The state of a day, the order of a turn, and when a move is allowed |
+| work, stacks, answer, money | The parts of game: her actions, her stacks, the house's answer and her profit. Each ends with the claims on its rules |
 | walk | The walk back to the cart, a turn at a time |
-| route, forecast, crash, rival | What can be worked out from a game |
+| forecast, crash, rival | What can be worked out from a game: what would fall, what fell, and the profit to beat |
 | waiting | What comes of waiting out a collapse, as the claims state it |
 | app, view, picture, words, main | The interface |
+| sketch.tests, moves.tests, player.tests | The tests' helpers, which draw a house, play it by actions and play it by keys |

@@ -8,6 +8,7 @@ import ./sketch { house_of, weakened }
 
 // ## A whole day
 
+// This is the example in README.md.
 test "a prop in a gold pillar's place beats Careful Hob in mansion 30" {
   var player = Player(30)
   for (keys, shown) in [
@@ -18,6 +19,7 @@ test "a prop in a gold pillar's place beats Careful Hob in mansion 30" {
     ("b", "The creaking stops."),
     ("", "Here: prop. It carries 47, and can take 55."),
     ("c", "8:30 of 18:00  Haul 0/10 £0  Props 2  Cart £675"),
+    ("", "You load £675 onto the cart."),
     ("ey", "Cart £675, less £40 for props. Your profit is £635."),
     ("", "You beat Careful Hob by £20. You saved 1 of the 3 gold pieces."),
   ] {
